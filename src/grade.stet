@@ -1,0 +1,143 @@
+// Measures a maze's forks and dead ends, and says which ages they suit.
+import ./maze { Maze }
+
+pub const youngest_age = 4
+
+pub type Age = Int where it >= youngest_age, "must be 4 or more"
+
+// The numbers from `low` to `high`, including both.
+pub data Span { low: Int, high: Int }
+
+// How far `number` is outside the span, or 0 if it's inside.
+pub fn Span.miss(self, number: Int) -> Int { max(max(@low - number, number - @high), 0) }
+
+pub fn Span.has(self, number: Int) -> Bool { @low <= number <= @high }
+
+fn span(low: Int, high: Int) -> Span { Span { low, high } }
+
+// A grade is a band of ages. A maze earns it by its temptation, and suits those ages if its forks
+// and its deepest dead end are in range too.
+pub table Grade | ages: Str | from_age: Int | from_temptation: Int | forks: Span  | deepest: Span {
+  first         | "4-5"     | 4             | 0                    | span(2, 6)   | span(2, 6)
+  easy          | "6-7"     | 6             | 30                   | span(6, 11)  | span(6, 12)
+  medium        | "8-9"     | 8             | 80                   | span(11, 18) | span(12, 20)
+  hard          | "10-11"   | 10            | 180                  | span(18, 30) | span(20, 32)
+  expert        | "12+"     | 12            | 400                  | span(30, 50) | span(32, 60)
+}
+
+pub fn Grade.for_age(age: Age) -> Grade {
+  claim result.from_age <= age
+  claim every other: Grade {
+    if other.from_age <= age { other.from_age <= result.from_age }
+  }
+
+  var found = Grade.first
+  for grade in Grade.all {
+    if grade.from_age <= age { found = grade }
+  }
+
+  found
+}
+
+// The grade for the next older ages, if there is one.
+pub fn Grade.next(self) -> Grade? { Grade.all.get(Int(self) + 1) }
+
+// A passage that leaves the route.
+pub data WrongTurn {
+  // The cell on the route where it begins.
+  fork: Size,
+  // The steps from the fork to its farthest dead end.
+  depth: Size,
+  // Whether its first step ends nearer to the exit, as the crow flies, than the right step does.
+  is_lure: Bool,
+}
+
+// A deep wrong turn wastes more of a child's time, and a lure is more likely to be taken.
+pub fn WrongTurn.temptation(self) -> Int {
+  if @is_lure { 2 * @depth } else { @depth }
+}
+
+// `exit_distances` has each cell's distance from the exit in a straight line, in any unit.
+pub fn wrong_turns(maze: Maze, exit_distances: [Int]) -> List<WrongTurn> {
+  require exit_distances.size == maze.size()
+
+  route = maze.route_to(maze.exit)
+  var is_on_route = List.filled(maze.size(), false)
+  for cell in route { is_on_route[cell] = true }
+
+  var turns = List<WrongTurn>()
+  for cell, depth in depths_off_route(maze, is_on_route) {
+    fork = maze.parents[cell]
+    if is_on_route[cell] or not is_on_route[fork] { continue }
+
+    // In the last cell the right step is out of the maze, and nothing looks better than that.
+    is_lure = route.get(maze.distances[fork] + 1) is some(right)
+      and exit_distances[cell] < exit_distances[right]
+    turns.push(WrongTurn { fork, depth, is_lure })
+  }
+
+  turns
+}
+
+// For each cell that's off the route, counts the cells from it to its farthest dead end.
+fn depths_off_route(maze: Maze, is_on_route: [Bool]) -> List<Size> {
+  var depths = List.filled(maze.size(), Size(0))
+  for start in reverse 0..maze.size() {
+    var cell: Size = start, depth: Size = 1
+    while not is_on_route[cell] and depths[cell] < depth {
+      depths[cell] = depth
+      cell = maze.parents[cell]
+      depth += 1
+    }
+  }
+
+  depths
+}
+
+pub data Measures {
+  // The cells on the route that offer a wrong turn.
+  forks: Size,
+  // The depth of the deepest wrong turn.
+  deepest: Size,
+  // The total of the wrong turns' temptations.
+  temptation: Int,
+}
+
+pub fn Measures.of(turns: [WrongTurn]) -> Measures {
+  claim every turn in turns { turn.depth <= result.deepest }
+  claim result.deepest == 0 or any turn in turns { turn.depth == result.deepest }
+
+  Measures {
+    forks: Set.of(turns.map(turn => turn.fork)).size,
+    deepest: turns.map(turn => turn.depth).max() else 0,
+    temptation: turns.sum(turn => turn.temptation()),
+  }
+}
+
+pub fn Measures.grade(self) -> Grade {
+  claim result == :first or result.from_temptation <= @temptation
+  claim every other: Grade {
+    if other.from_temptation <= @temptation { other.from_age <= result.from_age }
+  }
+
+  var found = Grade.first
+  for grade in Grade.all {
+    if grade.from_temptation <= @temptation { found = grade }
+  }
+
+  found
+}
+
+pub fn Measures.suits(self, grade: Grade) -> Bool {
+  // Nobody gets a bare corridor, and the youngest are never led far astray.
+  claim if result { @forks >= 2 and @deepest >= 2 }
+  claim if result and grade == :first { @forks <= 6 and @deepest <= 6 }
+
+  @grade() == grade and grade.forks.has(@forks) and grade.deepest.has(@deepest)
+}
+
+// More temptation never earns a grade for younger children.
+pub proof fn grades_rise_with_temptation(milder: Measures, stronger: Measures) {
+  require milder.temptation <= stronger.temptation
+  claim milder.grade().from_age <= stronger.grade().from_age
+}

@@ -1,0 +1,86 @@
+import random
+import ./grids
+import ./maze { Neighbors }
+
+test "a maze that was measured by hand" {
+  // 0 - 1 - 2   3
+  // |   |       |
+  // 4   5 - 6 - 7
+  // |   |       |
+  // 8   9 - 10  11
+  parents: List<Size> = [0, 0, 1, 7, 0, 1, 5, 6, 4, 5, 9, 7]
+  maze = Maze.of(grids.neighbors(4, 3), 0, 11, parents) else panic("this is a tree")
+  turns = wrong_turns(maze, grids.exit_distances(4, 3, 11))
+  expect turns == [
+    WrongTurn { fork: 1, depth: 1, is_lure: false },  // A tie with the right step isn't a lure.
+    WrongTurn { fork: 7, depth: 1, is_lure: false },
+    WrongTurn { fork: 0, depth: 2, is_lure: false },
+    WrongTurn { fork: 5, depth: 2, is_lure: false },
+  ]
+  expect Measures.of(turns) == Measures { forks: 4, deepest: 2, temptation: 6 }
+}
+
+test "a lure counts twice, and two wrong turns in one cell are one fork" {
+  turns = [
+    WrongTurn { fork: 3, depth: 5, is_lure: true },
+    WrongTurn { fork: 3, depth: 7, is_lure: false },
+  ]
+  expect Measures.of(turns) == Measures { forks: 1, deepest: 7, temptation: 17 }
+  expect Measures.of([]) == Measures { forks: 0, deepest: 0, temptation: 0 }
+}
+
+test "the edges of the grades" {
+  expect [4, 5, 6, 7, 8, 9, 10, 11, 12, 99].map(age => Grade.for_age(age).ages).join(" ")
+    == "4-5 4-5 6-7 6-7 8-9 8-9 10-11 10-11 12+ 12+"
+  expect Measures { forks: 6, deepest: 6, temptation: 29 }.suits(:first)
+  expect not Measures { forks: 6, deepest: 6, temptation: 30 }.suits(:first)
+  expect Measures { forks: 6, deepest: 6, temptation: 30 }.suits(:easy)
+  expect not Measures { forks: 5, deepest: 6, temptation: 30 }.suits(:easy)
+  expect not Measures { forks: 6, deepest: 13, temptation: 30 }.suits(:easy)
+}
+
+fn random_maze(neighbors: Neighbors, edit rng: random.Rng) -> Maze {
+  entrance = rng.below(neighbors.size)
+  var parents = List.filled(neighbors.size, Size(entrance)), joined = Set.of([entrance])
+  while joined.size < neighbors.size {
+    cell = rng.below(neighbors.size)
+    if rng.choice(neighbors[cell]) is some(parent) and joined.has(parent) and not joined.has(cell) {
+      parents[cell] = parent
+      joined.add(cell)
+    }
+  }
+
+  Maze.of(neighbors, entrance, rng.below(neighbors.size), parents) else panic("this is a tree")
+}
+
+// The longest walk that begins with a step from `from` to `to`, and never turns back.
+fn longest_walk(maze: Maze, from: Size, to: Size) -> Size {
+  var longest: Size = 0
+  for next in 0..maze.size() {
+    if next != from and maze.joins(to, next) {
+      longest = max(longest, longest_walk(maze, to, next))
+    }
+  }
+
+  longest + 1
+}
+
+test "the wrong turns are those that a walker finds" (
+  columns: grids.Side,
+  rows: grids.Side,
+  seed: u32,
+) {
+  var rng = random.new(seed), expected = List<WrongTurn>()
+  maze = random_maze(grids.neighbors(columns, rows), edit rng)
+  distances = grids.exit_distances(columns, rows, maze.exit)
+  route = maze.route_to(maze.exit)
+  for cell in 0..maze.size() {
+    for step, fork in route {
+      if route.has(cell) or not maze.joins(fork, cell) { continue }
+      is_lure = fork != maze.exit and distances[cell] < distances[route[step + 1]]
+      expected.push(WrongTurn { fork, depth: longest_walk(maze, fork, cell), is_lure })
+    }
+  }
+
+  expect wrong_turns(maze, distances) == expected
+}
