@@ -1,0 +1,125 @@
+// Carves a maze, and then moves its walls one at a time until it suits a grade.
+import random { Rng }
+import ./grade { Grade, Measures, WrongTurn }
+import ./maze { Maze, Neighbors }
+
+// The cells to carve. They have to be connected.
+pub data Site {
+  neighbors: Neighbors,
+  entrance: Size,
+  exit: Size,
+  // Each cell's distance from the exit in a straight line.
+  exit_distances: List<Int>,
+}
+
+pub fn Site.measure(self, maze: Maze) -> Measures {
+  Measures.of(grade.wrong_turns(maze, @exit_distances))
+}
+
+fn Site.maze_of(self, take parents: List<Size>) -> Maze {
+  Maze.of(@neighbors, @entrance, @exit, parents) else panic("carving keeps every cell joined")
+}
+
+// Carves long, winding passages, by a depth-first search.
+pub fn carve(site: Site, edit rng: Rng) -> Maze {
+  var parents = List.filled(site.neighbors.size, site.entrance)
+  var is_carved = List.filled(site.neighbors.size, false)
+  var trail: List<Size> = [site.entrance]
+  is_carved[site.entrance] = true
+  while trail.last() is some(cell) {
+    if rng.choice(site.neighbors[cell].filter(next => not is_carved[next])) is some(next) {
+      parents[next] = cell
+      is_carved[next] = true
+      trail.push(next)
+    } else {
+      _ = trail.pop()
+    }
+  }
+
+  site.maze_of(parents)
+}
+
+// Opens a random wall, and closes another passage on the loop that this makes. Returns none if the
+// wall that it picked can't be moved.
+fn move_wall(site: Site, maze: Maze, edit rng: Rng) -> Maze? {
+  cell = rng.below(maze.size())
+  new_parent = try rng.choice(site.neighbors[cell])
+  if maze.joins(cell, new_parent) { return none }
+
+  // Closing a passage close by changes the maze a little, and one far off can change it a lot.
+  reach = steps_to_junction(maze, cell, new_parent)
+  if reach == 0 { return none }
+  steps = 1 + rng.below(if rng.chance(0.5) { min(reach, 3) } else { reach })
+
+  // The cells up to the closed passage now lead back through the opened wall.
+  var parents = copy maze.parents, child: Size = cell, parent = new_parent
+  for _ in 0..steps {
+    parents[child] = parent
+    parent = child
+    child = maze.parents[child]
+  }
+
+  site.maze_of(parents)
+}
+
+// Counts the steps from `cell` toward the entrance until it meets the way back from `other`.
+fn steps_to_junction(maze: Maze, cell: Size, other: Size) -> Int {
+  var a = cell, b = other
+  while a != b {
+    if maze.distances[a] > maze.distances[b] { a = maze.parents[a] } else { b = maze.parents[b] }
+  }
+
+  maze.distances[cell] - maze.distances[a]
+}
+
+// How much is wrong with a maze for this grade, in about the cells that would have to change.
+fn flaws(maze: Maze, turns: [WrongTurn], wanted: Grade) -> F64 {
+  measures = Measures.of(turns)
+  too_deep = turns.sum(turn => max(turn.depth - wanted.deepest.high, 0))
+  too_shallow = max(wanted.deepest.low - measures.deepest, 0)
+  too_mild = max(wanted.from_temptation - measures.temptation, 0)
+  too_tempting = if wanted.next() is some(older) {
+    max(measures.temptation + 1 - older.from_temptation, 0)
+  } else {
+    0
+  }
+
+  // Nobody walks past the exit, so a wrong turn there would earn a grade without tempting anyone.
+  past_exit = turns.sum(turn => if turn.fork == maze.exit { turn.depth } else { 0 })
+  F64(too_deep + too_shallow + past_exit + 2 * wanted.forks.miss(measures.forks))
+    + F64(too_mild + too_tempting) / 4.0
+}
+
+// A move that adds this much to the flaws is kept about one time in three, so that the search can
+// get out of a corner.
+const tolerance = 0.4
+
+// Tries up to `moves` changes. Returns the best maze that it saw, which suits the grade if any did.
+pub fn adjust(site: Site, take start: Maze, wanted: Grade, moves: Size, edit rng: Rng) -> Maze {
+  var current = Candidate.of(site, start, wanted)
+  var best = copy current
+  for _ in 0..moves {
+    if best.flaws == 0.0 { break }
+    moved = move_wall(site, current.maze, edit rng) else continue
+    next = Candidate.of(site, moved, wanted)
+    if next.beats(best) { best = next }
+    if rng.float() < ((current.flaws - next.flaws) / tolerance).exp() { current = next }
+  }
+
+  best.maze
+}
+
+type Candidate { maze: Maze, is_suitable: Bool, flaws: F64 }
+
+fn Candidate.of(site: Site, take maze: Maze, wanted: Grade) -> Candidate {
+  turns = grade.wrong_turns(maze, site.exit_distances)
+  Candidate {
+    is_suitable: Measures.of(turns).suits(wanted),
+    flaws: flaws(maze, turns, wanted),
+    maze,
+  }
+}
+
+fn Candidate.beats(self, other: Candidate) -> Bool {
+  if @is_suitable == other.is_suitable { @flaws < other.flaws } else { @is_suitable }
+}
