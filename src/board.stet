@@ -1,0 +1,89 @@
+// Fits cells inside an outline.
+import graph
+import ./geometry { Point, point }
+import ./maze { Neighbors }
+import ./outline { Outline }
+import ./tiling { Cell, Place, Shape, Side }
+
+// In millimeters. At this size the tightest gap between two walls is 2.8 mm, which a pencil passes.
+pub const smallest_cell = 5
+
+pub type CellSize = Int where it >= smallest_cell, "must be 5 or more, to leave room for a pencil"
+
+// Cells that are wholly inside an outline, and all connected. A cell's number is its index.
+pub type Board {
+  pub readonly cell_size: CellSize,
+  pub readonly cells: List<Cell>,
+  numbers: Map<Place, Size>,
+}
+
+// Tries several positions of the tiling, and keeps the one that connects the most cells. The board
+// is empty if no cell fits.
+pub fn fit(outline: Outline, shape: Shape, cell_size: CellSize) -> Board {
+  size = F64(cell_size)
+  middle = roomiest_point(outline)
+  var best = Board.of(cell_size, [])
+
+  // The symmetrical positions come first, so that they win a tie.
+  shifts = [0.0, 0.5, 0.25, -0.25]
+  for y in shifts {
+    for x in shifts {
+      var cells = tiling.cells(shape, size, middle + point(x, y).scale(size), outline.bounds)
+      cells.retain(cell => outline.encloses(cell.polygon(), wall_width(cell_size)))
+      board = Board.of(cell_size, cells).largest_piece()
+      if board.cells.size > best.cells.size { best = board }
+    }
+  }
+
+  best
+}
+
+pub fn wall_width(cell_size: CellSize) -> F64 { F64(cell_size) / 10.0 }
+
+// About the point inside that's farthest from the edge. Rings look best around it.
+fn roomiest_point(outline: Outline) -> Point {
+  center = outline.bounds.center()
+  step = outline.bounds.size().scale(1.0 / 32.0)
+  var best = center, best_score = -F64.infinity()
+  for row in -15..=15 {
+    for column in -15..=15 {
+      at = center + point(F64(column), F64(row)).times(step)
+      if not outline.contains(at) { continue }
+      var room = F64.infinity()
+      for edge in outline.edges { room = min(room, edge.distance_to(at)) }
+
+      // Along a corridor of even width, the middle of the picture wins.
+      score = room - geometry.distance(at, center) / 100.0
+      if score > best_score {
+        best = at
+        best_score = score
+      }
+    }
+  }
+
+  best
+}
+
+fn Board.of(cell_size: CellSize, take cells: List<Cell>) -> Board {
+  var numbers = Map<Place, Size>()
+  for number, cell in cells { numbers[cell.place] = number }
+  Board { cell_size, cells, numbers }
+}
+
+// Drops the cells that narrow necks cut off from the largest group.
+fn Board.largest_piece(self) -> Board {
+  pieces = @graph().connected_components().to_lists()
+  largest = pieces.max_by(piece => piece.size) else return self
+  Board.of(@cell_size, largest.map(number => @cells[number]))
+}
+
+// The number of the cell beyond a side, or none at the edge of the board.
+pub fn Board.beyond(self, side: Side) -> Size? { @numbers.get(side.beyond) }
+
+pub fn Board.neighbors(self) -> Neighbors {
+  @cells.map(cell => cell.sides.filter_map(side => @beyond(side)))
+}
+
+pub fn Board.graph(self) -> graph.Graph {
+  graph.Graph.of(@neighbors(), (edges, neighbors) => for next in neighbors { edges.add(next) })
+}

@@ -1,0 +1,38 @@
+import ./shapes { Scribble, at_full_size }
+
+test "a rectangle holds every square that fits, in its middle" {
+  board = fit(at_full_size("0 0; 56 0; 56 47; 0 47"), :square, 10)
+  expect board.cells.size == 5 * 4
+  expect geometry.Bounds.of(board.cells.map(cell => cell.center)).center() == point(28.0, 23.5)
+}
+
+test "a room beyond a narrow neck is dropped" {
+  dumbbell =
+    at_full_size("0 0; 60 0; 60 28; 80 28; 80 10; 120 10; 120 50; 80 50; 80 32; 60 32; 60 60; 0 60")
+  board = fit(dumbbell, each(Shape.all), 6)
+  expect board.cells.size > 40
+  expect board.cells.all(cell => cell.center.x < 60.0)
+}
+
+test "nothing fits in a sliver, or if the cells are huge" {
+  shape = each(Shape.all)
+  expect fit(at_full_size("0 0; 100 0; 100 4; 0 4"), shape, 5).cells.is_empty()
+  expect fit(at_full_size("0 0; 100 0; 100 90"), shape, Int.max_value()).cells.is_empty()
+}
+
+test "cells stay inside any outline, and are connected" (drawn: Scribble, shape: Shape) {
+  outline = drawn.outline()
+  board = fit(outline, shape, 12)
+  for cell in board.cells {
+    for side in cell.sides {
+      for piece in geometry.segments(side.points) {
+        for at in [piece.from, piece.at(0.3), piece.at(0.7)] {
+          expect outline.contains(at)
+          expect outline.edges.all(edge => edge.distance_to(at) >= 1.199)
+        }
+      }
+    }
+  }
+
+  expect board.graph().connected_components().count <= 1
+}
