@@ -1,0 +1,106 @@
+// Chooses the entrance and the exit.
+import graph
+import ./board { Board }
+import ./geometry { Point, Segment }
+import ./outline { Outline }
+import ./tiling { Side }
+
+// An open side of a cell, with a straight path from it to the outside of the outline.
+pub data Door {
+  cell: Size,
+  side: Side,
+  // A step of 1 mm away from the cell.
+  outward: Point,
+  // How far the path runs before it's clear of the outline.
+  path_length: F64,
+}
+
+// The point in line with the door that's this far past the end of its path.
+pub fn Door.outside(self, distance: F64) -> Point {
+  @side.middle() + @outward.scale(@path_length + distance)
+}
+
+pub data Doors { entrance: Door, exit: Door }
+
+// Picks two doors that are a long walk apart and close to the outline. The entrance is the one
+// nearer the top left. Returns none unless two cells can have doors.
+pub fn choose(board: Board, outline: Outline) -> Doors? {
+  claim if result is some(doors) { doors.entrance.cell != doors.exit.cell }
+
+  options = possible_doors(board, outline)
+  network = network_of(board)
+  steps = List.filled(network.edge_count, u32(1))
+  var best: Doors? = none, best_score = -F64.infinity()
+  for entrance in options {
+    walks = network.shortest_paths([entrance.cell], steps)
+    for exit in options {
+      if exit.cell == entrance.cell or reading_order(exit) < reading_order(entrance) { continue }
+      walk = walks.cost(exit.cell) else panic("a board is connected")
+      score = F64(walk) * F64(board.cell_size)
+        + geometry.distance(entrance.outside(0.0), exit.outside(0.0))
+        - path_penalty * (entrance.path_length + exit.path_length)
+      if score > best_score {
+        best = Doors { entrance, exit }
+        best_score = score
+      }
+    }
+  }
+
+  best
+}
+
+// A door's path cuts through the picture, so each millimeter of it has to gain this many between
+// the doors.
+const path_penalty = 5.0
+
+fn reading_order(door: Door) -> F64 { door.side.middle().x + door.side.middle().y }
+
+fn network_of(board: Board) -> graph.Network {
+  var steps = List<(Int, Int)>()
+  for cell, neighbors in board.neighbors() {
+    for next in neighbors { steps.push((cell, next)) }
+  }
+
+  graph.Network.from_edges(board.cells.size, steps) else panic("neighbors are on the board")
+}
+
+// The outer sides from which nothing of the maze blocks the way out.
+fn possible_doors(board: Board, outline: Outline) -> List<Door> {
+  var rim = List<(Size, Side)>()
+  for number, cell in board.cells {
+    for side in cell.sides {
+      if board.beyond(side) is none { rim.push((number, side)) }
+    }
+  }
+
+  var found = List<Door>()
+  for (cell, side) in rim {
+    opening = Segment { from: side.first(), to: side.last() }
+    outward = (opening.from - opening.to).perpendicular().normalize_or_zero()
+    far = outward.scale(outline.bounds.size().length())
+
+    // The outer rays are just inside the path's edges, so that walls alongside it don't block it.
+    rays = [0.01, 0.5, 0.99].map(at => Segment { from: opening.at(at), to: opening.at(at) + far })
+    if rim.any(((_, wall)) => wall != side and rays.any(ray => blocks(wall, ray))) { continue }
+
+    var path_length = 0.0
+    for ray in rays { path_length = max(path_length, last_crossing(outline, ray)) }
+    found.push(Door { cell, side, outward, path_length })
+  }
+
+  found
+}
+
+fn blocks(wall: Side, ray: Segment) -> Bool {
+  geometry.segments(wall.points).any(piece => ray.crossing(piece) is not none)
+}
+
+// How far along the ray it leaves the outline for good.
+fn last_crossing(outline: Outline, ray: Segment) -> F64 {
+  var last = 0.0
+  for edge in outline.edges {
+    if ray.crossing(edge) is some(at) { last = max(last, at) }
+  }
+
+  last * ray.length()
+}

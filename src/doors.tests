@@ -1,0 +1,41 @@
+import ./shapes { Scribble, at_full_size }
+import ./tiling { Shape }
+
+test "a rectangle is entered at the top left, and left at the bottom right" {
+  outline = at_full_size("0 0; 54 0; 54 46; 0 46")
+  fitted = board.fit(outline, :square, 10)
+  doors = choose(fitted, outline) else panic("there's room")
+  ends = [doors.entrance, doors.exit].map(door => fitted.cells[door.cell].center)
+  expect ends == [geometry.point(7.0, 8.0), geometry.point(47.0, 38.0)]
+}
+
+test "a horseshoe has a door at each end, though they're close together" {
+  outline = at_full_size("0 0; 30 0; 30 90; 45 90; 45 0; 75 0; 75 120; 0 120")
+  doors = choose(board.fit(outline, each(Shape.all), 6), outline) else panic("there's room")
+  expect doors.entrance.outside(0.0).x < 35.0 and doors.entrance.outside(0.0).y < 20.0
+  expect doors.exit.outside(0.0).x > 40.0 and doors.exit.outside(0.0).y < 20.0
+}
+
+test "one cell isn't enough" {
+  outline = at_full_size("0 0; 15 0; 15 15; 0 15")
+  expect choose(board.fit(outline, :square, 10), outline) is none
+}
+
+test "a door's path leads out of the outline, and through no cell" (drawn: Scribble, shape: Shape) {
+  outline = drawn.outline()
+  fitted = board.fit(outline, shape, 10)
+  chosen = choose(fitted, outline)
+  expect (chosen is none) == (fitted.cells.size < 2)
+  doors = chosen else return
+  for door in [doors.entrance, doors.exit] {
+    expect fitted.cells[door.cell].sides.has(door.side)
+    for millimeters in 1..60 {
+      expect not outline.contains(door.outside(F64(millimeters)))
+      at = door.side.middle() + door.outward.scale(F64(millimeters))
+      for cell in fitted.cells {
+        pieces = cell.sides.flat_map(side => geometry.segments(side.points))
+        expect pieces.count(piece => piece.is_right_of(at)) % 2 == 0
+      }
+    }
+  }
+}
