@@ -18,3 +18,5 @@ pub fn Scribble.text(self) -> Text {
 }
 
 pub fn Scribble.outline(self) -> Outline { at_full_size(@text()) }
+
+pub const house = "70 0; 140 60; 125 60; 125 150; 15 150; 15 60; 0 60"
