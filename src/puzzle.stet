@@ -22,30 +22,47 @@ pub type Puzzle {
 // These are worked out from the finished maze, and never from what was asked for.
 pub fn Puzzle.measures(self) -> Measures { @site.measure(@maze) }
 
-// The nearest maze to the grade that was found.
+// The best maze that was found with the first cell size that left room for one.
 pub data Miss { cell_size: CellSize, cell_count: Size, measures: Measures }
 
 pub type NoPuzzle = no_room | unsuitable(Miss)
 
-// Younger hands get wider passages.
-table usual_cell_size(grade: Grade) -> CellSize {
-  :first  => 12
-  :easy   => 10
-  :medium => 8
-  :hard   => 6
-  :expert => 5
+// The cell sizes to try, in order. Younger hands get wider passages. If the first size doesn't
+// work, a roomy outline needs larger cells to keep its dead ends short, and a slim one needs
+// smaller cells to have enough forks.
+fn cell_sizes(grade: Grade) -> List<CellSize> {
+  match grade {
+    :first => [12, 13, 11, 14, 10, 16, 9, 18, 8, 20]
+    :easy => [10, 11, 9, 12, 8, 14, 7]
+    :medium => [8, 9, 7, 10, 6, 12]
+    :hard => [6, 7, 5, 8]
+    :expert => [5, 6]
+  }
 }
 
-const moves = 20_000
+// How many walls the search tries to move, at each cell size.
+const moves = 30_000
 
 pub fn make(outline: Outline, request: Request) -> Puzzle {
   claim if succeeds { result.measures().suits(request.grade) }
 
-  cell_size = request.cell_size else usual_cell_size(request.grade)
-  puzzle = attempt(outline, request, cell_size) else fail NoPuzzle.no_room
-  measures = puzzle.measures()
-  if measures.suits(request.grade) { return puzzle }
-  fail NoPuzzle.unsuitable(Miss { cell_size, cell_count: puzzle.maze.size(), measures })
+  sizes: List<CellSize> = if request.cell_size is some(size) {
+    [size]
+  } else {
+    cell_sizes(request.grade)
+  }
+
+  var problem = NoPuzzle.no_room
+  for cell_size in sizes {
+    puzzle = attempt(outline, request, cell_size) else continue
+    measures = puzzle.measures()
+    if measures.suits(request.grade) { return puzzle }
+    if problem is :no_room {
+      problem = :unsuitable(Miss { cell_size, cell_count: puzzle.maze.size(), measures })
+    }
+  }
+
+  fail problem
 }
 
 // The best maze that's found with cells of one size, or none if there's no room for two doors.

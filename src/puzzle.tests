@@ -22,3 +22,12 @@ test "a sliver has no room, and a corridor suits nobody" {
     ..,
   })
 }
+
+test "a full page gets larger cells for the youngest, and a slim outline gets smaller ones" {
+  request = Request { shape: each(Shape.all), grade: :first, seed: 3 }
+  expect make(at_full_size("0 0; 170 0; 170 222; 0 222"), request).board.cell_size > 12
+
+  // Rings curve across a strip, so they need a wider one to have a way round anything.
+  height = if request.shape == :ring { 32 } else { 24 }
+  expect make(at_full_size("0 0; 80 0; 80 {height}; 0 {height}"), request).board.cell_size < 12
+}
