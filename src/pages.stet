@@ -1,0 +1,152 @@
+// Draws the puzzle page and its key as SVG. Both print well in gray.
+import markup
+import math { tau }
+import ./board
+import ./doors { Door }
+import ./geometry { Bounds, Point, point }
+import ./puzzle { Puzzle }
+import ./tiling { Side }
+
+// Sizes are in millimeters.
+pub table Paper | width: F64 | height: F64 {
+  a4            | 210.0      | 297.0
+  letter        | 215.9      | 279.4
+}
+
+// Where the outline may go. The margins hold the text, the arrow and the star.
+pub fn Paper.frame(self) -> Bounds {
+  Bounds { low: point(20.0, 45.0), high: point(@width - 20.0, @height - 30.0) }
+}
+
+// `label` is small print that tells which key belongs to which puzzle.
+pub data Layout { paper: Paper, title: Text, label: Text }
+
+pub fn puzzle_page(puzzle: Puzzle, layout: Layout) -> Text {
+  hint = "Go in at the arrow, and find your way to the star."
+  footer = "Ages {puzzle.measures().grade().ages} · {layout.label}"
+  page(layout.paper, 1.0, [
+    picture(puzzle),
+    caption(layout.paper, layout.title, 20.0, 10.0),
+    caption(layout.paper, hint, 28.0, 4.5),
+    caption(layout.paper, footer, layout.paper.height - 10.0, 3.0),
+  ])
+}
+
+// The key is half as wide and half as tall as the puzzle, so four fit on a page.
+pub fn key_page(puzzle: Puzzle, layout: Layout) -> Text {
+  width = number(F64(puzzle.board.cell_size) * 0.3)
+  route: Html = """
+    <path id="route" d="{route_path(puzzle)}" fill="none" stroke="#e03131" stroke-width="{width}"/>
+
+    """
+  page(layout.paper, 0.5, [
+    picture(puzzle),
+    route,
+    caption(layout.paper, "Key: {layout.title}", 24.0, 10.0),
+    caption(layout.paper, layout.label, layout.paper.height - 10.0, 5.0),
+  ])
+}
+
+fn page(paper: Paper, scale: F64, parts: [Html]) -> Text {
+  size = point(paper.width, paper.height).scale(scale)
+  svg: Html = """
+    <svg xmlns="http://www.w3.org/2000/svg" width="{number(size.x)}mm" height="{number(size.y)}mm"
+      viewBox="0 0 {number(paper.width)} {number(paper.height)}" font-family="sans-serif"
+      text-anchor="middle" stroke-linecap="round" stroke-linejoin="round">
+    <rect width="100%" height="100%" fill="#fff"/>
+    {parts}</svg>
+
+    """
+  svg.xml()
+}
+
+// A centered line of text, which shrinks if it would be too long for the page.
+fn caption(paper: Paper, text: Str, y: F64, height: F64) -> Html {
+  size = number(min(height, paper.frame().size().x / (0.65 * F64(text.char_count()))))
+  """
+    <text x="{number(paper.width / 2.0)}" y="{number(y)}" font-size="{size}">{text}</text>
+
+    """
+}
+
+// The outline is a tinted silhouette, and the cells are cut out of it in white.
+fn picture(puzzle: Puzzle) -> Html {
+  silhouette = closed_path(puzzle.outline.edges.map(edge => edge.from))
+  floor = puzzle.board.cells.map(cell => closed_path(cell.polygon())).join("")
+  paths = door_path(puzzle.doors.entrance) + door_path(puzzle.doors.exit)
+  walls = standing_walls(puzzle).map(side => open_path(side.points)).join("")
+  wall_width = number(board.wall_width(puzzle.board.cell_size))
+  """
+    <path id="outline" d="{silhouette}" fill="#a5d8e6" fill-rule="evenodd" stroke="#3b8499" stroke-width="0.6"/>
+    <path id="floor" d="{floor}" fill="#fff"/>
+    <path id="doors" d="{paths}" fill="#fff" stroke="#fff" stroke-width="0.1"/>
+    <path id="walls" d="{walls}" fill="none" stroke="#16303a" stroke-width="{wall_width}"/>
+    <path id="arrow" d="{arrow(puzzle.doors.entrance)}" fill="#2f9e44"/>
+    <path id="star" d="{star(puzzle.doors.exit)}" fill="#ffd43b" stroke="#16303a" stroke-width="0.4"/>
+
+    """
+}
+
+// Every side that's neither a passage nor a door, once each.
+fn standing_walls(puzzle: Puzzle) -> List<Side> {
+  var walls = List<Side>()
+  for index, cell in puzzle.board.cells {
+    for side in cell.sides {
+      is_standing = if puzzle.board.beyond(side) is some(neighbor) {
+        index < neighbor and not puzzle.maze.joins(index, neighbor)
+      } else {
+        side != puzzle.doors.entrance.side and side != puzzle.doors.exit.side
+      }
+
+      if is_standing { walls.push(side) }
+    }
+  }
+
+  walls
+}
+
+// The white strip from a door across the silhouette, and just past its stroke.
+fn door_path(door: Door) -> Text {
+  across = door.outward.scale(door.path_length + 1.0)
+  closed_path(door.side.points + [door.side.last() + across, door.side.first() + across])
+}
+
+fn arrow(door: Door) -> Text {
+  sideways = door.outward.perpendicular()
+  shape = [(1.0, 0.0), (6.0, 3.5), (6.0, 1.3), (11.0, 1.3), (11.0, -1.3), (6.0, -1.3), (6.0, -3.5)]
+  closed_path(shape.map(((back, aside)) => door.outside(back) + sideways.scale(aside)))
+}
+
+fn star(door: Door) -> Text {
+  closed_path(List.filled_by(10, i => {
+    angle = tau * F64(i) / 10.0
+    door.outside(6.5) + point(angle.sin(), -angle.cos()).scale(if i % 2 == 0 { 5.0 } else { 2.2 })
+  }))
+}
+
+// The route passes through the middle of each opening, and bends toward each cell's center.
+fn route_path(puzzle: Puzzle) -> Text {
+  route = puzzle.maze.route_to(puzzle.maze.exit)
+  var path = open_path([puzzle.doors.entrance.outside(0.0), puzzle.doors.entrance.side.middle()])
+  for step, index in route {
+    cell = puzzle.board.cells[index]
+    opening = if route.get(step + 1) is some(next) {
+      cell.sides.first_where(side => puzzle.board.beyond(side) == next)
+        else panic("a passage goes through a shared side")
+    } else {
+      puzzle.doors.exit.side
+    }
+
+    path.add("Q{pair(cell.center)} {pair(opening.middle())}")
+  }
+
+  path + "L{pair(puzzle.doors.exit.outside(1.0))}"
+}
+
+fn open_path(points: [Point]) -> Text { "M" + points.map(pair).join(" ") }
+
+fn closed_path(points: [Point]) -> Text { open_path(points) + "Z" }
+
+fn pair(at: Point) -> Text { "{number(at.x)},{number(at.y)}" }
+
+fn number(millimeters: F64) -> Text { "{millimeters.round_to(2)}" }
