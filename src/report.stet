@@ -1,0 +1,31 @@
+// What the command tells the editor.
+import ./grade { Measures }
+import ./puzzle { NoPuzzle, Puzzle, Request }
+
+// Names a maze by the options that make it again.
+pub fn label(puzzle: Puzzle, request: Request) -> Text {
+  "{request.shape.name} cells of {puzzle.board.cell_size} mm, seed {request.seed}"
+}
+
+pub fn lines(puzzle: Puzzle, request: Request) -> List<Text> {
+  measures = puzzle.measures()
+  route = puzzle.maze.route_to(puzzle.maze.exit)
+  [
+    "Maze: {puzzle.maze.size()} {label(puzzle, request)}, with {route.size} on the route",
+    "Grade: ages {measures.grade().ages} ({describe(measures)})",
+  ]
+}
+
+fn describe(measures: Measures) -> Text {
+  forks = measures.forks.with_noun("fork", "forks")
+  "{forks}, dead ends up to {measures.deepest} deep, temptation {measures.temptation}"
+}
+
+pub fn refusal(problem: NoPuzzle, request: Request) -> Text {
+  :unsuitable(miss) = problem else return "the outline is too narrow everywhere for cells this wide"
+  wanted = request.grade
+  "found no maze for ages {wanted.ages}, who need {wanted.forks.low} to {wanted.forks.high} forks "
+    + "and a deepest dead end of {wanted.deepest.low} to {wanted.deepest.high}. "
+    + "The best in {miss.cell_count} cells of {miss.cell_size} mm had {describe(miss.measures)}. "
+    + "Try another age, seed, cell shape or cell size"
+}
