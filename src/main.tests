@@ -30,6 +30,14 @@ test "saves both pages, and reports the grade" with scenarios {
   })
 }
 
+test "a narrow part is reported" with scenarios {
+  with_tool(() => {
+    write_file("radio", "# A radio\n0 0\n80 0\n80 -40\n82 -40\n82 0\n100 0\n100 60\n0 60\n")
+    expect run_command("radio --age 6 -o out").stdout.lines()[2..]
+      == ["Left out as too narrow: 138 mm of the outline at the top right, from line 3 to line 6"]
+  })
+}
+
 test "a seed makes the same pages again" with scenarios {
   with_tool(() => {
     for options in ["--seed -4 -o a", "--seed -4 -o b", "--seed 5 -o c"] {

@@ -1,5 +1,7 @@
 // What the command tells the editor.
+import ./geometry { Bounds, Point }
 import ./grade { Measures }
+import ./left_out
 import ./puzzle { NoPuzzle, Puzzle, Request }
 
 // Names a maze by the options that make it again.
@@ -10,10 +12,30 @@ pub fn label(puzzle: Puzzle, request: Request) -> Text {
 pub fn lines(puzzle: Puzzle, request: Request) -> List<Text> {
   measures = puzzle.measures()
   route = puzzle.maze.route_to(puzzle.maze.exit)
-  [
+  var printed: List<Text> = [
     "Maze: {puzzle.maze.size()} {label(puzzle, request)}, with {route.size} on the route",
     "Grade: ages {measures.grade().ages} ({describe(measures)})",
   ]
+  for part in left_out.find(puzzle.outline, puzzle.board) {
+    printed.push(
+      "Left out as too narrow: {part.length.to_fixed(0)} mm of the outline "
+        + "at the {region(part.middle, puzzle.outline.bounds)}, "
+        + "from line {part.from_line} to line {part.to_line}"
+    )
+  }
+
+  printed
+}
+
+const regions: List<List<Text>> = [
+  ["top left", "top", "top right"],
+  ["left", "middle", "right"],
+  ["bottom left", "bottom", "bottom right"],
+]
+
+fn region(at: Point, picture: Bounds) -> Text {
+  thirds = (at - picture.low).over(picture.size()).scale(3.0)
+  regions[thirds.y.to_int_clamped(0, 2)][thirds.x.to_int_clamped(0, 2)]
 }
 
 fn describe(measures: Measures) -> Text {

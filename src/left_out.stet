@@ -1,0 +1,92 @@
+// Finds the parts of the outline that the maze doesn't reach: those that are too narrow for a cell,
+// and those beyond a neck that is. Whole cells always leave a ragged fringe, which doesn't count.
+import ./board { Board }
+import ./geometry { Bounds, Point, Segment }
+import ./outline { Outline }
+
+// A stretch of the outline, which lies between two lines of its file.
+pub data Part { from_line: Int, to_line: Int, length: F64, middle: Point }
+
+// The outline is examined at this many points for each cell size of its length.
+const samples_per_cell = 6
+
+// How far the fringe can be from a cell's center, in cell sizes. It's farthest in a square corner.
+const fringe = 2.25
+
+// A point on the outline, and the index of its edge.
+type Sample { at: Point, edge: Size }
+
+pub fn find(outline: Outline, board: Board) -> List<Part> {
+  step = F64(board.cell_size) / F64(samples_per_cell)
+  samples = samples_of(outline, step)
+  is_left_out = samples.map(sample => not is_reached(outline, board, sample))
+  runs(is_left_out).map(run => {
+    last = samples[run[run.size - 1]]
+    Part {
+      from_line: outline.lines[samples[run[0]].edge],
+      to_line: outline.lines[(last.edge + 1) % outline.lines.size],
+      length: F64(run.size) * step,
+      middle: samples[run[run.size / 2]].at,
+    }
+  })
+}
+
+fn samples_of(outline: Outline, step: F64) -> List<Sample> {
+  var samples = List<Sample>(), along = step / 2.0
+  for index, edge in outline.edges {
+    while along < edge.length() {
+      samples.push(Sample { at: edge.at(along / edge.length()), edge: index })
+      along += step
+    }
+
+    along -= edge.length()
+  }
+
+  samples
+}
+
+// Whether a cell is close by, and in plain view. A tail may curl up beside the body, so distance
+// alone isn't enough.
+fn is_reached(outline: Outline, board: Board, sample: Sample) -> Bool {
+  size = F64(board.cell_size)
+  board.cells.any(cell => {
+    away = geometry.distance(sample.at, cell.center)
+    away <= fringe * size
+      and (away <= size or is_wide(outline, sample, size))
+      and is_clear(outline, sample.at, cell.center - sample.at)
+  })
+}
+
+// Whether the shape is at least `width` across, straight in from the sample.
+fn is_wide(outline: Outline, sample: Sample, width: F64) -> Bool {
+  edge = outline.edges[sample.edge]
+  across = (edge.to - edge.from).perpendicular().normalize_or_zero().scale(width)
+  is_clear(outline, sample.at, across) or is_clear(outline, sample.at, across.scale(-1.0))
+}
+
+// Whether a move from a point on the outline stays inside it. The first 0.3 mm is skipped, so as
+// not to count that point's own edge, or the jitter of a tracing.
+fn is_clear(outline: Outline, start: Point, move: Point) -> Bool {
+  line = Segment { from: start + move.normalize_or_zero().scale(0.3), to: start + move }
+  not outline.any_edge_in(line.bounds(), edge => line.crossing(edge) is not none)
+    and outline.contains(line.to)
+}
+
+// Groups the indexes of the set flags, which are in a circle. A gap of up to a cell's length, such
+// as the blunt tip of an ear, doesn't end a group, and a group that's shorter than that is dropped.
+fn runs(flags: [Bool]) -> List<List<Size>> {
+  var found = List<List<Size>>(), previous = 0
+  for index, is_set in flags {
+    if not is_set { continue }
+    if found.is_empty() or index - previous > samples_per_cell { found.push([]) }
+    found[found.size - 1].push(index)
+    previous = index
+  }
+
+  if found.size > 1 and found[0][0] + flags.size - previous <= samples_per_cell {
+    first = found.remove(0)
+    found[found.size - 1].append(first)
+  }
+
+  found.filter(run => run.size >= samples_per_cell)
+}
