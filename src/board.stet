@@ -31,6 +31,10 @@ pub fn fit(outline: Outline, shape: Shape, cell_size: CellSize) -> Board {
       var cells = tiling.cells(shape, size, middle + point(x, y).scale(size), outline.bounds)
       cells.retain(cell => outline.encloses(cell.polygon(), wall_width(cell_size)))
       board = Board.of(cell_size, cells).largest_piece()
+
+      // Rings look lopsided off center, so they only move if a neck cuts something off.
+      is_whole = not cells.is_empty() and board.cells.size == cells.size
+      if shape == :ring and x == 0.0 and y == 0.0 and is_whole { return board }
       if board.cells.size > best.cells.size { best = board }
     }
   }

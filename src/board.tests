@@ -6,6 +6,16 @@ test "a rectangle holds every square that fits, in its middle" {
   expect geometry.Bounds.of(board.cells.map(cell => cell.center)).center() == point(28.0, 23.5)
 }
 
+test "rings are centered in a circle" {
+  points = List.filled_by(60, i => {
+    angle = F64(6 * i).to_radians()
+    "{85.0 * angle.cos()} {85.0 * angle.sin()}"
+  })
+
+  disc = fit(at_full_size(points.join(";")), :ring, 8).cells[0]
+  expect disc.place == (0, 0) and disc.center.length() < 0.001
+}
+
 test "a room beyond a narrow neck is dropped" {
   dumbbell =
     at_full_size("0 0; 60 0; 60 28; 80 28; 80 10; 120 10; 120 50; 80 50; 80 32; 60 32; 60 60; 0 60")
