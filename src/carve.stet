@@ -90,7 +90,7 @@ fn flaws(maze: Maze, turns: [WrongTurn], wanted: Grade) -> F64 {
     + F64(too_mild + too_tempting) / 4.0
 }
 
-// A move that adds this much to the flaws is kept about one time in three, so that the search can
+// A move that adds this much to the cost is kept about one time in three, so that the search can
 // get out of a corner.
 const tolerance = 0.4
 
@@ -103,7 +103,7 @@ pub fn adjust(site: Site, take start: Maze, wanted: Grade, moves: Size, edit rng
     moved = move_wall(site, current.maze, edit rng) else continue
     next = Candidate.of(site, moved, wanted)
     if next.beats(best) { best = next }
-    if rng.float() < ((current.flaws - next.flaws) / tolerance).exp() { current = next }
+    if rng.float() < ((current.cost() - next.cost()) / tolerance).exp() { current = next }
   }
 
   best.maze
@@ -122,4 +122,14 @@ fn Candidate.of(site: Site, take maze: Maze, wanted: Grade) -> Candidate {
 
 fn Candidate.beats(self, other: Candidate) -> Bool {
   if @is_suitable == other.is_suitable { @flaws < other.flaws } else { @is_suitable }
+}
+
+// Random moves would fray the passages into many short stubs, which fool nobody. Charging a little
+// for each dead end keeps them long and winding.
+fn Candidate.cost(self) -> F64 { @flaws + 0.5 * F64(dead_ends(@maze)) }
+
+fn dead_ends(maze: Maze) -> Size {
+  var leads_on = List.filled(maze.size(), false)
+  for parent in maze.parents { leads_on[parent] = true }
+  leads_on.count(it_does => not it_does)
 }

@@ -43,3 +43,12 @@ test "a corridor can't be adjusted, and is still a maze" {
   maze = adjust(site, carve(site, edit rng), :first, 100, edit rng)
   expect site.measure(maze) == Measures { forks: 0, deepest: 0, temptation: 0 }
 }
+
+test "an adjusted maze keeps long passages, with few dead ends" {
+  site = corner_to_corner(24, 24)
+  var rng = random.new(each(1, 2, 3))
+  maze = adjust(site, carve(site, edit rng), :medium, 20_000, edit rng)
+
+  // Nearly a third of the cells are dead ends in a maze whose walls were moved at random.
+  expect dead_ends(maze) * 5 < maze.size()
+}

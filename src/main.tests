@@ -18,8 +18,8 @@ test "saves both pages, and reports the grade" with scenarios {
   with_tool(() => {
     expect run_command("box --age 5 --title Crate --paper letter -o book/p1") == CommandResult {
       stdout: """
-        Maze: 56 square cells of 12 mm, seed 1, with 27 on the route
-        Grade: ages 4-5 (6 forks, dead ends up to 6 deep, temptation 20)
+        Maze: 56 square cells of 12 mm, seed 1, with 29 on the route
+        Grade: ages 4-5 (6 forks, dead ends up to 6 deep, temptation 23)
 
         """,
     }
