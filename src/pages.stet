@@ -23,12 +23,11 @@ pub data Layout { paper: Paper, title: Text, label: Text }
 
 pub fn puzzle_page(puzzle: Puzzle, layout: Layout) -> Text {
   hint = "Go in at the arrow, and find your way to the star."
-  footer = "Ages {puzzle.measures().grade().ages} · {layout.label}"
   page(layout.paper, 1.0, [
     picture(puzzle),
     caption(layout.paper, layout.title, 20.0, 10.0),
     caption(layout.paper, hint, 28.0, 4.5),
-    caption(layout.paper, footer, layout.paper.height - 10.0, 3.0),
+    caption(layout.paper, footer(puzzle, layout), layout.paper.height - 10.0, 3.0),
   ])
 }
 
@@ -43,8 +42,12 @@ pub fn key_page(puzzle: Puzzle, layout: Layout) -> Text {
     picture(puzzle),
     route,
     caption(layout.paper, "Key: {layout.title}", 24.0, 10.0),
-    caption(layout.paper, layout.label, layout.paper.height - 10.0, 5.0),
+    caption(layout.paper, footer(puzzle, layout), layout.paper.height - 10.0, 5.0),
   ])
+}
+
+fn footer(puzzle: Puzzle, layout: Layout) -> Text {
+  "Ages {puzzle.measures().grade().ages} · {layout.label}"
 }
 
 fn page(paper: Paper, scale: F64, parts: [Html]) -> Text {

@@ -109,10 +109,11 @@ test "the drawn maze has one route, which the key marks, and the forks and depth
   expect forks == made.measures().forks and deepest == made.measures().deepest
 }
 
-test "the puzzle has the grade and no route, and the key is half its size" {
+test "both pages have the grade, and only the half-size key has the route" {
   made = house_puzzle(:square, :easy)
   expect puzzle_page(made, layout).contains(`width="210mm" height="297mm"`)
   expect puzzle_page(made, layout).contains("Ages 6-7")
+  expect key_page(made, layout).contains("Ages 6-7 · a label")
   expect not puzzle_page(made, layout).contains(`id="route"`)
   expect key_page(made, layout).contains(`width="105mm" height="148.5mm"`)
 }
