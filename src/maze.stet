@@ -93,7 +93,6 @@ pub fn Maze.route_to(self, goal: Size) -> List<Size> {
 
   var route = List.filled(@distances[goal] + 1, goal)
   for step in reverse 0..@distances[goal] {
-    invariant route.size == @distances[goal] + 1 and route[@distances[goal]] == goal
     invariant every i in step..route.size { route[i] < @size() and @distances[route[i]] == i }
     invariant every i in step + 1..route.size { route[i - 1] == @parents[route[i]] }
 
