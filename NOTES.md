@@ -1,8 +1,8 @@
 # Notes
 
 ## Open questions
-- The spec gives no figures for what suits an age. Ours are a judgment, and haven't been tried on children.
-- The spec doesn't say what to do when an outline can't hold a maze for the chosen age. We save nothing, and say how near we came.
+- The spec gives no figures for what suits an age. Ours, in README.md, are a judgment, and haven't been tried on children.
+- The spec doesn't say what to do when an outline can't hold a maze for the chosen age. We save nothing, and say what the best try measured.
 
 ## Rules that must always hold
 1. Exactly one route joins the entrance to the exit, and the key marks that route.
@@ -12,3 +12,13 @@
 5. The grade comes from the finished maze's forks and dead ends, and I never get a maze that doesn't suit the age I chose.
 6. The same outline, options and seed give the same pages.
 7. A key is never left beside a puzzle that it doesn't solve.
+
+## Other rules
+- Only whole cells are used, and only their largest connected group. The rest of the outline is drawn as a tinted silhouette.
+- Cells are at least 5 mm, which leaves 2.8 mm between the walls of the tightest passage.
+- The ragged fringe around the cells isn't reported as left out, and nor is a part with less than a cell's length of outline.
+- Where an outline crosses itself, a part that it encloses twice is outside.
+- The page is always upright, and the outline is never turned to fit it.
+- The program chooses the doors, whatever the seed: far apart, close to the outline, and with the entrance nearer the top left.
+- A wrong turn in the exit's own cell counts as a fork, but the search avoids leaving one there.
+- If saving fails, the folder may hold a puzzle with no key.
