@@ -56,7 +56,7 @@ fn save_pages(folder: Path, puzzle_page: Str, key_page: Str) {
 fn run(options: Options) {
   // No file is touched unless a maze was made, and `make` only returns one that suits the age.
   claim before save_pages(_, _, _) { puzzle.make returned _ }
-  claim never uses files except [read_outline, save_pages]
+  claim never uses files except [io.read_text, save_pages]
 
   placed = read_outline(options.outline, options.paper)
   request = Request {
