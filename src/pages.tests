@@ -1,8 +1,10 @@
 // These tests solve the maze from what's drawn in the SVG, without looking at the Maze.
-import ./grade { Grade }
+import ./drawing { Drawing }
+import ./grade { Grade, Measures }
 import ./outline { Outline }
 import ./puzzle { Request }
-import ./shapes
+import ./ruler
+import ./shapes { Sketch }
 import ./tiling { Shape }
 
 const layout = Layout { paper: :a4, title: "Home", label: "a label" }
@@ -12,101 +14,72 @@ fn house_puzzle(shape: Shape, grade: Grade) -> Puzzle {
   puzzle.make(Outline.place(corners, layout.paper.frame()), Request { shape, grade, seed: 3 })
 }
 
-fn path_data(svg: Str, id: Str) -> Str {
-  rest = svg.cut_text("<path id=\"{id}\" d=\"").1 else panic("the page has this path")
-  rest.cut('"').0
-}
-
-// A straight piece of a path, by its two ends as they're written, in sorted order.
-type Stroke = List<Text>
-
-// The strokes of each part of a path.
-fn strokes(data: Str) -> List<List<Stroke>> {
-  data.split('M').list()[1..].map(part => {
-    var ends = part.trim_suffix("Z").words().map(word => Text(word))
-    if part.ends_with("Z") { ends.push(ends[0]) }
-    List.filled_by(ends.size - 1, i => ends[i..i + 2].sorted())
+// How far each room is from the door at the star, in whole millimeters. The page rounds its points,
+// which could tip a tie, so this takes exact ones from the puzzle once it has found them drawn.
+fn distances_to_star(made: Puzzle, seen: Drawing) -> List<F64> {
+  exit = made.doors.exit.side.middle()
+  expect (seen.door_at(seen.star).middle() - exit).length() < 0.01
+  List.filled_by(seen.rooms.size, room => {
+    center = made.board.cells[room].center
+    expect (ruler.centroid(seen.rooms[room]) - center).length() < 0.03 * F64(made.board.cell_size)
+    (center - exit).length().round()
   })
 }
 
-fn read_point(text: Str) -> Point {
-  [x, y] = text.split(',').filter_map(word => word.to_float()) else panic("this is a point")
-  point(x, y)
-}
-
-// What a child sees: rooms, the gaps between them, and the rooms that are open to the outside.
-type Seen { rooms: List<List<Stroke>>, ways: List<List<Int>>, open_rooms: List<Int> }
-
-fn look_at(svg: Str) -> Seen {
-  rooms = strokes(path_data(svg, "floor"))
-  walls = Set.of(strokes(path_data(svg, "walls")).flat_map(wall => wall))
-  var gaps = Map<Stroke, List<Int>>()
-  for room, border in rooms {
-    for stroke in border {
-      if not walls.has(stroke) { gaps.get_or_insert(stroke, []).push(room) }
-    }
-  }
-
-  var ways = List.filled(rooms.size, List<Int>()), open_rooms = List<Int>()
-  for _, beside in gaps {
-    if beside is [a, b] {
-      ways[a].push_unique(b)
-      ways[b].push_unique(a)
-    } else {
-      open_rooms.push_unique(beside[0])
-    }
-  }
-
-  Seen { rooms, ways, open_rooms }
-}
-
-fn Seen.room_at(self, at: Point) -> Int? {
-  @rooms.find_where(border => {
-    border.count(ends => {
-      geometry.Segment { from: read_point(ends[0]), to: read_point(ends[1]) }.is_right_of(at)
-    }) % 2 == 1
-  })
-}
-
-// Walks every passage onward from `room`, and returns the length of the longest walk. Coming to a
-// room twice means that there's a loop.
-fn Seen.explore(self, from: Int, room: Int, edit visited: Set<Int>) -> Int {
-  expect not visited.has(room)
-  visited.add(room)
-  var longest = 0
-  for next in @ways[room] {
-    if next != from { longest = max(longest, @explore(room, next, edit visited)) }
-  }
-
-  longest + 1
-}
-
-test "the drawn maze has one route, which the key marks, and the forks and depth of its grade" {
-  made = house_puzzle(each(Shape.all), each(Grade.first, Grade.medium))
-  seen = look_at(puzzle_page(made, layout))
-  key = key_page(made, layout)
-  expect look_at(key) == seen
-
-  route = path_data(key, "route").split('Q').list()[1..].map(curve => {
-    seen.room_at(read_point(curve.cut(' ').0)) else panic("the route stays in the maze")
-  })
-
-  expect seen.open_rooms.sorted() == [route[0], route[route.size - 1]].sorted()
-  for step in 1..route.size { expect seen.ways[route[step - 1]].has(route[step]) }
-
-  var visited = Set.of(route), forks = 0, deepest = 0
-  expect visited.size == route.size
+// Walks from the arrow to the star, and takes every wrong turn on the way.
+fn walk(seen: Drawing, distances: [F64]) -> Measures {
+  route = seen.solve()
+  var visited = Set.of(route), found = Measures { forks: 0, deepest: 0, temptation: 0 }
   for step, room in route {
-    turns =
-      seen.ways[room].filter(next => route.get(step - 1) != next and route.get(step + 1) != next)
-    if not turns.is_empty() { forks += 1 }
+    turns = seen.ways(room).filter(next => not route.has(next))
+    if not turns.is_empty() { found.forks += 1 }
     for next in turns {
-      deepest = max(deepest, seen.explore(room, next, edit visited))
+      depth = seen.explore(room, next, edit visited)
+      is_lure = route.get(step + 1) is some(right) and distances[next] < distances[right]
+      found.deepest = max(found.deepest, depth)
+      found.temptation += if is_lure { 2 * depth } else { depth }
     }
   }
 
   expect visited.size == seen.rooms.size
-  expect forks == made.measures().forks and deepest == made.measures().deepest
+  found
+}
+
+fn expect_key_marks_route(key: Str, seen: Drawing) {
+  marked = drawing.bends_of_route(key).map(at => seen.room_at(at) else panic("it's in the maze"))
+  expect marked == seen.solve()
+}
+
+fn expect_sound_pages(made: Puzzle, wanted: Grade, paper: Paper) {
+  page = puzzle_page(made, Layout { ..layout, paper })
+  key = key_page(made, Layout { ..layout, paper })
+  seen = Drawing.read(page)
+  expect Drawing.read(key) == seen
+  expect_key_marks_route(key, seen)
+
+  found = walk(seen, distances_to_star(made, seen))
+  expect found == made.measures() and found.suits(wanted)
+  expect page.contains(">Ages {wanted.ages} ·") and key.contains(">Ages {wanted.ages} ·")
+}
+
+test "a house's pages are sound, for every age and shape of cell" {
+  wanted = each(Grade.all)
+  expect_sound_pages(house_puzzle(each(Shape.all), wanted), wanted, layout.paper)
+}
+
+test "any outline's pages are sound" (
+  sketch: Sketch,
+  shape: Shape,
+  wanted: Grade,
+  paper: Paper,
+  seed: Int,
+) {
+  set_time_limit(120s)
+
+  // With one cell size, an outline that holds no maze is given up quickly.
+  request = Request { shape, grade: wanted, seed, cell_size: [14, 11, 8, 6, 5][Int(wanted)] }
+  made = puzzle.make(sketch.outline(paper.frame()), request) catch _ { return }
+  expect_sound_pages(made, wanted, paper)
 }
 
 test "both pages have the grade, and only the half-size key has the route" {

@@ -1,5 +1,7 @@
 // Outlines for tests.
-import ./geometry { Bounds, point }
+import math { tau }
+import random { Rng }
+import ./geometry { Bounds, Point, point }
 import ./outline { Outline }
 
 // Places the points, which are separated by semicolons, so that their units are millimeters.
@@ -20,3 +22,47 @@ pub fn Scribble.text(self) -> Text {
 pub fn Scribble.outline(self) -> Outline { at_full_size(@text()) }
 
 pub const house = "70 0; 140 60; 125 60; 125 150; 15 150; 15 60; 0 60"
+
+// Kinds of random outline. A blob has points and notches. A comb has teeth of any width, some with
+// a knob on a neck, and slits between them that may be thinner than a hair. A tangle crosses
+// itself.
+pub type Kind = blob | comb | tangle
+
+pub data Sketch { kind: Kind, seed: u32 }
+
+pub fn Sketch.outline(self, frame: Bounds) -> Outline {
+  var rng = random.new(@seed)
+  points = match @kind {
+    :blob => blob(edit rng)
+    :comb => comb(edit rng)
+    :tangle => List.filled_by(rng.between(4, 9), _ => point(rng.float(), rng.float()))
+  }
+
+  // Half are turned, so that their edges don't line up with the cells.
+  turn = direction(if rng.chance(0.5) { rng.float() } else { 0.0 })
+  text = points.map(at => "{at.dot(turn)} {at.cross(turn)}\n").join("")
+  Outline.place(outline.parse(text), frame)
+}
+
+fn direction(turns: F64) -> Point { point((tau * turns).cos(), (tau * turns).sin()) }
+
+fn blob(edit rng: Rng) -> List<Point> {
+  count = rng.between(5, 40)
+  List.filled_by(count, i => direction(F64(i) / F64(count)).scale(0.4 + rng.float()))
+}
+
+fn comb(edit rng: Rng) -> List<Point> {
+  var points = List<Point>(), left = 0.0
+  while left < 120.0 {
+    right = left + 1.0 + 40.0 * rng.float().powi(2)
+    neck = if rng.chance(0.3) { left + (right - left) * rng.float() } else { right }
+    knob = 10.0 + 30.0 * rng.float()
+    top = knob + 60.0 * rng.float()
+    points.extend([point(left, 0.0), point(left, top), point(right, top), point(right, knob)])
+    points.extend([point(neck, knob), point(neck, 0.0)])
+    left = right + 15.0 * rng.float().powi(2)
+  }
+
+  depth = 10.0 + 70.0 * rng.float()
+  points + [point(left, 0.0), point(left, -depth), point(0.0, -depth)]
+}

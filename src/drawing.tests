@@ -1,0 +1,144 @@
+// Reads a page back from its SVG, and solves the maze as a child would, from what's drawn alone.
+import ./geometry { Point, point }
+import ./ruler { Line }
+
+fn attribute(svg: Str, id: Str, name: Str) -> Str {
+  element = svg.cut_text("<path id=\"{id}\"").1 else panic("the page has this path")
+  value = element.cut('>').0.cut_text(" {name}=\"").1 else panic("the path has this attribute")
+  value.cut('"').0
+}
+
+fn read_number(text: Str) -> F64 { text.to_float() else panic("this is a number") }
+
+fn read_point(text: Str) -> Point {
+  (x, some(y)) = text.cut(',') else panic("this is a point")
+  point(read_number(x), read_number(y))
+}
+
+// The straight lines of each part of a path.
+fn parts(svg: Str, id: Str) -> List<List<Line>> {
+  attribute(svg, id, "d").split('M').list()[1..].map(part => {
+    var lines = ruler.around(part.trim_suffix("Z").words().map(read_point))
+    if not part.ends_with("Z") { _ = lines.pop() }
+    lines
+  })
+}
+
+fn polygon(svg: Str, id: Str) -> List<Line> {
+  [sides] = parts(svg, id) else panic("this path has one part")
+  sides
+}
+
+// Names a line by its ends, whichever way it was drawn.
+fn name_of(line: Line) -> List<(u64, u64)> {
+  [line.from, line.to].map(end => (end.x.bits(), end.y.bits())).sorted()
+}
+
+// Where a room has no wall. It leads to another room, or to the outside if `beyond` is none.
+pub data Gap { room: Size, beyond: Size?, lines: List<Line> }
+
+pub fn Gap.middle(self) -> Point {
+  @lines[@lines.size / 2].from.mix(@lines[(@lines.size - 1) / 2].to, 0.5)
+}
+
+pub data Drawing {
+  rooms: List<List<Line>>,
+  walls: List<Line>,
+  arrow: List<Line>,
+  star: List<Line>,
+  // The gaps of each room.
+  gaps: List<List<Gap>>,
+}
+
+pub fn Drawing.read(svg: Str) -> Drawing {
+  rooms = parts(svg, "floor")
+  walls = parts(svg, "walls").flat_map(wall => wall)
+  Drawing {
+    gaps: gaps_of(rooms, walls),
+    rooms,
+    walls,
+    arrow: polygon(svg, "arrow"),
+    star: polygon(svg, "star"),
+  }
+}
+
+fn gaps_of(rooms: [List<Line>], walls: [Line]) -> List<List<Gap>> {
+  var rooms_beside = Map<List<(u64, u64)>, List<Size>>()
+  for room, sides in rooms {
+    for side in sides { rooms_beside.get_or_insert(name_of(side), []).push(room) }
+  }
+
+  expect walls.all(wall => rooms_beside.has(name_of(wall)))
+  walled = Set.of(walls.map(name_of))
+  List.filled_by(rooms.size, room => {
+    var gaps = List<Gap>()
+    for side in unbroken(rooms[room]) {
+      if walled.has(name_of(side)) { continue }
+      beyond = rooms_beside[name_of(side)].first_where(other => other != room)
+      if gaps.last() is not some(gap) or gap.beyond != beyond or gap.lines.last()?.to != side.from {
+        gaps.push(Gap { room, beyond, lines: [] })
+      }
+
+      gaps[gaps.size - 1].lines.push(side)
+    }
+
+    gaps
+  })
+}
+
+// A room's first point is one step past a corner. Starting from that corner keeps an arc whole.
+fn unbroken(sides: [Line]) -> List<Line> { sides.last_items(1) + sides[..sides.size - 1] }
+
+// The one gap in the outer wall that has this mark straight in front of it.
+pub fn Drawing.door_at(self, mark: [Line]) -> Gap {
+  doors = @gaps.flat_map(gaps => gaps.filter(gap => gap.beyond is none))
+  expect doors.size == 2
+  facing = doors.filter(door => {
+    along = (door.lines[door.lines.size - 1].to - door.lines[0].from).normalize_or_zero()
+    toward = (ruler.centroid(mark) - door.middle()).normalize_or_zero()
+    along.cross(toward) < -0.9999
+  })
+
+  [door] = facing else panic("a mark stands in front of one door")
+  door
+}
+
+// Every walk from the last of these rooms to `goal` that comes to no room twice.
+fn Drawing.routes(self, walked: [Size], goal: Size) -> List<List<Size>> {
+  room = walked[walked.size - 1]
+  if room == goal { return [copy walked] }
+  @ways(room).filter(next => not walked.has(next)).flat_map(next => @routes(walked + [next], goal))
+}
+
+// The rooms from the arrow to the star. It fails the test unless there's exactly one such route.
+pub fn Drawing.solve(self) -> List<Size> {
+  // A connected maze with one passage fewer than it has rooms has no loop.
+  expect @gaps.sum(gaps => gaps.count(gap => gap.beyond is not none)) == 2 * (@rooms.size - 1)
+  routes = @routes([@door_at(@arrow).room], @door_at(@star).room)
+  expect routes.size == 1
+  routes[0]
+}
+
+pub fn Drawing.ways(self, room: Size) -> List<Size> { @gaps[room].filter_map(gap => gap.beyond) }
+
+// Walks every passage onward from `room`, and returns the length of the longest walk. Coming to a
+// room twice means that there's a loop.
+pub fn Drawing.explore(self, from: Size, room: Size, edit visited: Set<Size>) -> Size {
+  expect not visited.has(room)
+  visited.add(room)
+  var longest: Size = 0
+  for next in @ways(room) {
+    if next != from { longest = max(longest, @explore(room, next, edit visited)) }
+  }
+
+  longest + 1
+}
+
+pub fn Drawing.room_at(self, at: Point) -> Size? {
+  @rooms.find_where(sides => ruler.is_inside(sides, at))
+}
+
+// The point that each curve of the key's line bends toward.
+pub fn bends_of_route(key: Str) -> List<Point> {
+  attribute(key, "route", "d").split('Q').list()[1..].map(curve => read_point(curve.cut(' ').0))
+}
