@@ -41,9 +41,17 @@ pub fn Gap.middle(self) -> Point {
   @lines[@lines.size / 2].from.mix(@lines[(@lines.size - 1) / 2].to, 0.5)
 }
 
+// A step of 1 mm through the gap, out of its room. Rooms are drawn clockwise.
+pub fn Gap.outward(self) -> Point {
+  along = (@lines[@lines.size - 1].to - @lines[0].from).normalize_or_zero()
+  point(along.y, -along.x)
+}
+
 pub data Drawing {
+  outline: List<Line>,
   rooms: List<List<Line>>,
   walls: List<Line>,
+  wall_width: F64,
   arrow: List<Line>,
   star: List<Line>,
   // The gaps of each room.
@@ -54,9 +62,11 @@ pub fn Drawing.read(svg: Str) -> Drawing {
   rooms = parts(svg, "floor")
   walls = parts(svg, "walls").flat_map(wall => wall)
   Drawing {
+    outline: polygon(svg, "outline"),
     gaps: gaps_of(rooms, walls),
     rooms,
     walls,
+    wall_width: read_number(attribute(svg, "walls", "stroke-width")),
     arrow: polygon(svg, "arrow"),
     star: polygon(svg, "star"),
   }
@@ -94,9 +104,7 @@ pub fn Drawing.door_at(self, mark: [Line]) -> Gap {
   doors = @gaps.flat_map(gaps => gaps.filter(gap => gap.beyond is none))
   expect doors.size == 2
   facing = doors.filter(door => {
-    along = (door.lines[door.lines.size - 1].to - door.lines[0].from).normalize_or_zero()
-    toward = (ruler.centroid(mark) - door.middle()).normalize_or_zero()
-    along.cross(toward) < -0.9999
+    door.outward().dot((ruler.centroid(mark) - door.middle()).normalize_or_zero()) > 0.9999
   })
 
   [door] = facing else panic("a mark stands in front of one door")
@@ -141,4 +149,10 @@ pub fn Drawing.room_at(self, at: Point) -> Size? {
 // The point that each curve of the key's line bends toward.
 pub fn bends_of_route(key: Str) -> List<Point> {
   attribute(key, "route", "d").split('Q').list()[1..].map(curve => read_point(curve.cut(' ').0))
+}
+
+// The page with the points of its paths taken out.
+pub fn without_points(svg: Str) -> Text {
+  pieces = svg.split_text(` d="`).list()
+  pieces[0] + pieces[1..].map(piece => Text(piece.cut('"').1 else panic("it's closed"))).join("")
 }

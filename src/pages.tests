@@ -3,7 +3,7 @@ import ./drawing { Drawing }
 import ./grade { Grade, Measures }
 import ./outline { Outline }
 import ./puzzle { Request }
-import ./ruler
+import ./ruler { Line, Obstacles }
 import ./shapes { Sketch }
 import ./tiling { Shape }
 
@@ -45,6 +45,42 @@ fn walk(seen: Drawing, distances: [F64]) -> Measures {
   found
 }
 
+// The page rounds to a hundredth of a millimeter, so a distance that's read from it can be this far
+// out.
+const rounding = 0.015
+
+// The outline is the editor's own, and the whole thickness of every wall is inside it.
+fn expect_maze_inside(placed: Outline, seen: Drawing) {
+  expect seen.outline.size == placed.edges.size
+  for index, edge in placed.edges {
+    expect (seen.outline[index].from - edge.from).length() < rounding
+  }
+
+  expect seen.rooms.all(sides => ruler.is_inside(seen.outline, ruler.centroid(sides)))
+  sides = seen.rooms.flat_map(room => room)
+  expect Obstacles.of(seen.outline).first_within(seen.wall_width / 2.0, sides) is none
+}
+
+// NOTES.md promises this much between the walls of the tightest passage, in millimeters.
+const pencil = 2.8
+
+// A pencil can go from the middle of each room through each of its gaps, and from each
+// door to its mark, without touching a wall.
+fn expect_pencil_fits(seen: Drawing) {
+  var strokes = seen.gaps.flat_map(gaps => gaps).flat_map(gap => {
+    // A ring's cells narrow toward the middle of the rings, so the pencil leans a little.
+    center = ruler.centroid(seen.rooms[gap.room])
+    before = (gap.middle() - gap.outward().scale(pencil / 2.0)).mix(center, 0.1)
+    [Line { from: center, to: before }, Line { from: before, to: gap.middle() }]
+  })
+
+  for mark in [seen.arrow, seen.star] {
+    strokes.push(Line { from: seen.door_at(mark).middle(), to: ruler.centroid(mark) })
+  }
+
+  expect Obstacles.of(seen.walls).first_within((pencil + seen.wall_width) / 2.0, strokes) is none
+}
+
 fn expect_key_marks_route(key: Str, seen: Drawing) {
   marked = drawing.bends_of_route(key).map(at => seen.room_at(at) else panic("it's in the maze"))
   expect marked == seen.solve()
@@ -55,6 +91,8 @@ fn expect_sound_pages(made: Puzzle, wanted: Grade, paper: Paper) {
   key = key_page(made, Layout { ..layout, paper })
   seen = Drawing.read(page)
   expect Drawing.read(key) == seen
+  expect_maze_inside(made.outline, seen)
+  expect_pencil_fits(seen)
   expect_key_marks_route(key, seen)
 
   found = walk(seen, distances_to_star(made, seen))
@@ -80,6 +118,41 @@ test "any outline's pages are sound" (
   request = Request { shape, grade: wanted, seed, cell_size: [14, 11, 8, 6, 5][Int(wanted)] }
   made = puzzle.make(sketch.outline(paper.frame()), request) catch _ { return }
   expect_sound_pages(made, wanted, paper)
+}
+
+// The tests above read only the paths' points and widths. This one sees a transform, a change of
+// color or order, or anything new that could move the maze or cover it.
+test "a page holds nothing but its paths and captions" {
+  made = house_puzzle(:square, :easy)
+  both = """
+      viewBox="0 0 210 297" font-family="sans-serif"
+      text-anchor="middle" stroke-linecap="round" stroke-linejoin="round">
+    <rect width="100%" height="100%" fill="#fff"/>
+    <path id="outline" fill="#a5d8e6" fill-rule="evenodd" stroke="#3b8499" stroke-width="0.6"/>
+    <path id="floor" fill="#fff"/>
+    <path id="doors" fill="#fff" stroke="#fff" stroke-width="0.1"/>
+    <path id="walls" fill="none" stroke="#16303a" stroke-width="1"/>
+    <path id="arrow" fill="#2f9e44"/>
+    <path id="star" fill="#ffd43b" stroke="#16303a" stroke-width="0.4"/>
+    """
+  expect drawing.without_points(puzzle_page(made, layout)) == """
+    <svg xmlns="http://www.w3.org/2000/svg" width="210mm" height="297mm"
+    {both}
+    <text x="105" y="20" font-size="10">Home</text>
+    <text x="105" y="28" font-size="4.5">Go in at the arrow, and find your way to the star.</text>
+    <text x="105" y="287" font-size="3">Ages 6-7 · a label</text>
+    </svg>
+
+    """
+  expect drawing.without_points(key_page(made, layout)) == """
+    <svg xmlns="http://www.w3.org/2000/svg" width="105mm" height="148.5mm"
+    {both}
+    <path id="route" fill="none" stroke="#e03131" stroke-width="3"/>
+    <text x="105" y="24" font-size="10">Key: Home</text>
+    <text x="105" y="287" font-size="5">Ages 6-7 · a label</text>
+    </svg>
+
+    """
 }
 
 test "both pages have the grade, and only the half-size key has the route" {
