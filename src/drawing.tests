@@ -142,13 +142,45 @@ pub fn Drawing.explore(self, from: Size, room: Size, edit visited: Set<Size>) ->
   longest + 1
 }
 
-pub fn Drawing.room_at(self, at: Point) -> Size? {
-  @rooms.find_where(sides => ruler.is_inside(sides, at))
+// The key's line, with each curve cut into straight pieces.
+pub data KeyLine { lines: List<Line>, width: F64 }
+
+pub fn KeyLine.read(key: Str) -> KeyLine {
+  data = attribute(key, "route", "d").strip_prefix("M") else panic("a path begins with a move")
+  var points = List<Point>()
+  for command in data.replace("Q", ";Q").replace("L", ";").split(';') {
+    if command.strip_prefix("Q") is not some(curve) {
+      points.extend(command.words().map(read_point))
+      continue
+    }
+
+    [bend, end] = curve.words().map(read_point) else panic("a curve has two points")
+    start = points[points.size - 1]
+    for step in 1..=8 {
+      along = F64(step) / 8.0
+      points.push(start.mix(bend, along).mix(bend.mix(end, along), along))
+    }
+  }
+
+  KeyLine {
+    lines: ruler.around(points)[..points.size - 1],
+    width: read_number(attribute(key, "route", "stroke-width")),
+  }
 }
 
-// The point that each curve of the key's line bends toward.
-pub fn bends_of_route(key: Str) -> List<Point> {
-  attribute(key, "route", "d").split('Q').list()[1..].map(curve => read_point(curve.cut(' ').0))
+// The rooms that a line passes through, in order. It can only go on from one to the next by a gap.
+pub fn Drawing.rooms_along(self, lines: [Line]) -> List<Size> {
+  var rooms = List<Size>()
+  for line in lines {
+    at = line.from.mix(line.to, 0.5)
+    near = if rooms.last() is some(last) { [last] + @ways(last) } else { [@door_at(@arrow).room] }
+    if near.first_where(room => ruler.is_inside(@rooms[room], at)) is some(room) {
+      rooms.push(room)
+    }
+  }
+
+  rooms.dedup()
+  rooms
 }
 
 // The page with the points of its paths taken out.

@@ -1,5 +1,5 @@
 // These tests solve the maze from what's drawn in the SVG, without looking at the Maze.
-import ./drawing { Drawing }
+import ./drawing { Drawing, KeyLine }
 import ./grade { Grade, Measures }
 import ./outline { Outline }
 import ./puzzle { Request }
@@ -81,9 +81,14 @@ fn expect_pencil_fits(seen: Drawing) {
   expect Obstacles.of(seen.walls).first_within((pencil + seen.wall_width) / 2.0, strokes) is none
 }
 
-fn expect_key_marks_route(key: Str, seen: Drawing) {
-  marked = drawing.bends_of_route(key).map(at => seen.room_at(at) else panic("it's in the maze"))
-  expect marked == seen.solve()
+// The key's line is one stroke from the arrow to the star. It goes through just the rooms of the
+// route, and none of its width is on a wall.
+fn expect_key_marks_route(key: KeyLine, seen: Drawing) {
+  expect seen.rooms_along(key.lines) == seen.solve()
+  expect Obstacles.of(seen.walls).first_within((key.width + seen.wall_width) / 2.0, key.lines)
+    is none
+  expect seen.arrow.any(side => side.distance_to(key.lines[0].from) < 2.0)
+  expect seen.star.any(side => side.distance_to(key.lines[key.lines.size - 1].to) < 3.5)
 }
 
 fn expect_sound_pages(made: Puzzle, wanted: Grade, paper: Paper) {
@@ -93,7 +98,7 @@ fn expect_sound_pages(made: Puzzle, wanted: Grade, paper: Paper) {
   expect Drawing.read(key) == seen
   expect_maze_inside(made.outline, seen)
   expect_pencil_fits(seen)
-  expect_key_marks_route(key, seen)
+  expect_key_marks_route(KeyLine.read(key), seen)
 
   found = walk(seen, distances_to_star(made, seen))
   expect found == made.measures() and found.suits(wanted)
