@@ -19,6 +19,6 @@
 - The ragged fringe around the cells isn't reported as left out, and nor is a part with less than a cell's length of outline.
 - Where an outline crosses itself, a part that it encloses twice is outside.
 - The page is always upright, and the outline is never turned to fit it.
-- The program chooses the doors, whatever the seed: far apart, close to the outline, and with the entrance nearer the top left.
+- The program chooses the doors, whatever the seed: far apart, close to the outline, with room for the arrow and the star clear of the walls, and with the entrance nearer the top left.
 - A wrong turn in the exit's own cell counts as a fork, but the search avoids leaving one there.
 - If saving fails, the folder may hold a puzzle with no key.

@@ -1,6 +1,6 @@
 // Chooses the entrance and the exit.
 import graph
-import ./board { Board }
+import ./board { Board, wall_width }
 import ./geometry { Point, Segment }
 import ./outline { Outline }
 import ./tiling { Side }
@@ -19,6 +19,11 @@ pub data Door {
 pub fn Door.outside(self, distance: F64) -> Point {
   @side.middle() + @outward.scale(@path_length + distance)
 }
+
+// The arrow or the star is drawn within `mark_radius` of this point.
+pub fn Door.mark(self) -> Point { @outside(6.5) }
+
+const mark_radius = 5.5
 
 pub data Doors { entrance: Door, exit: Door }
 
@@ -64,7 +69,7 @@ fn network_of(board: Board) -> graph.Network {
   graph.Network.from_edges(board.cells.size, steps) else panic("neighbors are on the board")
 }
 
-// The outer sides from which nothing of the maze blocks the way out.
+// The outer sides from which nothing of the maze blocks the way out, or would be under the mark.
 fn possible_doors(board: Board, outline: Outline) -> List<Door> {
   var rim = List<(Size, Side)>()
   for number, cell in board.cells {
@@ -85,7 +90,11 @@ fn possible_doors(board: Board, outline: Outline) -> List<Door> {
 
     var path_length = 0.0
     for ray in rays { path_length = max(path_length, last_crossing(outline, ray)) }
-    found.push(Door { cell, side, outward, path_length })
+    door = Door { cell, side, outward, path_length }
+    room = mark_radius + wall_width(board.cell_size) / 2.0
+    if not rim.any(((_, wall)) => wall != side and is_near(wall, door.mark(), room)) {
+      found.push(door)
+    }
   }
 
   found
@@ -93,6 +102,10 @@ fn possible_doors(board: Board, outline: Outline) -> List<Door> {
 
 fn blocks(wall: Side, ray: Segment) -> Bool {
   geometry.segments(wall.points).any(piece => ray.crossing(piece) is not none)
+}
+
+fn is_near(wall: Side, at: Point, distance: F64) -> Bool {
+  geometry.segments(wall.points).any(piece => piece.distance_to(at) < distance)
 }
 
 // How far along the ray it leaves the outline for good.

@@ -52,6 +52,8 @@ pub data Drawing {
   rooms: List<List<Line>>,
   walls: List<Line>,
   wall_width: F64,
+  // The white strips that lead from the doors across the silhouette.
+  strips: List<List<Line>>,
   arrow: List<Line>,
   star: List<Line>,
   // The gaps of each room.
@@ -67,6 +69,7 @@ pub fn Drawing.read(svg: Str) -> Drawing {
     rooms,
     walls,
     wall_width: read_number(attribute(svg, "walls", "stroke-width")),
+    strips: parts(svg, "doors"),
     arrow: polygon(svg, "arrow"),
     star: polygon(svg, "star"),
   }

@@ -9,10 +9,12 @@ import ./tiling { Shape }
 
 const layout = Layout { paper: :a4, title: "Home", label: "a label" }
 
-fn house_puzzle(shape: Shape, grade: Grade) -> Puzzle {
-  corners = outline.parse(shapes.house.replace(";", "\n"))
+fn puzzle_in(points: Str, shape: Shape, grade: Grade) -> Puzzle {
+  corners = outline.parse(points.replace(";", "\n"))
   puzzle.make(Outline.place(corners, layout.paper.frame()), Request { shape, grade, seed: 3 })
 }
+
+fn house_puzzle(shape: Shape, grade: Grade) -> Puzzle { puzzle_in(shapes.house, shape, grade) }
 
 // How far each room is from the door at the star, in whole millimeters. The page rounds its points,
 // which could tip a tie, so this takes exact ones from the puzzle once it has found them drawn.
@@ -81,6 +83,26 @@ fn expect_pencil_fits(seen: Drawing) {
   expect Obstacles.of(seen.walls).first_within((pencil + seen.wall_width) / 2.0, strokes) is none
 }
 
+// The arrow and the star hide no wall, nor each other, and lie between the captions.
+fn expect_marks_clear(seen: Drawing, paper: Paper) {
+  marks = seen.arrow + seen.star
+  expect Obstacles.of(seen.walls).first_within(seen.wall_width / 2.0, marks) is none
+  expect Obstacles.of(seen.arrow).first_within(0.2, seen.star) is none
+  expect marks.all(side => 5.0 < side.from.x < paper.width - 5.0)
+  expect marks.all(side => 30.0 < side.from.y < paper.height - 15.0)
+}
+
+// From each door to its mark, the silhouette is cut away.
+fn expect_doors_open(seen: Drawing) {
+  for mark in [seen.arrow, seen.star] {
+    for step in 1..=20 {
+      at = seen.door_at(mark).middle().mix(ruler.centroid(mark), F64(step) / 20.0)
+      expect not ruler.is_inside(seen.outline, at)
+        or seen.strips.any(strip => ruler.is_inside(strip, at))
+    }
+  }
+}
+
 // The key's line is one stroke from the arrow to the star. It goes through just the rooms of the
 // route, and none of its width is on a wall.
 fn expect_key_marks_route(key: KeyLine, seen: Drawing) {
@@ -98,6 +120,8 @@ fn expect_sound_pages(made: Puzzle, wanted: Grade, paper: Paper) {
   expect Drawing.read(key) == seen
   expect_maze_inside(made.outline, seen)
   expect_pencil_fits(seen)
+  expect_marks_clear(seen, paper)
+  expect_doors_open(seen)
   expect_key_marks_route(KeyLine.read(key), seen)
 
   found = walk(seen, distances_to_star(made, seen))
@@ -108,6 +132,12 @@ fn expect_sound_pages(made: Puzzle, wanted: Grade, paper: Paper) {
 test "a house's pages are sound, for every age and shape of cell" {
   wanted = each(Grade.all)
   expect_sound_pages(house_puzzle(each(Shape.all), wanted), wanted, layout.paper)
+}
+
+test "the star isn't squeezed into a narrow bay, where it would cover a wall" {
+  curl = "0 0; 65 0; 65 35; 35 35; 35 135; 135 135; 135 36; 134 36; 134 134; 36 134; 36 36; 90 36;"
+    + "90 110; 91 110; 91 35; 73 35; 73 0; 170 0; 170 170; 0 170"
+  expect_sound_pages(puzzle_in(curl, :ring, :expert), :expert, layout.paper)
 }
 
 test "any outline's pages are sound" (

@@ -24,9 +24,9 @@ pub fn Scribble.outline(self) -> Outline { at_full_size(@text()) }
 pub const house = "70 0; 140 60; 125 60; 125 150; 15 150; 15 60; 0 60"
 
 // Kinds of random outline. A blob has points and notches. A comb has teeth of any width, some with
-// a knob on a neck, and slits between them that may be thinner than a hair. A tangle crosses
-// itself.
-pub type Kind = blob | comb | tangle
+// a knob on a neck, and slits between them that may be thinner than a hair. A snake is folded up
+// on itself, so its ends may lie deep in a bay. A tangle crosses itself.
+pub type Kind = blob | comb | snake | tangle
 
 pub data Sketch { kind: Kind, seed: u32 }
 
@@ -35,6 +35,7 @@ pub fn Sketch.outline(self, frame: Bounds) -> Outline {
   points = match @kind {
     :blob => blob(edit rng)
     :comb => comb(edit rng)
+    :snake => snake(edit rng)
     :tangle => List.filled_by(rng.between(4, 9), _ => point(rng.float(), rng.float()))
   }
 
@@ -65,4 +66,45 @@ fn comb(edit rng: Rng) -> List<Point> {
 
   depth = 10.0 + 70.0 * rng.float()
   points + [point(left, 0.0), point(left, -depth), point(0.0, -depth)]
+}
+
+// A random walk through a grid of uneven blocks, with slits between those that it doesn't join.
+fn snake(edit rng: Rng) -> List<Point> {
+  columns = edges_of_blocks(edit rng)
+  rows = edges_of_blocks(edit rng)
+  var block = (rng.below(5), rng.below(5)), blocks: List<(Int, Int)> = [block]
+  loop {
+    (x, y) = block
+    next = [(x, y - 1), (x + 1, y), (x, y + 1), (x - 1, y)]
+    block = rng.choice(next.filter(it => 0 <= it.0 < 5 and 0 <= it.1 < 5 and not blocks.has(it)))
+      else break
+    blocks.push(block)
+  }
+
+  // Goes clockwise round each block's corners, and steps across wherever the walk did.
+  var points = List<Point>(), at = 0, corner = 0
+  loop {
+    (x, y) = blocks[at]
+    points.push(point(columns[2 * x + [0, 1, 1, 0][corner]], rows[2 * y + corner / 2]))
+    beside = [(x, y - 1), (x + 1, y), (x, y + 1), (x - 1, y)][corner]
+    if blocks.find(beside) is some(other) and (other - at).abs() == 1 {
+      at = other
+      corner = (corner + 3) % 4
+    } else {
+      corner = (corner + 1) % 4
+    }
+
+    if at == 0 and corner == 0 { return points }
+  }
+}
+
+// Where each of five blocks begins and ends.
+fn edges_of_blocks(edit rng: Rng) -> List<F64> {
+  var edges: List<F64> = [0.0]
+  for index in 0..9 {
+    width = if index % 2 == 0 { 8.0 + 35.0 * rng.float() } else { 8.0 * rng.float().powi(2) }
+    edges.push(edges[index] + width)
+  }
+
+  edges
 }
