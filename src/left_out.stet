@@ -13,8 +13,17 @@ const samples_per_cell = 6
 // How far the fringe can be from a cell's center, in cell sizes. It's farthest in a square corner.
 const fringe = 2.25
 
+// A line of sight skips this many millimeters, so as not to count the edge that it starts from, or
+// the jitter of a tracing.
+const jitter = 0.3
+
 // A point on the outline, and the index of its edge.
-type Sample { at: Point, edge: Size }
+type Sample {
+  at: Point,
+  edge: Size,
+  // Beside a slit that's thinner than `jitter`, this points to the sample's own side of it.
+  own_side: Point?,
+}
 
 pub fn find(outline: Outline, board: Board) -> List<Part> {
   step = F64(board.cell_size) / F64(samples_per_cell)
@@ -32,10 +41,13 @@ pub fn find(outline: Outline, board: Board) -> List<Part> {
 }
 
 fn samples_of(outline: Outline, step: F64) -> List<Sample> {
+  is_clockwise = outline.edges.sum(edge => edge.from.cross(edge.to)) > 0.0
   var samples = List<Sample>(), along = step / 2.0
   for index, edge in outline.edges {
+    inward = across(edge).scale(if is_clockwise { 1.0 } else { -1.0 })
     while along < edge.length() {
-      samples.push(Sample { at: edge.at(along / edge.length()), edge: index })
+      at = edge.at(along / edge.length())
+      samples.push(Sample { at, edge: index, own_side: side_of_slit(outline, at, inward) })
       along += step
     }
 
@@ -45,6 +57,16 @@ fn samples_of(outline: Outline, step: F64) -> List<Sample> {
   samples
 }
 
+// Returns none unless the shape goes on just past the edge. `inward` is the side that the outline's
+// direction suggests. It's wrong in a twisted part, but a slit with no width gives no other clue.
+fn side_of_slit(outline: Outline, at: Point, inward: Point) -> Point? {
+  if not [jitter, -jitter].all(step => outline.contains(at + inward.scale(step))) { return none }
+  if outline.contains(at + inward.scale(1e-6)) { inward } else { inward.scale(-1.0) }
+}
+
+// A step of 1 mm to the right of an edge, for someone who walks along it.
+fn across(edge: Segment) -> Point { (edge.to - edge.from).perpendicular().normalize_or_zero() }
+
 // Whether a cell is close by, and in plain view. A tail may curl up beside the body, so distance
 // alone isn't enough.
 fn is_reached(outline: Outline, board: Board, sample: Sample) -> Bool {
@@ -53,21 +75,20 @@ fn is_reached(outline: Outline, board: Board, sample: Sample) -> Bool {
     away = geometry.distance(sample.at, cell.center)
     away <= fringe * size
       and (away <= size or is_wide(outline, sample, size))
-      and is_clear(outline, sample.at, cell.center - sample.at)
+      and is_clear(outline, sample, cell.center - sample.at)
   })
 }
 
 // Whether the shape is at least `width` across, straight in from the sample.
 fn is_wide(outline: Outline, sample: Sample, width: F64) -> Bool {
-  edge = outline.edges[sample.edge]
-  across = (edge.to - edge.from).perpendicular().normalize_or_zero().scale(width)
-  is_clear(outline, sample.at, across) or is_clear(outline, sample.at, across.scale(-1.0))
+  move = across(outline.edges[sample.edge]).scale(width)
+  is_clear(outline, sample, move) or is_clear(outline, sample, move.scale(-1.0))
 }
 
-// Whether a move from a point on the outline stays inside it. The first 0.3 mm is skipped, so as
-// not to count that point's own edge, or the jitter of a tracing.
-fn is_clear(outline: Outline, start: Point, move: Point) -> Bool {
-  line = Segment { from: start + move.normalize_or_zero().scale(0.3), to: start + move }
+// Whether a move from a sample stays inside the outline.
+fn is_clear(outline: Outline, sample: Sample, move: Point) -> Bool {
+  if sample.own_side is some(inward) and inward.dot(move) <= 0.0 { return false }
+  line = Segment { from: sample.at + move.normalize_or_zero().scale(jitter), to: sample.at + move }
   not outline.any_edge_in(line.bounds(), edge => line.crossing(edge) is not none)
     and outline.contains(line.to)
 }

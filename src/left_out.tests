@@ -1,5 +1,8 @@
 import math { tau }
-import ./shapes { at_full_size }
+import random
+import ./board { CellSize }
+import ./ruler { Line, Obstacles }
+import ./shapes { Sketch, at_full_size }
 import ./tiling { Shape }
 
 // The first and last lines of each part.
@@ -18,6 +21,17 @@ test "the fringe of a roomy shape isn't reported" {
   expect lines_left_out(points, each(Shape.all)) == []
 }
 
+test "the jitter of a tracing isn't taken for narrow parts" {
+  var rng = random.new(1)
+  circle = List.filled_by(2000, i => {
+    angle = tau * F64(i) / 2000.0
+    radius = 85.0 + 0.3 * rng.float()
+    "{radius * angle.cos()} {radius * angle.sin()}"
+  })
+
+  expect lines_left_out(circle.join(";"), each(Shape.all)) == []
+}
+
 test "a thin ear is one part, even if it's short or the file begins in it" {
   shape = each(Shape.all)
   expect lines_left_out("0 0; 40 0; 40 -12; 45 -12; 45 0; 90 0; 90 90; 0 90", shape) == [(2, 5)]
@@ -33,6 +47,26 @@ test "a tail is reported, though it lies right beside the body" {
   expect lines_left_out(points, :square) == [(3, 7)]  // It begins at the foot of the slit.
 }
 
+test "a strip is reported, though only hairline slits part it from the body" {
+  slit = each(0.0, 0.2)
+  corners: List<Text> = [
+    "0 0",
+    "40 0",
+    "40 70",
+    "{40.0 + slit} 0",
+    "45 0",
+    "45 70",
+    "{45.0 + slit} 0",
+    "90 0",
+    "90 90",
+    "0 90",
+  ]
+
+  shape = each(Shape.all)
+  expect lines_left_out(corners.join(";"), shape) == [(3, 6)]
+  expect lines_left_out(corners.reversed().join(";"), shape) == [(5, 8)]
+}
+
 test "a room beyond a narrow neck is reported, with the neck" {
   points = "0 0; 60 0; 60 28; 80 28; 80 10; 120 10; 120 50; 80 50; 80 32; 60 32; 60 60; 0 60"
   expect lines_left_out(points, each(Shape.all)) == [(3, 10)]
@@ -43,4 +77,143 @@ test "a part says how long it is, and where" {
   [part] = find(outline, board.fit(outline, :square, 8)) else panic("there's one ear")
   expect 75.0 < part.length < 87.0
   expect geometry.distance(part.middle, geometry.point(42.5, -40.0)) < 5.0
+}
+
+// The rest finds what's unused in another way: by pouring water from the cells over a grid of
+// spots, and seeing which spots inside the outline stay dry.
+type Spot = (Int, Int)
+
+type Survey { step: F64, edges: List<Line>, banks: Obstacles }
+
+const spots_per_cell = 3
+
+// The grid is a little off the page's own, so that no spot is exactly on an edge.
+fn Survey.at(self, spot: Spot) -> Point {
+  geometry.point(F64(spot.0) + 0.137, F64(spot.1) + 0.291).scale(@step)
+}
+
+fn Survey.line(self, from: Spot, to: Spot) -> Line { Line { from: @at(from), to: @at(to) } }
+
+fn beside(spot: Spot) -> List<Spot> {
+  (x, y) = spot
+  [(x - 1, y), (x + 1, y), (x, y - 1), (x, y + 1)]
+}
+
+// Takes out of `dry` the spots within this many steps of `sources`, and returns them.
+fn Survey.pour(self, sources: [Spot], steps: Int, edit dry: Set<Spot>) -> List<Spot> {
+  var wet = sources.filter(spot => dry.has(spot)).map(spot => (spot, 0)), done = 0
+  for (spot, _) in wet { _ = dry.swap_remove(spot) }
+  while wet.get(done) is some(next_wet) and next_wet.1 < steps {
+    (spot, walked) = next_wet
+    for next in beside(spot) {
+      if dry.has(next) and @banks.first_within(1e-9, [@line(spot, next)]) is none {
+        _ = dry.swap_remove(next)
+        wet.push((next, walked + 1))
+      }
+    }
+
+    done += 1
+  }
+
+  wet.map(((spot, _)) => spot)
+}
+
+// The areas of at least two cells that are more than three cells' walk from the maze.
+fn Survey.unused_areas(self, bounds: Bounds, fitted: Board) -> List<List<Spot>> {
+  (low, high) = (@spot_near(bounds.low), @spot_near(bounds.high))
+  var dry = Set<Spot>()
+  for x in low.0..=high.0 {
+    for y in low.1..=high.1 {
+      if ruler.is_inside(@edges, @at((x, y))) { dry.add((x, y)) }
+    }
+  }
+
+  _ = @pour(fitted.cells.map(cell => @spot_near(cell.center)), 7 * spots_per_cell / 2, edit dry)
+  var areas = List<List<Spot>>()
+  for spot in dry.keys() { areas.push(@pour([spot], Int.max_value(), edit dry)) }
+  areas.filter(area => area.size >= 2 * spots_per_cell * spots_per_cell)
+}
+
+fn Survey.spot_near(self, at: Point) -> Spot {
+  (
+    (at.x / @step).round().to_int_clamped(-999, 999),
+    (at.y / @step).round().to_int_clamped(-999, 999),
+  )
+}
+
+// The same outline with a point every 3 mm or less, so that a line number names a place closely.
+fn traced(placed: Outline) -> Outline {
+  points = placed.edges.flat_map(edge => {
+    pieces = (edge.length() / 3.0).to_int_clamped(0, 999) + 1
+    List.filled_by(pieces, i => edge.at(F64(i) / F64(pieces)))
+  })
+
+  at_full_size(points.map(at => "{at.x} {at.y}").join(";"))
+}
+
+// The edges between a part's two lines. In these tests, edge 0 begins on line 1.
+fn named_edges(parts: [Part], edges: [Line]) -> List<Line> {
+  parts.flat_map(part => {
+    count = (part.to_line - part.from_line - 1).floor_mod(edges.size) + 1
+    List.filled_by(count, i => edges[(part.from_line - 1 + i) % edges.size])
+  })
+}
+
+fn crossings_of(drawn: Outline) -> List<Point> {
+  var found = List<Point>()
+  for index, edge in drawn.edges {
+    for other in drawn.edges[..index] {
+      if other.to == edge.from or other.from == edge.to { continue }
+      if edge.crossing(other) is some(along) { found.push(edge.at(along)) }
+    }
+  }
+
+  found
+}
+
+fn expect_unused_is_reported(drawn: Outline, shape: Shape, cell_size: CellSize) {
+  placed = traced(drawn)
+  fitted = board.fit(placed, shape, cell_size)
+  size = F64(cell_size)
+  edges = placed.edges.map(edge => Line { from: edge.from, to: edge.to })
+  named = Obstacles.of(named_edges(find(placed, fitted), edges))
+
+  // Wherever a large dry area meets the outline, the report names the outline there. A stretch
+  // that's shorter than a cell isn't reported, and between two crossings that can be a whole side.
+  crossings = crossings_of(drawn)
+  survey = Survey { step: size / F64(spots_per_cell), edges, banks: Obstacles.of(edges) }
+  for area in survey.unused_areas(placed.bounds, fitted) {
+    steps = area.flat_map(spot => beside(spot).map(next => survey.line(spot, next)))
+    shore = steps.filter(step => survey.banks.first_within(1e-9, [step]) is not none)
+    unnamed = shore.filter(step => named.first_within(size / 2.0, [step]) is none)
+    expect unnamed.size < shore.size
+    expect unnamed.filter(step => crossings.count(at => step.distance_to(at) < size) < 2) == []
+  }
+
+  // A part may be too thin to hold a spot, so look for outline that's far from every cell too.
+  for edge in edges {
+    if fitted.cells.all(cell => edge.distance_to(cell.center) > 3.0 * size) {
+      expect named.first_within(1e-9, [edge]) is not none
+    }
+  }
+}
+
+test "a twisted outline's unused parts are reported, beside a hairline or between two crossings" {
+  hairline =
+    "65.5 97.2; 122.7 134.7; 150.2 113.2; 37.7 192.2; 36.3 211.1; 190 214.8; 119.5 132.3; 20 208.1"
+  expect_unused_is_reported(at_full_size(hairline), :hex, 6)
+  crossed = "149.1 74; 20 125.3; 69.4 238; 72.3 125.6; 190 174.8; 143.2 174.9; 67.6 136.5"
+  expect_unused_is_reported(at_full_size(crossed), :ring, 8)
+}
+
+type UsualSize = Int where 5 <= it <= 20
+
+test "a large unused part of any outline is reported" (
+  sketch: Sketch,
+  shape: Shape,
+  size: UsualSize,
+) {
+  set_time_limit(120s)
+  frame = Bounds { low: geometry.point(20.0, 45.0), high: geometry.point(190.0, 267.0) }
+  expect_unused_is_reported(sketch.outline(frame), shape, size)
 }
