@@ -16,10 +16,14 @@ pub type Board {
   pub readonly cells: List<Cell>,
   numbers: Map<Place, Size>,
 }
+  claim every place, number in @numbers { number < @cells.size and @cells[number].place == place }
+  claim every cell in @cells { @numbers.has(cell.place) }
 
 // Tries several positions of the tiling, and keeps the one that connects the most cells. The board
 // is empty if no cell fits.
 pub fn fit(outline: Outline, shape: Shape, cell_size: CellSize) -> Board {
+  claim result.cell_size == cell_size
+
   size = F64(cell_size)
   middle = roomiest_point(outline)
   var best = Board.of(cell_size, [])
@@ -82,9 +86,23 @@ fn Board.largest_piece(self) -> Board {
 }
 
 // The number of the cell beyond a side, or none at the edge of the board.
-pub fn Board.beyond(self, side: Side) -> Size? { @numbers.get(side.beyond) }
+pub fn Board.beyond(self, side: Side) -> Size? {
+  claim if result is some(number) { number < @cells.size and @cells[number].place == side.beyond }
+  claim if result is none {
+    every cell in @cells { cell.place != side.beyond }
+  }
+
+  @numbers.get(side.beyond)
+}
 
 pub fn Board.neighbors(self) -> Neighbors {
+  claim result.size == @cells.size
+  claim every number, cell in @cells {
+    every next in result[number] {
+      any side in cell.sides { @beyond(side) == next }
+    }
+  }
+
   @cells.map(cell => cell.sides.filter_map(side => @beyond(side)))
 }
 

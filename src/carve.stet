@@ -16,12 +16,19 @@ pub fn Site.measure(self, maze: Maze) -> Measures {
   Measures.of(grade.wrong_turns(maze, @exit_distances))
 }
 
+// Whether a maze has this site's cells, walls, entrance and exit.
+pub spec fn Site.holds(self, maze: Maze) -> Bool {
+  maze.fits(@neighbors) and maze.entrance == @entrance and maze.exit == @exit
+}
+
 fn Site.maze_of(self, take parents: List<Size>) -> Maze {
   Maze.of(@neighbors, @entrance, @exit, parents) else panic("carving keeps every cell joined")
 }
 
 // Carves long, winding passages, by a depth-first search.
 pub fn carve(site: Site, edit rng: Rng) -> Maze {
+  claim site.holds(result)
+
   var parents = List.filled(site.neighbors.size, site.entrance)
   var is_carved = List.filled(site.neighbors.size, false)
   var trail: List<Size> = [site.entrance]
@@ -42,6 +49,8 @@ pub fn carve(site: Site, edit rng: Rng) -> Maze {
 // Opens a random wall, and closes another passage on the loop that this makes. Returns none if the
 // wall that it picked can't be moved.
 fn move_wall(site: Site, maze: Maze, edit rng: Rng) -> Maze? {
+  claim if result is some(moved) { site.holds(moved) }
+
   cell = rng.below(maze.size())
   new_parent = try rng.choice(site.neighbors[cell])
   if maze.joins(cell, new_parent) { return none }
@@ -96,6 +105,8 @@ const tolerance = 0.4
 
 // Tries up to `moves` changes. Returns the best maze that it saw, which suits the grade if any did.
 pub fn adjust(site: Site, take start: Maze, wanted: Grade, moves: Size, edit rng: Rng) -> Maze {
+  claim if site.holds(start) { site.holds(result) }
+
   var current = Candidate.of(site, start, wanted)
   var best = copy current
   for _ in 0..moves {

@@ -25,12 +25,20 @@ pub fn Door.mark(self) -> Point { @outside(6.5) }
 
 const mark_radius = 5.5
 
+// Whether the door is a side of its own cell, with no cell beyond it.
+pub spec fn Door.is_on(self, board: Board) -> Bool {
+  @cell < board.cells.size
+    and (any side in board.cells[@cell].sides { identical(side, @side) })
+    and board.beyond(@side) is none
+}
+
 pub data Doors { entrance: Door, exit: Door }
 
 // Picks two doors that are a long walk apart and close to the outline. The entrance is the one
 // nearer the top left. Returns none unless two cells can have doors.
 pub fn choose(board: Board, outline: Outline) -> Doors? {
   claim if result is some(doors) { doors.entrance.cell != doors.exit.cell }
+  claim if result is some(doors) { doors.entrance.is_on(board) and doors.exit.is_on(board) }
 
   options = possible_doors(board, outline)
   network = network_of(board)
@@ -71,6 +79,8 @@ fn network_of(board: Board) -> graph.Network {
 
 // The outer sides from which nothing of the maze blocks the way out, or would be under the mark.
 fn possible_doors(board: Board, outline: Outline) -> List<Door> {
+  claim every door in result { door.is_on(board) }
+
   var rim = List<(Size, Side)>()
   for number, cell in board.cells {
     for side in cell.sides {

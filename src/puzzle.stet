@@ -18,6 +18,14 @@ pub type Puzzle {
   pub readonly maze: Maze,
   site: Site,
 }
+  // The maze has this board's cells, its passages go through this board's shared walls, and it runs
+  // between the cells of these doors.
+  claim @maze.fits(@board.neighbors())
+  claim @maze.entrance == @doors.entrance.cell and @maze.exit == @doors.exit.cell
+  claim @maze.entrance != @maze.exit
+  claim @doors.entrance.is_on(@board) and @doors.exit.is_on(@board)
+  // Lures are judged by this board and this exit.
+  claim @site.exit_distances == site_of(@board, @doors).exit_distances
 
 // These are worked out from the finished maze, and never from what was asked for.
 pub fn Puzzle.measures(self) -> Measures { @site.measure(@maze) }
@@ -45,6 +53,8 @@ const moves = 30_000
 
 pub fn make(outline: Outline, request: Request) -> Puzzle {
   claim if succeeds { result.measures().suits(request.grade) }
+  claim if succeeds { identical(result.outline, outline) }
+  claim if succeeds and request.cell_size is some(size) { result.board.cell_size == size }
 
   sizes: List<CellSize> = if request.cell_size is some(size) {
     [size]
