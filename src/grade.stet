@@ -1,6 +1,8 @@
 // Measures a maze's forks and dead ends, and says which ages they suit.
 import ./maze { Maze }
 
+part proofs/grade
+
 pub const youngest_age = 4
 
 pub type Age = Int where it >= youngest_age, "must be 4 or more"
@@ -57,22 +59,73 @@ pub fn WrongTurn.temptation(self) -> Int {
   if @is_lure { 2 * @depth } else { @depth }
 }
 
+// The cells that are one step off the route. Each begins a wrong turn.
+pub spec fn first_steps(maze: Maze, route: [Size], among: Int) -> [Int] {
+  range_list(0, among).filter(cell => is_first_step(maze, route, cell))
+}
+
+spec fn is_first_step(maze: Maze, route: [Size], cell: Int) -> Bool {
+  0 <= cell < maze.size() and not route.has(cell) and route.has(maze.parents[cell])
+}
+
+// Whether a walk that steps into `first` can visit `depth` cells without turning back, and no more.
+pub spec fn is_depth(maze: Maze, first: Int, depth: Int) -> Bool {
+  depth >= 1
+    and (any end in 0..maze.size() { maze.back(end, depth - 1) == first })
+    and (every end in 0..maze.size() { maze.back(end, depth) != first })
+}
+
+// Whether this is the wrong turn that steps into `first`.
+pub spec fn WrongTurn.describes(
+  self,
+  maze: Maze,
+  route: [Size],
+  exit_distances: [Int],
+  first: Int,
+) -> Bool {
+  0 <= first < maze.size() == exit_distances.size
+    and @fork == maze.parents[first]
+    and is_depth(maze, first, @depth)
+    and @is_lure == any step in 1..route.size {
+      route[step - 1] == @fork
+        and route[step] < maze.size()
+        and exit_distances[first] < exit_distances[route[step]]
+    }
+}
+
 // `exit_distances` has each cell's distance from the exit in a straight line, in any unit.
 pub fn wrong_turns(maze: Maze, exit_distances: [Int]) -> List<WrongTurn> {
   require exit_distances.size == maze.size()
+  spec right_way = maze.route_to(maze.exit)
+  spec firsts = first_steps(maze, right_way, maze.size())
+  claim result.size == firsts.size
+  claim every i, turn in result { turn.describes(maze, right_way, exit_distances, firsts[i]) }
 
   route = maze.route_to(maze.exit)
   var is_on_route = List.filled(maze.size(), false)
-  for cell in route { is_on_route[cell] = true }
+  for step, cell in route {
+    invariant is_on_route.size == maze.size()
+    invariant every other in 0..maze.size() { is_on_route[other] == route[..step].has(other) }
 
+    is_on_route[cell] = true
+  }
+
+  depths = depths_off_route(maze, is_on_route)
   var turns = List<WrongTurn>()
-  for cell, depth in depths_off_route(maze, is_on_route) {
+  for cell, depth in depths {
+    invariant turns.size == first_steps(maze, route, cell).size
+    invariant every i, turn in turns {
+      turn.describes(maze, route, exit_distances, first_steps(maze, route, cell)[i])
+    }
+
     fork = maze.parents[cell]
     if is_on_route[cell] or not is_on_route[fork] { continue }
 
     // In the last cell the right step is out of the maze, and nothing looks better than that.
     is_lure = route.get(maze.distances[fork] + 1) is some(right)
       and exit_distances[cell] < exit_distances[right]
+    proof depth_is_exact(maze, is_on_route, depths, cell)
+    prove WrongTurn { fork, depth, is_lure }.describes(maze, route, exit_distances, cell)
     turns.push(WrongTurn { fork, depth, is_lure })
   }
 
@@ -81,10 +134,19 @@ pub fn wrong_turns(maze: Maze, exit_distances: [Int]) -> List<WrongTurn> {
 
 // For each cell that's off the route, counts the cells from it to its farthest dead end.
 fn depths_off_route(maze: Maze, is_on_route: [Bool]) -> List<Size> {
+  proved require is_on_route.size == maze.size() and is_on_route[maze.entrance]
+  claim are_depths(maze, is_on_route, result)
+
   var depths = List.filled(maze.size(), Size(0))
   for start in reverse 0..maze.size() {
+    invariant are_depths_so_far(maze, is_on_route, depths, start, maze.entrance, 0)
+
     var cell: Size = start, depth: Size = 1
     while not is_on_route[cell] and depths[cell] < depth {
+      invariant are_depths_so_far(maze, is_on_route, depths, start + 1, cell, depth)
+      invariant cell == start or depths[start] > 0
+      invariant depth == 1 or has_way_on(maze, depths, cell, depth)
+
       depths[cell] = depth
       cell = maze.parents[cell]
       depth += 1

@@ -74,6 +74,18 @@ pub fn Maze.joins(self, a: Size, b: Size) -> Bool {
   a != b and a < @size() and b < @size() and (@parents[a] == b or @parents[b] == a)
 }
 
+// The cell that's this many steps back toward the entrance, where a walk back stops.
+pub spec fn Maze.back(self, cell: Int, steps: Int) -> Int {
+  claim if 0 <= cell < @parents.size { 0 <= result < @parents.size }
+  decreases steps
+
+  if steps <= 0 or not (0 <= cell < @parents.size) {
+    cell
+  } else {
+    @parents[@back(cell, steps - 1)]
+  }
+}
+
 // Whether `cells` goes along passages from the entrance to `goal`, and visits no cell twice.
 pub spec fn Maze.is_route(self, cells: [Size], goal: Size) -> Bool {
   cells.size > 0
@@ -89,6 +101,8 @@ pub spec fn Maze.is_route(self, cells: [Size], goal: Size) -> Bool {
 pub fn Maze.route_to(self, goal: Size) -> List<Size> {
   require goal < @size()
   claim @is_route(result, goal)
+  claim every i, cell in result { cell < @size() and @distances[cell] == i }
+  claim every cell in result { result.has(@parents[cell]) }
   claim terminates
 
   var route = List.filled(@distances[goal] + 1, goal)

@@ -1,0 +1,94 @@
+// Why the depths that `depths_off_route` counts are those of the longest walks.
+part of grade
+
+// Whether some cell one step deeper than `cell` backs up this depth for it.
+spec fn has_way_on(maze: Maze, depths: [Size], cell: Int, depth: Int) -> Bool {
+  any next, onward in depths {
+    next < maze.size() and maze.parents[next] == cell and onward + 1 >= depth
+  }
+}
+
+// The cells from `counted` on have been counted, and no depth is too large. A cell is deeper than
+// those beyond it, except that `pending` is yet to be raised to `depth`.
+spec fn are_depths_so_far(
+  maze: Maze,
+  is_on_route: [Bool],
+  depths: [Size],
+  counted: Int,
+  pending: Int,
+  depth: Int,
+) -> Bool {
+  depths.size == maze.size() == is_on_route.size
+    and (every cell in 0..maze.size() {
+      if is_on_route[cell] { depths[cell] == 0 } else { cell < counted or depths[cell] > 0 }
+    })
+    and (every cell in 0..maze.size() {
+      if depths[cell] > 0 and not is_on_route[maze.parents[cell]] {
+        depths[cell] < depths[maze.parents[cell]]
+          or (maze.parents[cell] == pending and depths[cell] < depth)
+      }
+    })
+    and (every cell in 0..maze.size() {
+      depths[cell] <= 1 or has_way_on(maze, depths, cell, depths[cell])
+    })
+}
+
+spec fn are_depths(maze: Maze, is_on_route: [Bool], depths: [Size]) -> Bool {
+  are_depths_so_far(maze, is_on_route, depths, 0, 0, 0)
+}
+
+proof fn depth_is_exact(maze: Maze, is_on_route: [Bool], depths: [Size], first: Size) {
+  require are_depths(maze, is_on_route, depths), first < maze.size(), not is_on_route[first]
+  require every cell in 0..maze.size() {
+    if is_on_route[cell] { is_on_route[maze.parents[cell]] }
+  }
+
+  claim is_depth(maze, first, depths[first])
+
+  some_walk_is_as_long(maze, is_on_route, depths, first, depths[first] - 1)
+  prove every end in 0..maze.size() { maze.back(end, depths[first]) != first } by {
+    no_walk_is_longer(maze, is_on_route, depths, end, depths[first])
+  }
+}
+
+// Each step back from a cell comes to a deeper one, until it meets the route.
+proof fn no_walk_is_longer(maze: Maze, is_on_route: [Bool], depths: [Size], end: Int, steps: Int) {
+  require are_depths(maze, is_on_route, depths), 0 <= end < maze.size(), steps >= 0
+  require every cell in 0..maze.size() {
+    if is_on_route[cell] { is_on_route[maze.parents[cell]] }
+  }
+
+  claim is_on_route[maze.back(end, steps)] or depths[maze.back(end, steps)] > steps
+
+  if steps > 0 { no_walk_is_longer(maze, is_on_route, depths, end, steps - 1) }
+}
+
+// A cell's depth is backed up by a cell beyond it, and so on to a dead end.
+proof fn some_walk_is_as_long(
+  maze: Maze,
+  is_on_route: [Bool],
+  depths: [Size],
+  first: Int,
+  steps: Int,
+) {
+  require are_depths(maze, is_on_route, depths),
+    0 <= first < maze.size(),
+    0 <= steps < depths[first]
+  claim any end in 0..maze.size() { maze.back(end, steps) == first }
+  decreases steps
+
+  if steps == 0 {
+    prove maze.back(first, 0) == first
+  } else {
+    prove every next in 0..maze.size() {
+      if maze.parents[next] == first and depths[next] >= steps {
+        any end in 0..maze.size() { maze.back(end, steps) == first }
+      }
+    } by {
+      some_walk_is_as_long(maze, is_on_route, depths, next, steps - 1)
+      prove every end in 0..maze.size() {
+        maze.back(end, steps) == maze.parents[maze.back(end, steps - 1)]
+      }
+    }
+  }
+}
