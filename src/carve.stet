@@ -12,9 +12,7 @@ pub data Site {
   exit_distances: List<Int>,
 }
 
-pub fn Site.measure(self, maze: Maze) -> Measures {
-  Measures.of(grade.wrong_turns(maze, @exit_distances))
-}
+pub fn Site.measure(self, maze: Maze) -> Measures { grade.measure(maze, @exit_distances) }
 
 // Whether a maze has this site's cells, walls, entrance and exit.
 pub spec fn Site.holds(self, maze: Maze) -> Bool {

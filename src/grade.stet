@@ -168,12 +168,34 @@ pub data Measures {
 pub fn Measures.of(turns: [WrongTurn]) -> Measures {
   claim every turn in turns { turn.depth <= result.deepest }
   claim result.deepest == 0 or any turn in turns { turn.depth == result.deepest }
+  claim result.temptation
+    == turns.sum(turn => turn.depth + if turn.is_lure { turn.depth } else { 0 })
+  claim result.forks == Set.of(turns.map(turn => turn.fork)).size
 
   Measures {
     forks: Set.of(turns.map(turn => turn.fork)).size,
     deepest: turns.map(turn => turn.depth).max() else 0,
     temptation: turns.sum(turn => turn.temptation()),
   }
+}
+
+// Measures a maze. `exit_distances` is as for `wrong_turns`.
+pub fn measure(maze: Maze, exit_distances: [Int]) -> Measures {
+  require exit_distances.size == maze.size()
+  spec route = maze.route_to(maze.exit)
+  claim result == Measures.of(wrong_turns(maze, exit_distances))
+
+  // However a child goes wrong, the way back to the route is no longer than the deepest dead end.
+  claim every cell in 0..maze.size() { route.has(maze.back(cell, result.deepest)) }
+
+  turns = wrong_turns(maze, exit_distances)
+  measures = Measures.of(turns)
+  proof turns_are_within(maze, route, exit_distances, turns, measures.deepest)
+  prove every cell in 0..maze.size() { route.has(maze.back(cell, measures.deepest)) } by {
+    comes_back(maze, route, measures.deepest, cell, measures.deepest)
+  }
+
+  measures
 }
 
 pub fn Measures.grade(self) -> Grade {
@@ -194,6 +216,13 @@ pub fn Measures.suits(self, grade: Grade) -> Bool {
   // Nobody gets a bare corridor, and the youngest are never led far astray.
   claim if result { @forks >= 2 and @deepest >= 2 }
   claim if result and grade == :first { @forks <= 6 and @deepest <= 6 }
+  claim result
+    == (grade.forks.low <= @forks <= grade.forks.high
+      and grade.deepest.low <= @deepest <= grade.deepest.high
+      and (grade == :first or grade.from_temptation <= @temptation)
+      and every older: Grade {
+        if older.from_age > grade.from_age { @temptation < older.from_temptation }
+      })
 
   @grade() == grade and grade.forks.has(@forks) and grade.deepest.has(@deepest)
 }

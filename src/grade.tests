@@ -39,6 +39,29 @@ test "the edges of the grades" {
   expect not Measures { forks: 6, deepest: 13, temptation: 30 }.suits(:easy)
 }
 
+// These figures are copied from the table in README.md.
+test "a maze suits an age at the limits in README.md, and not one past them" {
+  (age, temptation, forks, deepest) = each(
+    (5, span(0, 29), span(2, 6), span(2, 6)),
+    (7, span(30, 79), span(6, 11), span(6, 12)),
+    (9, span(80, 179), span(11, 18), span(12, 20)),
+    (11, span(180, 399), span(18, 30), span(20, 32)),
+    (12, span(400, 99_999), span(30, 50), span(32, 60)),
+  )
+
+  for tempting in [0, 29, 30, 79, 80, 179, 180, 399, 400, 99_999] {
+    for fork_count in 0..=51 {
+      for depth in 0..=61 {
+        measures = Measures { forks: fork_count, deepest: depth, temptation: tempting }
+        expect measures.suits(Grade.for_age(age))
+          == (temptation.low <= tempting <= temptation.high
+            and forks.low <= fork_count <= forks.high
+            and deepest.low <= depth <= deepest.high)
+      }
+    }
+  }
+}
+
 fn random_maze(neighbors: Neighbors, edit rng: random.Rng) -> Maze {
   entrance = rng.below(neighbors.size)
   var parents = List.filled(neighbors.size, Size(entrance)), joined = Set.of([entrance])

@@ -28,7 +28,11 @@ pub type Puzzle {
   claim @site.exit_distances == site_of(@board, @doors).exit_distances
 
 // These are worked out from the finished maze, and never from what was asked for.
-pub fn Puzzle.measures(self) -> Measures { @site.measure(@maze) }
+pub fn Puzzle.measures(self) -> Measures {
+  claim result == grade.measure(@maze, site_of(@board, @doors).exit_distances)
+
+  @site.measure(@maze)
+}
 
 // The best maze that was found with the first cell size that left room for one.
 pub data Miss { cell_size: CellSize, cell_count: Size, measures: Measures }

@@ -92,3 +92,60 @@ proof fn some_walk_is_as_long(
     }
   }
 }
+
+// Whether no walk that steps into `first` visits more than `limit` cells.
+spec fn is_within(maze: Maze, first: Int, limit: Int) -> Bool {
+  any depth in 0..=limit {
+    every end in 0..maze.size() { maze.back(end, depth) != first }
+  }
+}
+
+proof fn turns_are_within(
+  maze: Maze,
+  route: [Size],
+  exit_distances: [Int],
+  turns: [WrongTurn],
+  limit: Int,
+) {
+  spec firsts = first_steps(maze, route, maze.size())
+
+  require turns.size == firsts.size
+  require every i, turn in turns {
+    turn.describes(maze, route, exit_distances, firsts[i]) and turn.depth <= limit
+  }
+
+  claim every first in 0..maze.size() {
+    if is_first_step(maze, route, first) { is_within(maze, first, limit) }
+  } by {
+    prove firsts.has(first)
+    if firsts.find(first) is some(i) { prove is_depth(maze, first, turns[i].depth) }
+  }
+}
+
+// A walk back from any cell that's `steps` or more off the route would pass through a first step
+// with too long a walk beyond it.
+proof fn comes_back(maze: Maze, route: [Size], limit: Int, cell: Size, steps: Int) {
+  require cell < maze.size(), 0 <= limit <= steps, route.has(maze.entrance)
+  require every first in 0..maze.size() {
+    if is_first_step(maze, route, first) { is_within(maze, first, limit) }
+  }
+
+  claim route.has(maze.back(cell, steps))
+  decreases maze.distances[maze.back(cell, steps)]
+
+  spec at = maze.back(cell, steps)
+  if not route.has(at) {
+    comes_back(maze, route, limit, cell, steps + 1)
+    prove is_first_step(maze, route, at)
+    prove every depth in 0..=limit { maze.back(maze.back(cell, steps - depth), depth) == at } by {
+      steps_add_up(maze, cell, steps - depth, depth)
+    }
+  }
+}
+
+proof fn steps_add_up(maze: Maze, cell: Size, first: Int, second: Int) {
+  require cell < maze.size(), first >= 0, second >= 0
+  claim maze.back(maze.back(cell, first), second) == maze.back(cell, first + second)
+
+  if second > 0 { steps_add_up(maze, cell, first, second - 1) }
+}
