@@ -46,17 +46,48 @@ fn read_outline(file: cli.File, paper: Paper) -> Outline {
 // The old key goes first and the new one last, so that whatever fails, a key that's in the folder
 // solves the puzzle beside it. The lock does the same for two runs at once.
 fn save_pages(folder: Path, puzzle_page: Str, key_page: Str) {
+  claim before io.remove(_, _) { io.lock returned _ and io.save never called }
+  claim before io.save(path, text, is_durable) {
+    is_durable
+      and io.remove(key_in(folder), true) returned _
+      and if io.save never called {
+        path == puzzle_in(folder) and text == puzzle_page
+      } else {
+        io.save(puzzle_in(folder)) returned _ and path == key_in(folder) and text == key_page
+      }
+  }
+
+  claim if succeeds { io.save(key_in(folder)) returned _ }
+  claim never uses files except [io.make_folders, io.lock, io.remove, io.save]
+
   io.make_folders(folder)
   _lock = io.lock("{folder}/")
-  io.remove("{folder}/key.svg")
-  io.save("{folder}/puzzle.svg", puzzle_page)
-  io.save("{folder}/key.svg", key_page)
+  io.remove(key_in(folder))
+  io.save(puzzle_in(folder), puzzle_page)
+  io.save(key_in(folder), key_page)
 }
+
+fn puzzle_in(folder: Path) -> Path { "{folder}/puzzle.svg" }
+
+fn key_in(folder: Path) -> Path { "{folder}/key.svg" }
 
 fn run(options: Options) {
   // No file is touched unless a maze was made, and `make` only returns one that suits the age.
   claim before save_pages(_, _, _) { puzzle.make returned _ }
   claim never uses files except [io.read_text, save_pages]
+
+  // Both pages show the puzzle that was made for the chosen age.
+  claim before save_pages(_, page, key) {
+    any puzzle.make(_, request) returned made {
+      request.grade == Grade.for_age(options.age)
+        and pages.puzzle_page(made) returned page
+        and pages.key_page(made) returned key
+    }
+  }
+
+  // Nothing that changes from run to run can get into the pages.
+  claim never uses Random except [io.read_text, save_pages]
+  claim never uses Clock except [io.read_text, save_pages]
 
   placed = read_outline(options.outline, options.paper)
   request = Request {

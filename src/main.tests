@@ -38,6 +38,24 @@ test "a narrow part is reported" with scenarios {
   })
 }
 
+const cat: [u8] = embed "../outlines/cat.txt"
+
+test "the cat in README.md has all three of its narrow parts reported" with scenarios {
+  with_tool(() => {
+    write_file("cat", cat)
+    expect run_command("cat --age 8 --cells hex --seed 3 -o out") == CommandResult {
+      stdout: """
+        Maze: 230 hex cells of 8 mm, seed 3, with 81 on the route
+        Grade: ages 8-9 (18 forks, dead ends up to 20 deep, temptation 125)
+        Left out as too narrow: 9 mm of the outline at the top, from line 5 to line 7
+        Left out as too narrow: 201 mm of the outline at the right, from line 15 to line 27
+        Left out as too narrow: 8 mm of the outline at the top left, from line 37 to line 3
+
+        """,
+    }
+  })
+}
+
 test "a seed makes the same pages again" with scenarios {
   with_tool(() => {
     for options in ["--seed -4 -o a", "--seed -4 -o b", "--seed 5 -o c"] {

@@ -26,6 +26,11 @@ for cells in square hex ring; do
   expect_text pages/$cells/key.svg 'id="route"'
 done
 
+# Another process makes the same pages, byte for byte.
+expect_exit 0 "$PROGRAM" house.txt --age 8 --cells ring --out pages/again
+cmp pages/ring/puzzle.svg pages/again/puzzle.svg
+cmp pages/ring/key.svg pages/again/key.svg
+
 # The most cells that a page can hold.
 printf '0 0\n170 0\n170 222\n0 222\n' > page.txt
 expect_exit 0 "$PROGRAM" page.txt --age 12 --out pages/full
