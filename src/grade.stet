@@ -104,7 +104,6 @@ pub fn wrong_turns(maze: Maze, exit_distances: [Int]) -> List<WrongTurn> {
   route = maze.route_to(maze.exit)
   var is_on_route = List.filled(maze.size(), false)
   for step, cell in route {
-    invariant is_on_route.size == maze.size()
     invariant every other in 0..maze.size() { is_on_route[other] == route[..step].has(other) }
 
     is_on_route[cell] = true
@@ -139,8 +138,6 @@ fn depths_off_route(maze: Maze, is_on_route: [Bool]) -> List<Size> {
 
   var depths = List.filled(maze.size(), Size(0))
   for start in reverse 0..maze.size() {
-    invariant are_depths_so_far(maze, is_on_route, depths, start, maze.entrance, 0)
-
     var cell: Size = start, depth: Size = 1
     while not is_on_route[cell] and depths[cell] < depth {
       invariant are_depths_so_far(maze, is_on_route, depths, start + 1, cell, depth)

@@ -77,18 +77,13 @@ proof fn some_walk_is_as_long(
   claim any end in 0..maze.size() { maze.back(end, steps) == first }
   decreases steps
 
-  if steps == 0 {
-    prove maze.back(first, 0) == first
-  } else {
+  if steps > 0 {
     prove every next in 0..maze.size() {
       if maze.parents[next] == first and depths[next] >= steps {
         any end in 0..maze.size() { maze.back(end, steps) == first }
       }
     } by {
       some_walk_is_as_long(maze, is_on_route, depths, next, steps - 1)
-      prove every end in 0..maze.size() {
-        maze.back(end, steps) == maze.parents[maze.back(end, steps - 1)]
-      }
     }
   }
 }
@@ -117,7 +112,6 @@ proof fn turns_are_within(
   claim every first in 0..maze.size() {
     if is_first_step(maze, route, first) { is_within(maze, first, limit) }
   } by {
-    prove firsts.has(first)
     if firsts.find(first) is some(i) { prove is_depth(maze, first, turns[i].depth) }
   }
 }
@@ -136,7 +130,6 @@ proof fn comes_back(maze: Maze, route: [Size], limit: Int, cell: Size, steps: In
   spec at = maze.back(cell, steps)
   if not route.has(at) {
     comes_back(maze, route, limit, cell, steps + 1)
-    prove is_first_step(maze, route, at)
     prove every depth in 0..=limit { maze.back(maze.back(cell, steps - depth), depth) == at } by {
       steps_add_up(maze, cell, steps - depth, depth)
     }
