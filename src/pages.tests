@@ -92,6 +92,14 @@ fn expect_marks_clear(seen: Drawing, paper: Paper) {
   expect marks.all(side => 30.0 < side.from.y < paper.height - 15.0)
 }
 
+// The corner of the arrow that's nearest to the door is its tip, which is in line with the door.
+fn expect_arrow_points_in(seen: Drawing) {
+  door = seen.door_at(seen.arrow)
+  corners = seen.arrow.map(side => side.from - door.middle())
+  nearest = corners.min_by(corner => corner.length()) else panic("an arrow has corners")
+  expect nearest.normalize_or_zero().dot(door.outward()) > 0.999
+}
+
 // From each door to its mark, the silhouette is cut away.
 fn expect_doors_open(seen: Drawing) {
   for mark in [seen.arrow, seen.star] {
@@ -121,6 +129,7 @@ fn expect_sound_pages(made: Puzzle, wanted: Grade, paper: Paper) {
   expect_maze_inside(made.outline, seen)
   expect_pencil_fits(seen)
   expect_marks_clear(seen, paper)
+  expect_arrow_points_in(seen)
   expect_doors_open(seen)
   expect_key_marks_route(KeyLine.read(key), seen)
 
