@@ -31,19 +31,28 @@ A *fork* is a cell on the route that offers a wrong turn. A wrong turn's *depth*
 
 ## How sure it is
 **Proved**
-- In every maze, each cell can be reached, and exactly one route joins the entrance to the exit. The solver returns that route. The proof is about the tree in src/maze.stet, and not about the drawing of it.
+- In every maze, each cell can be reached, and exactly one route joins the entrance to the exit. The solver returns that route.
+- A puzzle's maze has just the cells of its board, and passages only between cells that the board calls neighbors. Its entrance and exit are the cells of its two doors, and each door is an outer side of its own cell. That neighbors really touch, and the drawing of it all, are only tested.
+- The measures are those of the finished maze: every wrong turn is found, with its fork, its exact depth and whether it counts twice, and no cell is farther from the route than the deepest dead end. The straight-line distances that decide whether a turn counts twice are only tested.
 - A maze gets the highest grade that its temptation reaches, so more temptation never gets a younger grade.
-- A maze that passes as suitable has at least two forks, by its measures. For ages 4-5 it has at most six, and no dead end deeper than six.
-- No file is written unless a maze was made.
+- A maze passes as suitable exactly when its measures are in its grade's ranges. So it has at least two forks, and for ages 4-5 at most six, with no dead end deeper than six. That the code's ranges are those in the table above is tested.
+- No file is written unless a maze was made for the chosen age, and both pages are drawn from that one puzzle.
+- A lock is taken, and the old key removed, before the puzzle is saved, and the new key is saved only after that. The proof is about the order of those calls. What a crash leaves on the disk, and that the lock keeps other runs out, are only tested.
+- Making and drawing the maze use neither the clock nor the machine's random numbers.
+
+The proofs are about calls that return. They don't rule out a panic, or show that the search succeeds.
 
 **Checked on every run**
-- Whatever the carver proposes has to be such a tree, with passages only through shared walls.
+- Whatever the carver proposes has to be a tree of the board's cells. The first two proofs rest on this check.
 - The finished maze is measured again, and refused if it doesn't suit the age.
 
 **Only tested**
-- Counting forks, depths and temptation, against a slow walker.
-- The pages. A test solves the maze from the SVG's walls, and compares that with the key and the measures.
-- That cells stay inside the outline, that a pencil fits, that the doors lead outside, and that narrow parts are reported.
+- The pages, for every age and shape of cell, and on generated outlines. A test reads the SVG, and walks the maze from the arrow to the star. It expects:
+  - one route, every cell reached, and the forks, depth and temptation that were reported
+  - the editor's own outline, with every wall inside it, and 2.8 mm for a pencil in every passage
+  - a key whose line follows that route, and touches no wall
+  - an arrow that points in, and a star, both clear of the walls
+- That narrow parts are reported. On generated outlines, the report has to name the outline around every area of two cells or more that's over three and a half cells' walk from a cell's center, and all outline that's over three cells from every center. Smaller parts, and that nothing is reported needlessly, are tested only on outlines made by hand.
 - That the search finds a suitable maze. It can give up on an outline that has one.
 - That a seed repeats, and that a key is never left beside another puzzle, after a failing disk or two runs at once.
 

@@ -118,7 +118,7 @@ fn Survey.pour(self, sources: [Spot], steps: Int, edit dry: Set<Spot>) -> List<S
   wet.map(((spot, _)) => spot)
 }
 
-// The areas of at least two cells that are more than three cells' walk from the maze.
+// The areas of at least two cells that are over three and a half cells' walk from every center.
 fn Survey.unused_areas(self, bounds: Bounds, fitted: Board) -> List<List<Spot>> {
   (low, high) = (@spot_near(bounds.low), @spot_near(bounds.high))
   var dry = Set<Spot>()
