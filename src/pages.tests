@@ -9,9 +9,9 @@ import ./tiling { Shape }
 
 const layout = Layout { paper: :a4, title: "Home", label: "a label" }
 
-fn puzzle_in(points: Str, shape: Shape, grade: Grade) -> Puzzle {
-  corners = outline.parse(points.replace(";", "\n"))
-  puzzle.make(Outline.place(corners, layout.paper.frame()), Request { shape, grade, seed: 3 })
+fn puzzle_in(points: Str, shape: Shape, grade: Grade, cell_size: board.CellSize? = none) -> Puzzle {
+  placed = Outline.place(outline.parse(points.replace(";", "\n")), layout.paper.frame())
+  puzzle.make(placed, Request { shape, grade, seed: 3, cell_size })
 }
 
 fn house_puzzle(shape: Shape, grade: Grade) -> Puzzle { puzzle_in(shapes.house, shape, grade) }
@@ -147,6 +147,12 @@ test "the star isn't squeezed into a narrow bay, where it would cover a wall" {
   curl = "0 0; 65 0; 65 35; 35 35; 35 135; 135 135; 135 36; 134 36; 134 134; 36 134; 36 36; 90 36;"
     + "90 110; 91 110; 91 35; 73 35; 73 0; 170 0; 170 170; 0 170"
   expect_sound_pages(puzzle_in(curl, :ring, :expert), :expert, layout.paper)
+}
+
+test "the entrance and the exit aren't one wide opening" {
+  made = puzzle_in("4 0; 170 6; 156 123; 0 123", :ring, :first, 35)
+  [way_in, way_out] = Drawing.read(puzzle_page(made, layout)).strips else panic("there are two")
+  expect Obstacles.of(way_in).first_within(0.5, way_out) is none
 }
 
 test "any outline's pages are sound" (
