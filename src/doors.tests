@@ -1,4 +1,6 @@
-import ./shapes { Scribble, at_full_size }
+import random
+import ./ruler { Line, Obstacles }
+import ./shapes { Kind, Scribble, Sketch, at_full_size }
 import ./tiling { Shape }
 
 test "a rectangle is entered at the top left, and left at the bottom right" {
@@ -37,5 +39,31 @@ test "a door's path leads out of the outline, and through no cell" (drawn: Scrib
         expect pieces.count(piece => piece.is_right_of(at)) % 2 == 0
       }
     }
+  }
+}
+
+// The edges of a door's path, and of a square under its mark.
+fn way_through(door: Door) -> List<Line> {
+  (first, last) = (door.side.first(), door.side.last())
+  along = door.outward.scale(door.path_length + 1.0)
+  aside = door.outward.perpendicular().scale(5.0)
+  ruler.around([first, last, last + along, first + along]) + ruler.around([
+    door.outside(1.0),
+    door.mark() + aside,
+    door.outside(11.5),
+    door.mark() - aside,
+  ])
+}
+
+// Doors are crowded on a board of a few cells, which is quick to make, so each case tries many.
+test "the way in never touches the way out" (kind: Kind, shape: Shape, seed: u32) {
+  set_time_limit(120s)
+  var rng = random.new(seed)
+  frame = geometry.Bounds { low: geometry.point(0.0, 0.0), high: geometry.point(40.0, 40.0) }
+  for _ in 0..20 {
+    outline = Sketch { kind, seed: u32(rng.below(1_000_000)) }.outline(frame)
+    doors = choose(board.fit(outline, shape, 5 + rng.below(6)), outline) else continue
+    way_in = Obstacles.of(way_through(doors.entrance))
+    expect way_in.first_within(0.5, way_through(doors.exit)) is none
   }
 }

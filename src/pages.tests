@@ -92,6 +92,12 @@ fn expect_marks_clear(seen: Drawing, paper: Paper) {
   expect marks.all(side => 30.0 < side.from.y < paper.height - 15.0)
 }
 
+// The arrow and its strip don't touch the star and its strip, which would be a way round the maze.
+fn expect_no_shortcut(seen: Drawing) {
+  [way_in, way_out] = seen.strips else panic("each door has a strip")
+  expect Obstacles.of(way_in + seen.arrow).first_within(0.5, way_out + seen.star) is none
+}
+
 // The corner of the arrow that's nearest to the door is its tip, which is in line with the door.
 fn expect_arrow_points_in(seen: Drawing) {
   door = seen.door_at(seen.arrow)
@@ -129,6 +135,7 @@ fn expect_sound_pages(made: Puzzle, wanted: Grade, paper: Paper) {
   expect_maze_inside(made.outline, seen)
   expect_pencil_fits(seen)
   expect_marks_clear(seen, paper)
+  expect_no_shortcut(seen)
   expect_arrow_points_in(seen)
   expect_doors_open(seen)
   expect_key_marks_route(KeyLine.read(key), seen)
@@ -151,8 +158,7 @@ test "the star isn't squeezed into a narrow bay, where it would cover a wall" {
 
 test "the entrance and the exit aren't one wide opening" {
   made = puzzle_in("4 0; 170 6; 156 123; 0 123", :ring, :first, 35)
-  [way_in, way_out] = Drawing.read(puzzle_page(made, layout)).strips else panic("there are two")
-  expect Obstacles.of(way_in).first_within(0.5, way_out) is none
+  expect_no_shortcut(Drawing.read(puzzle_page(made, layout)))
 }
 
 test "any outline's pages are sound" (
