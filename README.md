@@ -52,6 +52,7 @@ The proofs are about calls that return. They don't rule out a panic, or show tha
   - the editor's own outline, with every wall inside it, and 2.8 mm for a pencil in every passage
   - a key whose line follows that route, and touches no wall
   - an arrow that points in, and a star, both clear of the walls
+  - a way in that never touches the way out
 - That narrow parts are reported. On generated outlines, the report has to name the outline around every area of two cells or more that's over three and a half cells' walk from a cell's center, and all outline that's over three cells from every center. Smaller parts, and that nothing is reported needlessly, are tested only on outlines made by hand.
 - That the search finds a suitable maze. It can give up on an outline that has one.
 - That a seed repeats, and that a key is never left beside another puzzle, after a failing disk or two runs at once.

@@ -25,6 +25,19 @@ pub fn Door.mark(self) -> Point { @outside(6.5) }
 
 const mark_radius = 5.5
 
+// The path and the mark are within `half_width` of this line.
+fn Door.center_line(self) -> Segment { Segment { from: @side.middle(), to: @mark() } }
+
+fn Door.half_width(self) -> F64 {
+  max(geometry.distance(@side.middle(), @side.first()), mark_radius)
+}
+
+// Whether the two doors' paths and marks are at least a millimeter apart. If they met, a child
+// could get from the arrow to the star without going into the maze.
+fn Door.is_apart_from(self, other: Door) -> Bool {
+  not @center_line().is_within(@half_width() + other.half_width() + 1.0, other.center_line())
+}
+
 // Whether the door is a side of its own cell, with no cell beyond it.
 pub spec fn Door.is_on(self, board: Board) -> Bool {
   @cell < board.cells.size
@@ -35,7 +48,7 @@ pub spec fn Door.is_on(self, board: Board) -> Bool {
 pub data Doors { entrance: Door, exit: Door }
 
 // Picks two doors that are a long walk apart and close to the outline. The entrance is the one
-// nearer the top left. Returns none unless two cells can have doors.
+// nearer the top left. Returns none unless two cells can have doors that keep apart.
 pub fn choose(board: Board, outline: Outline) -> Doors? {
   claim if result is some(doors) { doors.entrance.cell != doors.exit.cell }
   claim if result is some(doors) { doors.entrance.is_on(board) and doors.exit.is_on(board) }
@@ -52,7 +65,7 @@ pub fn choose(board: Board, outline: Outline) -> Doors? {
       score = F64(walk) * F64(board.cell_size)
         + geometry.distance(entrance.outside(0.0), exit.outside(0.0))
         - path_penalty * (entrance.path_length + exit.path_length)
-      if score > best_score {
+      if score > best_score and entrance.is_apart_from(exit) {
         best = Doors { entrance, exit }
         best_score = score
       }

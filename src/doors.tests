@@ -55,6 +55,16 @@ fn way_through(door: Door) -> List<Line> {
   ])
 }
 
+fn expect_apart(doors: Doors) {
+  way_in = Obstacles.of(way_through(doors.entrance))
+  expect way_in.first_within(0.5, way_through(doors.exit)) is none
+}
+
+test "the entrance and the exit aren't one wide opening" {
+  outline = at_full_size("4 0; 170 6; 156 123; 0 123")
+  expect_apart(choose(board.fit(outline, :ring, 35), outline) else panic("there's room"))
+}
+
 // Doors are crowded on a board of a few cells, which is quick to make, so each case tries many.
 test "the way in never touches the way out" (kind: Kind, shape: Shape, seed: u32) {
   set_time_limit(120s)
@@ -63,7 +73,6 @@ test "the way in never touches the way out" (kind: Kind, shape: Shape, seed: u32
   for _ in 0..20 {
     outline = Sketch { kind, seed: u32(rng.below(1_000_000)) }.outline(frame)
     doors = choose(board.fit(outline, shape, 5 + rng.below(6)), outline) else continue
-    way_in = Obstacles.of(way_through(doors.entrance))
-    expect way_in.first_within(0.5, way_through(doors.exit)) is none
+    expect_apart(doors)
   }
 }

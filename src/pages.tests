@@ -156,11 +156,6 @@ test "the star isn't squeezed into a narrow bay, where it would cover a wall" {
   expect_sound_pages(puzzle_in(curl, :ring, :expert), :expert, layout.paper)
 }
 
-test "the entrance and the exit aren't one wide opening" {
-  made = puzzle_in("4 0; 170 6; 156 123; 0 123", :ring, :first, 35)
-  expect_no_shortcut(Drawing.read(puzzle_page(made, layout)))
-}
-
 test "any outline's pages are sound" (
   sketch: Sketch,
   shape: Shape,
