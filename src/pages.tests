@@ -156,6 +156,11 @@ test "the star isn't squeezed into a narrow bay, where it would cover a wall" {
   expect_sound_pages(puzzle_in(curl, :ring, :expert), :expert, layout.paper)
 }
 
+test "the star of a wide, slanting door isn't pushed to the edge of the paper" {
+  made = puzzle_in("5 0; 170 7; 163 196; 0 196", :ring, :first, 25)
+  expect_sound_pages(made, :first, layout.paper)
+}
+
 test "any outline's pages are sound" (
   sketch: Sketch,
   shape: Shape,
