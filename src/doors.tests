@@ -76,3 +76,19 @@ test "the way in never touches the way out" (kind: Kind, shape: Shape, seed: u32
     expect_apart(doors)
   }
 }
+
+// Every paper has 15 mm free around its frame, before the captions or the 5 mm that can't be
+// printed.
+test "a mark stays within 15 mm of the picture, however wide its door is" (
+  drawn: Scribble,
+  shape: Shape,
+) {
+  set_time_limit(120s)
+  outline = drawn.outline()
+  for cell_size in [10, 14, 18, 22, 26, 30, 40] {
+    doors = choose(board.fit(outline, shape, cell_size), outline) else continue
+    for at in [doors.entrance.mark(), doors.exit.mark()] {
+      expect [at.x, at.y].all(middle => -15.0 < middle - 5.2 and middle + 5.2 < 115.0)
+    }
+  }
+}
