@@ -22,6 +22,7 @@
 - Where an outline crosses itself, a part that it encloses twice is outside.
 - The page is always upright, and the outline is never turned to fit it.
 - The program chooses the doors, whatever the seed: far apart, close to the outline, with room for the arrow and the star clear of the walls, with paths and marks that never meet, and with the entrance nearer the top left.
+- The arrow and the star stay 5 mm from the paper's edge.
 - Whether a wrong turn is nearer the exit is judged in whole millimeters, from a cell's center to the middle of the exit's door. A tie isn't nearer.
 - A wrong turn in the exit's own cell counts as a fork, but the search avoids leaving one there.
 - If saving fails, the folder may hold a puzzle with no key.

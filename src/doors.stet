@@ -1,7 +1,7 @@
 // Chooses the entrance and the exit.
 import graph
 import ./board { Board, wall_width }
-import ./geometry { Point, Segment }
+import ./geometry { Bounds, Point, Segment }
 import ./outline { Outline }
 import ./tiling { Side }
 
@@ -13,17 +13,24 @@ pub data Door {
   outward: Point,
   // How far the path runs before it's clear of the outline.
   path_length: F64,
+  // How far from the door the room for its mark begins. That's the end of the path, unless the path
+  // is so wide and slanting that its middle runs on into the page's margin.
+  mark_offset: F64,
 }
 
-// The point in line with the door that's this far past the end of its path.
+// The point in line with the door that's this far into the room for its mark.
 pub fn Door.outside(self, distance: F64) -> Point {
-  @side.middle() + @outward.scale(@path_length + distance)
+  @side.middle() + @outward.scale(@mark_offset + distance)
 }
 
 // The arrow or the star is drawn within `mark_radius` of this point.
 pub fn Door.mark(self) -> Point { @outside(6.5) }
 
 const mark_radius = 5.5
+
+// The room for a mark begins at most this far outside the outline's bounds, and is 12 mm long. A
+// page has 15 mm to spare.
+const overhang = 3.0
 
 // The path and the mark are within `half_width` of this line.
 fn Door.center_line(self) -> Segment { Segment { from: @side.middle(), to: @mark() } }
@@ -113,7 +120,8 @@ fn possible_doors(board: Board, outline: Outline) -> List<Door> {
 
     var path_length = 0.0
     for ray in rays { path_length = max(path_length, last_crossing(outline, ray)) }
-    door = Door { cell, side, outward, path_length }
+    to_margin = distance_out_of(outline.bounds.grown(overhang), side.middle(), outward)
+    door = Door { cell, side, outward, path_length, mark_offset: min(path_length, to_margin) }
     room = mark_radius + wall_width(board.cell_size) / 2.0
     if not rim.any(((_, wall)) => wall != side and is_near(wall, door.mark(), room)) {
       found.push(door)
@@ -139,4 +147,10 @@ fn last_crossing(outline: Outline, ray: Segment) -> F64 {
   }
 
   last * ray.length()
+}
+
+// How far it is from a point in `area` to its edge, by steps of `direction`.
+fn distance_out_of(area: Bounds, from: Point, direction: Point) -> F64 {
+  steps = (area.low - from).over(direction).max((area.high - from).over(direction))
+  min(steps.x, steps.y)
 }
