@@ -1,0 +1,36 @@
+import ./grade { Grade }
+import ./puzzle { Miss }
+
+// Whether a number is in the range that some words give, as "2 to 6" or "400 or more".
+fn is_in(range: Str, number: Int) -> Bool {
+  match range.words().filter_map(word => word.to_int()) {
+    [low, high] => low <= number <= high
+    [low] => range.contains("or more") and low <= number
+    else => panic("a range has one or two numbers")
+  }
+}
+
+test "a maze that has all that a refusal asks for suits the age, and no other does" {
+  wanted = each(Grade.all)
+  nothing = Measures { forks: 0, deepest: 0, temptation: 0 }
+  message = refusal(:unsuitable(Miss { cell_size: 5, cell_count: 2, measures: nothing }), Request {
+    shape: :square,
+    grade: wanted,
+    seed: 1,
+  })
+
+  sentence = (message.cut_text("who need ").1 else panic("it says what's needed")).cut('.').0
+  listed = sentence.replace(" and ", ",")
+  needs = listed.split(',').list()
+  for temptation in [0, 29, 30, 79, 80, 179, 180, 399, 400, 9999] {
+    for forks in wanted.forks.low - 1..=wanted.forks.high + 1 {
+      for deepest in wanted.deepest.low - 1..=wanted.deepest.high + 1 {
+        has_all = [("forks", forks), ("dead end", deepest), ("temptation", temptation)].all(
+          ((name, number)) => needs.all(need => not need.contains(name) or is_in(need, number))
+        )
+
+        expect has_all == Measures { forks, deepest, temptation }.suits(wanted)
+      }
+    }
+  }
+}
