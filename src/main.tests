@@ -74,7 +74,8 @@ test "nothing is saved if there's no maze for the age" with scenarios {
       == refused(1, "the outline is too narrow everywhere for cells this wide")
     expect run_command("box --age 12 --cell-size 40 -o out") == refused(
       1,
-      "found no maze for ages 12+, who need 30 to 50 forks and a deepest dead end of 32 to 60. "
+      "found no maze for ages 12+, who need 30 to 50 forks, a deepest dead end of 32 to 60 "
+        + "and temptation of 400 or more. "
         + "The best in 4 cells of 40 mm had 0 forks, dead ends up to 0 deep, temptation 0. "
         + "Try another age, seed, cell shape or cell size",
     )

@@ -46,8 +46,15 @@ fn describe(measures: Measures) -> Text {
 pub fn refusal(problem: NoPuzzle, request: Request) -> Text {
   :unsuitable(miss) = problem else return "the outline is too narrow everywhere for cells this wide"
   wanted = request.grade
-  "found no maze for ages {wanted.ages}, who need {wanted.forks.low} to {wanted.forks.high} forks "
-    + "and a deepest dead end of {wanted.deepest.low} to {wanted.deepest.high}. "
+  upper_end = if wanted.next() is some(older) {
+    "to {older.from_temptation - 1}"
+  } else {
+    "or more"
+  }
+
+  "found no maze for ages {wanted.ages}, who need {wanted.forks.low} to {wanted.forks.high} forks, "
+    + "a deepest dead end of {wanted.deepest.low} to {wanted.deepest.high} "
+    + "and temptation of {wanted.from_temptation} {upper_end}. "
     + "The best in {miss.cell_count} cells of {miss.cell_size} mm had {describe(miss.measures)}. "
     + "Try another age, seed, cell shape or cell size"
 }
