@@ -224,3 +224,11 @@ test "a title can't break the SVG" {
   svg = puzzle_page(house_puzzle(:square, :first), Layout { ..layout, title: "<Cat & dog\u{1}" })
   expect svg.contains(">&lt;Cat &amp; dog\u{fffd}</text>")
 }
+
+test "a title in wide characters shrinks to fit the page" {
+  // Each of these is as wide as the font is tall.
+  title = each("ね", "迷", "🐱").repeat(24)
+  svg = caption(:a4, title, 20.0, 10.0).xml()
+  size = svg.cut_text(`font-size="`).1 else panic("a caption has a size")
+  expect size.cut('"').0.to_float() is some(height) and 24.0 * height <= 170.0
+}
