@@ -1,6 +1,7 @@
 // Draws the puzzle page and its key as SVG. Both print well in gray.
 import markup
 import math { tau }
+import unicode
 import ./board
 import ./doors { Door }
 import ./geometry { Bounds, Point, point }
@@ -65,7 +66,7 @@ fn page(paper: Paper, scale: F64, parts: [Html]) -> Text {
 
 // A centered line of text, which shrinks if it would be too long for the page.
 fn caption(paper: Paper, text: Str, y: F64, height: F64) -> Html {
-  size = number(min(height, paper.frame().size().x / (0.65 * F64(text.char_count()))))
+  size = number(min(height, paper.frame().size().x / (0.65 * F64(unicode.display_width(text)))))
   """
     <text x="{number(paper.width / 2.0)}" y="{number(y)}" font-size="{size}">{text}</text>
 
