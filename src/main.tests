@@ -1,7 +1,8 @@
 // These tests run the real main on a simulated machine.
 import sim
 import server/scenarios {
-  CommandResult, check_concurrent, read_file, run_command, start_command, write_file,
+  CommandResult, check_concurrent, read_file, read_file_bytes, run_command, start_command,
+  write_file,
 }
 
 fn with_tool(scene: fn()) {
@@ -103,6 +104,16 @@ test "bad input is refused" with scenarios {
       result = run_command("box {options} -o out")
       expect result.exit_code == 2 and result.stderr.contains(reason)
     }
+  })
+}
+
+test "the outline isn't overwritten by a page" with scenarios {
+  name = each("key.svg", "puzzle.svg")
+  with_tool(() => {
+    write_file(name, cat)
+    expect run_command("{name} --age 8 -o .")
+      == refused(2, "{name}: a page would be saved over the outline")
+    expect read_file_bytes(name) is some(kept) and kept == cat
   })
 }
 
