@@ -25,4 +25,5 @@
 - The arrow and the star stay 5 mm from the paper's edge.
 - Whether a wrong turn is nearer the exit is judged in whole millimeters, from a cell's center to the middle of the exit's door. A tie isn't nearer.
 - A wrong turn in the exit's own cell counts as a fork, but the search avoids leaving one there.
+- An outline whose file is one of the two pages is refused, so that it isn't saved over.
 - If saving fails, the folder may hold a puzzle with no key.

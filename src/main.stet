@@ -71,10 +71,24 @@ fn puzzle_in(folder: Path) -> Path { "{folder}/puzzle.svg" }
 
 fn key_in(folder: Path) -> Path { "{folder}/key.svg" }
 
+fn refuse_to_overwrite(file: cli.File, folder: Path) {
+  is_a_page = (io.is_same_file(file.path(), puzzle_in(folder))
+      or io.is_same_file(file.path(), key_in(folder))) catch e {
+    // If there's a file in the folder's place, saving says so.
+    if e.reason is :not_folder { return }
+    fail Failure.not_saved(e.unquoted())
+  }
+
+  if is_a_page {
+    fail Failure.bad_input("{file.text()}: a page would be saved over the outline")
+  }
+}
+
 fn run(options: Options) {
   // No file is touched unless a maze was made, and `make` only returns one that suits the age.
   claim before save_pages(_, _, _) { puzzle.make returned _ }
-  claim never uses files except [io.read_text, save_pages]
+  claim before save_pages(folder, _, _) { refuse_to_overwrite(options.outline, folder) returned _ }
+  claim never uses files except [io.read_text, io.is_same_file, save_pages]
 
   // Both pages show the puzzle that was made for the chosen age.
   claim before save_pages(_, page, key) {
@@ -90,6 +104,7 @@ fn run(options: Options) {
   claim never uses Clock except [io.read_text, save_pages]
 
   placed = read_outline(options.outline, options.paper)
+  refuse_to_overwrite(options.outline, options.out.path())
   request = Request {
     shape: options.cells,
     grade: Grade.for_age(options.age),
