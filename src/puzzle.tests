@@ -31,3 +31,17 @@ test "a full page gets larger cells for the youngest, and a slim outline gets sm
   height = if request.shape == :ring { 32 } else { 24 }
   expect make(at_full_size("0 0; 80 0; 80 {height}; 0 {height}"), request).board.cell_size < 12
 }
+
+const frame = geometry.Bounds {
+  low: geometry.point(20.0, 45.0),
+  high: geometry.point(190.0, 267.0),
+}
+
+test "the maze goes all the way round a letter C that's over 30 mm thick" {
+  points = "4 -100; 69 -72; 100 -8; 80 60; 20 98; -50 86; -95 31; -92 -40; -42 -91;"
+    + "-18 -57; -53 -29; -58 15; -32 51; 12 59; 49 35; 59 -9; 37 -47; -5 -60"
+  letter = Outline.place(outline.parse(points.replace(";", "\n")), frame)
+  made = make(letter, Request { shape: :ring, grade: :first, seed: 8 })
+  reach = geometry.Bounds.of(made.board.cells.map(cell => cell.center)).size()
+  expect reach.x > 120.0 and reach.y > 120.0
+}
