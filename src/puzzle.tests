@@ -1,4 +1,4 @@
-import ./shapes { at_full_size, house }
+import ./shapes { Sketch, at_full_size, house }
 
 test "a house holds a maze of every shape for every age" {
   request = Request { shape: each(Shape.all), grade: each(Grade.all), seed: 1 }
@@ -44,4 +44,31 @@ test "the maze goes all the way round a letter C that's over 30 mm thick" {
   made = make(letter, Request { shape: :ring, grade: :first, seed: 8 })
   reach = geometry.Bounds.of(made.board.cells.map(cell => cell.center)).size()
   expect reach.x > 120.0 and reach.y > 120.0
+}
+
+// If the age's smallest cells would give a maze, the editor gets one that's at least half as large.
+fn expect_outline_is_used(placed: Outline, shape: Shape, grade: Grade, smallest: CellSize) {
+  request = Request { shape, grade, seed: 1 }
+  finest = make(placed, Request { ..request, cell_size: smallest }) catch _ { return }
+  chosen = make(placed, request).board
+  expect 2 * chosen.cells.size * chosen.cell_size.pow(2) >= finest.maze.size() * smallest.pow(2)
+}
+
+test "most of a curved band is used, however thick it is" {
+  set_time_limit(120s)
+  arc = List.filled_by(21, i => geometry.point((0.3 * F64(i)).cos(), (0.3 * F64(i)).sin()))
+  thickness = F64(each(22..=38))
+  points = arc.map(at => at.scale(85.0)) + arc.reversed().map(at => at.scale(85.0 - thickness))
+  band = at_full_size(points.map(at => "{at.x} {at.y}").join(";"))
+  expect_outline_is_used(band, each(Shape.all), :first, 8)
+}
+
+test "most of what an age's cells can reach is used" (
+  sketch: Sketch,
+  shape: Shape,
+  is_older: Bool,
+) {
+  set_time_limit(120s)
+  (wanted, smallest) = if is_older { (Grade.easy, 7) } else { (Grade.first, 8) }
+  expect_outline_is_used(sketch.outline(frame), shape, wanted, smallest)
 }
