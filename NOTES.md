@@ -15,6 +15,7 @@
 
 ## Other rules
 - Only whole cells are used, and only their largest connected group. The rest of the outline is drawn as a tinted silhouette.
+- A maze that covers under half of what the age's smallest cells would is a last resort, for when no other cell size gives a suitable one that covers half.
 - Cells are at least 5 mm, which leaves 2.8 mm between the walls of the tightest passage.
 - The ragged fringe around the cells isn't reported as left out, and nor is a part with less than a cell's length of outline.
 - A slit parts the shape however thin it is, so a narrow strip between two slits is reported.

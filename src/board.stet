@@ -85,6 +85,9 @@ fn Board.largest_piece(self) -> Board {
   Board.of(@cell_size, largest.map(number => @cells[number]))
 }
 
+// About how many square millimeters the cells cover.
+pub fn Board.area(self) -> F64 { F64(@cells.size) * F64(@cell_size).powi(2) }
+
 // The number of the cell beyond a side, or none at the edge of the board.
 pub fn Board.beyond(self, side: Side) -> Size? {
   claim if result is some(number) { number < @cells.size and @cells[number].place == side.beyond }

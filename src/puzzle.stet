@@ -66,17 +66,26 @@ pub fn make(outline: Outline, request: Request) -> Puzzle {
     cell_sizes(request.grade)
   }
 
-  var problem = NoPuzzle.no_room
+  smallest = sizes.min() else panic("every age has a cell size")
+  var problem = NoPuzzle.no_room, last_resort: Puzzle? = none
   for cell_size in sizes {
     puzzle = attempt(outline, request, cell_size) else continue
     measures = puzzle.measures()
-    if measures.suits(request.grade) { return puzzle }
-    if problem is :no_room {
+    if measures.suits(request.grade) {
+      if puzzle.fills_outline(request.shape, smallest) { return puzzle }
+      if last_resort is none { last_resort = puzzle }
+    } else if problem is :no_room {
       problem = :unsuitable(Miss { cell_size, cell_count: puzzle.maze.size(), measures })
     }
   }
 
-  fail problem
+  last_resort else fail problem
+}
+
+// Whether the maze covers at least half of what the smallest cells would. Larger cells can break up
+// at a bend or a neck, and leave a suitable maze in one corner of the picture.
+fn Puzzle.fills_outline(self, shape: Shape, smallest: CellSize) -> Bool {
+  @board.cell_size == smallest or 2.0 * @board.area() >= board.fit(@outline, shape, smallest).area()
 }
 
 // The best maze that's found with cells of one size, or none if there's no room for two doors.
