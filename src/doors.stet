@@ -24,8 +24,9 @@ pub fn Door.outside(self, distance: F64) -> Point {
 }
 
 // The arrow or the star is drawn within `mark_radius` of this point.
-pub fn Door.mark(self) -> Point { @outside(6.5) }
+pub fn Door.mark(self) -> Point { @outside(mark_center) }
 
+const mark_center = 6.5
 const mark_radius = 5.5
 
 // The room for a mark begins at most this far outside the outline's bounds, and is 12 mm long. A
@@ -33,7 +34,9 @@ const mark_radius = 5.5
 const overhang = 3.0
 
 // The path and the mark are within `half_width` of this line.
-fn Door.center_line(self) -> Segment { Segment { from: @side.middle(), to: @mark() } }
+fn Door.center_line(self) -> Segment {
+  Segment { from: @side.middle(), to: @side.middle() + @outward.scale(@path_length + mark_center) }
+}
 
 fn Door.half_width(self) -> F64 {
   max(geometry.distance(@side.middle(), @side.first()), mark_radius)
