@@ -26,7 +26,8 @@ test "saves both pages, and reports the grade" with scenarios {
     }
 
     puzzle_page = read_file("book/p1/puzzle.svg") else panic("it was saved")
-    expect puzzle_page.contains(">Crate<") and puzzle_page.contains(`width="215.9mm"`)
+    expect puzzle_page.contains(">Crate<")
+      and puzzle_page.contains(`width="215.9mm" height="279.4mm"`)
     expect read_file("book/p1/key.svg") is some(key) and key.contains(">Key: Crate<")
   })
 }

@@ -5,6 +5,13 @@ test "a house holds a maze of every shape for every age" {
   expect make(at_full_size(house), request).measures().suits(request.grade)
 }
 
+// These figures are copied from the table in README.md.
+test "each age tries its usual cell size first, and stays in its range" {
+  expect Grade.all.map(wanted => cell_sizes(wanted)[0]) == [12, 10, 8, 6, 5]
+  expect Grade.all.filter_map(wanted => cell_sizes(wanted).min()) == [8, 7, 6, 5, 5]
+  expect Grade.all.filter_map(wanted => cell_sizes(wanted).max()) == [20, 14, 12, 8, 6]
+}
+
 test "the seed decides the maze" {
   [first, again, other] = [7, 7, 8].map(seed => {
     make(at_full_size(house), Request { shape: :hex, grade: :easy, seed }).maze
