@@ -13,7 +13,7 @@ Build it with `stet build`, and then:
 
 That saves tmp/cat/puzzle.svg and tmp/cat/key.svg, in place of any that were there. Another `--seed` gives another maze. `--paper letter` changes the page from A4, and `--cell-size MM` overrides the age's cell size. Smaller cells reach into narrower parts.
 
-It exits with 1 if the outline can't hold a maze for that age, with 2 for a bad outline or option, and with 3 if the pages couldn't be saved.
+It exits with 1 if the outline can't hold a maze for that age, with 2 for a bad outline or option, and with 3 if the pages couldn't be saved. If the pages were saved but the report couldn't be printed, it exits with 101, or with 141 for a closed pipe.
 
 ## Outlines
 An outline is a text file with one point on each line, as `x y` or `x,y`, in order round the shape. As in SVG, y runs down. Any units will do, since it's scaled to fill the page. A `#` begins a comment. There are three in outlines/.
@@ -36,7 +36,7 @@ A *fork* is a cell on the route that offers a wrong turn. A wrong turn's *depth*
 - The measures are those of the finished maze: every wrong turn is found, with its fork, its exact depth and whether it counts twice, and no cell is farther from the route than the deepest dead end. The straight-line distances that decide whether a turn counts twice are only tested.
 - A maze gets the highest grade that its temptation reaches, so more temptation never gets a younger grade.
 - A maze passes as suitable exactly when its measures are in its grade's ranges. So it has at least two forks, and for ages 4-5 at most six, with no dead end deeper than six. That the code's ranges are those in the table above is tested.
-- No file is written unless a maze was made for the chosen age, and both pages are drawn from that one puzzle.
+- No file is written unless a maze was made for the chosen age, cells and seed, and both pages are drawn from that one puzzle.
 - A lock is taken, and the old key removed, before the puzzle is saved, and the new key is saved only after that. The proof is about the order of those calls. What a crash leaves on the disk, and that the lock keeps other runs out, are only tested.
 - Making and drawing the maze use neither the clock nor the machine's random numbers.
 
@@ -55,6 +55,8 @@ The proofs are about calls that return. They don't rule out a panic, or show tha
   - a way in that never touches the way out
 - That narrow parts are reported. On generated outlines, the report has to name the outline around every area of two cells or more that's over three and a half cells' walk from a cell's center, and all outline that's over three cells from every center. Smaller parts, and that nothing is reported needlessly, are tested only on outlines made by hand.
 - That the search finds a suitable maze. It can give up on an outline that has one.
+- That for ages 4 to 7, the maze is at least half as large as one in the age's smallest cells.
+- That a refusal names all that the age needs, and that a page isn't saved over the outline.
 - That a seed repeats, and that a key is never left beside another puzzle, after a failing disk or two runs at once.
 
 A run usually takes under a second. An outline of a million points takes about 15.
