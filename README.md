@@ -59,4 +59,4 @@ The proofs are about calls that return. They don't rule out a panic, or show tha
 - That a refusal names all that the age needs, and that a page isn't saved over the outline.
 - That a seed repeats, and that a key is never left beside another puzzle, after a failing disk or two runs at once.
 
-A run usually takes under a second. An outline of a million points takes about 15.
+A run usually takes under a second. An outline of a million points takes about 20.
