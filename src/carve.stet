@@ -1,6 +1,6 @@
 // Carves a maze, and then moves its walls one at a time until it suits a grade.
 import random { Rng }
-import ./grade { Grade, Measures, WrongTurn }
+import ./grade { Grade, Measures, SidePassage }
 import ./maze { Maze, Neighbors }
 
 // The cells to carve. They have to be connected.
@@ -80,9 +80,9 @@ fn steps_to_junction(maze: Maze, cell: Size, other: Size) -> Int {
 }
 
 // How much is wrong with a maze for this grade, in about the cells that would have to change.
-fn flaws(maze: Maze, turns: [WrongTurn], wanted: Grade) -> F64 {
-  measures = Measures.of(turns)
-  too_deep = turns.sum(turn => max(turn.depth - wanted.deepest.high, 0))
+fn flaws(maze: Maze, passages: [SidePassage], wanted: Grade) -> F64 {
+  measures = Measures.of(passages)
+  too_deep = passages.sum(passage => max(passage.depth - wanted.deepest.high, 0))
   too_shallow = max(wanted.deepest.low - measures.deepest, 0)
   too_mild = max(wanted.from_temptation - measures.temptation, 0)
   too_tempting = if wanted.next() is some(older) {
@@ -92,7 +92,7 @@ fn flaws(maze: Maze, turns: [WrongTurn], wanted: Grade) -> F64 {
   }
 
   // Nobody walks past the exit, so a wrong turn there would earn a grade without tempting anyone.
-  past_exit = turns.sum(turn => if turn.fork == maze.exit { turn.depth } else { 0 })
+  past_exit = passages.sum(passage => if passage.fork == maze.exit { passage.depth } else { 0 })
   F64(too_deep + too_shallow + past_exit + 2 * wanted.forks.miss(measures.forks))
     + F64(too_mild + too_tempting) / 4.0
 }
@@ -121,10 +121,10 @@ pub fn adjust(site: Site, take start: Maze, wanted: Grade, moves: Size, edit rng
 type Candidate { maze: Maze, is_suitable: Bool, flaws: F64 }
 
 fn Candidate.of(site: Site, take maze: Maze, wanted: Grade) -> Candidate {
-  turns = grade.wrong_turns(maze, site.exit_distances)
+  passages = grade.side_passages(maze, site.exit_distances)
   Candidate {
-    is_suitable: Measures.of(turns).suits(wanted),
-    flaws: flaws(maze, turns, wanted),
+    is_suitable: Measures.of(passages).suits(wanted),
+    flaws: flaws(maze, passages, wanted),
     maze,
   }
 }

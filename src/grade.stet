@@ -45,7 +45,7 @@ pub fn Grade.for_age(age: Age) -> Grade {
 pub fn Grade.next(self) -> Grade? { Grade.all.get(Int(self) + 1) }
 
 // A passage that leaves the route.
-pub data WrongTurn {
+pub data SidePassage {
   // The cell on the route where it begins.
   fork: Size,
   // The steps from the fork to its farthest dead end.
@@ -55,11 +55,11 @@ pub data WrongTurn {
 }
 
 // A deep wrong turn wastes more of a child's time, and a lure is more likely to be taken.
-pub fn WrongTurn.temptation(self) -> Int {
+pub fn SidePassage.temptation(self) -> Int {
   if @is_lure { 2 * @depth } else { @depth }
 }
 
-// The cells that are one step off the route. Each begins a wrong turn.
+// The cells that are one step off the route. Each begins a side passage.
 pub spec fn first_steps(maze: Maze, route: [Size], among: Int) -> [Int] {
   range_list(0, among).filter(cell => is_first_step(maze, route, cell))
 }
@@ -75,8 +75,8 @@ pub spec fn is_depth(maze: Maze, first: Int, depth: Int) -> Bool {
     and (every end in 0..maze.size() { maze.back(end, depth) != first })
 }
 
-// Whether this is the wrong turn that steps into `first`.
-pub spec fn WrongTurn.describes(
+// Whether this is the side passage that steps into `first`.
+pub spec fn SidePassage.describes(
   self,
   maze: Maze,
   route: [Size],
@@ -94,12 +94,14 @@ pub spec fn WrongTurn.describes(
 }
 
 // `exit_distances` has each cell's distance from the exit in a straight line, in any unit.
-pub fn wrong_turns(maze: Maze, exit_distances: [Int]) -> List<WrongTurn> {
+pub fn side_passages(maze: Maze, exit_distances: [Int]) -> List<SidePassage> {
   require exit_distances.size == maze.size()
   spec right_way = maze.route_to(maze.exit)
   spec firsts = first_steps(maze, right_way, maze.size())
   claim result.size == firsts.size
-  claim every i, turn in result { turn.describes(maze, right_way, exit_distances, firsts[i]) }
+  claim every i, passage in result {
+    passage.describes(maze, right_way, exit_distances, firsts[i])
+  }
 
   route = maze.route_to(maze.exit)
   var is_on_route = List.filled(maze.size(), false)
@@ -110,11 +112,11 @@ pub fn wrong_turns(maze: Maze, exit_distances: [Int]) -> List<WrongTurn> {
   }
 
   depths = depths_off_route(maze, is_on_route)
-  var turns = List<WrongTurn>()
+  var passages = List<SidePassage>()
   for cell, depth in depths {
-    invariant turns.size == first_steps(maze, route, cell).size
-    invariant every i, turn in turns {
-      turn.describes(maze, route, exit_distances, first_steps(maze, route, cell)[i])
+    invariant passages.size == first_steps(maze, route, cell).size
+    invariant every i, passage in passages {
+      passage.describes(maze, route, exit_distances, first_steps(maze, route, cell)[i])
     }
 
     fork = maze.parents[cell]
@@ -124,11 +126,11 @@ pub fn wrong_turns(maze: Maze, exit_distances: [Int]) -> List<WrongTurn> {
     is_lure = route.get(maze.distances[fork] + 1) is some(right)
       and exit_distances[cell] < exit_distances[right]
     proof depth_is_exact(maze, is_on_route, depths, cell)
-    prove WrongTurn { fork, depth, is_lure }.describes(maze, route, exit_distances, cell)
-    turns.push(WrongTurn { fork, depth, is_lure })
+    prove SidePassage { fork, depth, is_lure }.describes(maze, route, exit_distances, cell)
+    passages.push(SidePassage { fork, depth, is_lure })
   }
 
-  turns
+  passages
 }
 
 // For each cell that's off the route, counts the cells from it to its farthest dead end.
@@ -162,32 +164,32 @@ pub data Measures {
   temptation: Int,
 }
 
-pub fn Measures.of(turns: [WrongTurn]) -> Measures {
-  claim every turn in turns { turn.depth <= result.deepest }
-  claim result.deepest == 0 or any turn in turns { turn.depth == result.deepest }
+pub fn Measures.of(passages: [SidePassage]) -> Measures {
+  claim every passage in passages { passage.depth <= result.deepest }
+  claim result.deepest == 0 or any passage in passages { passage.depth == result.deepest }
   claim result.temptation
-    == turns.sum(turn => turn.depth + if turn.is_lure { turn.depth } else { 0 })
-  claim result.forks == Set.of(turns.map(turn => turn.fork)).size
+    == passages.sum(passage => passage.depth + if passage.is_lure { passage.depth } else { 0 })
+  claim result.forks == Set.of(passages.map(passage => passage.fork)).size
 
   Measures {
-    forks: Set.of(turns.map(turn => turn.fork)).size,
-    deepest: turns.map(turn => turn.depth).max() else 0,
-    temptation: turns.sum(turn => turn.temptation()),
+    forks: Set.of(passages.map(passage => passage.fork)).size,
+    deepest: passages.map(passage => passage.depth).max() else 0,
+    temptation: passages.sum(passage => passage.temptation()),
   }
 }
 
-// Measures a maze. `exit_distances` is as for `wrong_turns`.
+// Measures a maze. `exit_distances` is as for `side_passages`.
 pub fn measure(maze: Maze, exit_distances: [Int]) -> Measures {
   require exit_distances.size == maze.size()
   spec route = maze.route_to(maze.exit)
-  claim result == Measures.of(wrong_turns(maze, exit_distances))
+  claim result == Measures.of(side_passages(maze, exit_distances))
 
   // However a child goes wrong, the way back to the route is no longer than the deepest dead end.
   claim every cell in 0..maze.size() { route.has(maze.back(cell, result.deepest)) }
 
-  turns = wrong_turns(maze, exit_distances)
-  measures = Measures.of(turns)
-  proof turns_are_within(maze, route, exit_distances, turns, measures.deepest)
+  passages = side_passages(maze, exit_distances)
+  measures = Measures.of(passages)
+  proof passages_are_within(maze, route, exit_distances, passages, measures.deepest)
   prove every cell in 0..maze.size() { route.has(maze.back(cell, measures.deepest)) } by {
     comes_back(maze, route, measures.deepest, cell, measures.deepest)
   }

@@ -10,20 +10,20 @@ test "a maze that was measured by hand" {
   // 8   9 - 10  11
   parents: List<Size> = [0, 0, 1, 7, 0, 1, 5, 6, 4, 5, 9, 7]
   maze = Maze.of(grids.neighbors(4, 3), 0, 11, parents) else panic("this is a tree")
-  turns = wrong_turns(maze, grids.exit_distances(4, 3, 11))
+  turns = side_passages(maze, grids.exit_distances(4, 3, 11))
   expect turns == [
-    WrongTurn { fork: 1, depth: 1, is_lure: false },  // A tie with the right step isn't a lure.
-    WrongTurn { fork: 7, depth: 1, is_lure: false },
-    WrongTurn { fork: 0, depth: 2, is_lure: false },
-    WrongTurn { fork: 5, depth: 2, is_lure: false },
+    SidePassage { fork: 1, depth: 1, is_lure: false },  // A tie with the right step isn't a lure.
+    SidePassage { fork: 7, depth: 1, is_lure: false },
+    SidePassage { fork: 0, depth: 2, is_lure: false },
+    SidePassage { fork: 5, depth: 2, is_lure: false },
   ]
   expect Measures.of(turns) == Measures { forks: 4, deepest: 2, temptation: 6 }
 }
 
 test "a lure counts twice, and two wrong turns in one cell are one fork" {
   turns = [
-    WrongTurn { fork: 3, depth: 5, is_lure: true },
-    WrongTurn { fork: 3, depth: 7, is_lure: false },
+    SidePassage { fork: 3, depth: 5, is_lure: true },
+    SidePassage { fork: 3, depth: 7, is_lure: false },
   ]
   expect Measures.of(turns) == Measures { forks: 1, deepest: 7, temptation: 17 }
   expect Measures.of([]) == Measures { forks: 0, deepest: 0, temptation: 0 }
@@ -93,7 +93,7 @@ test "the wrong turns are those that a walker finds" (
   rows: grids.Side,
   seed: u32,
 ) {
-  var rng = random.new(seed), expected = List<WrongTurn>()
+  var rng = random.new(seed), expected = List<SidePassage>()
   maze = random_maze(grids.neighbors(columns, rows), edit rng)
   distances = grids.exit_distances(columns, rows, maze.exit)
   route = maze.route_to(maze.exit)
@@ -101,9 +101,9 @@ test "the wrong turns are those that a walker finds" (
     for step, fork in route {
       if route.has(cell) or not maze.joins(fork, cell) { continue }
       is_lure = fork != maze.exit and distances[cell] < distances[route[step + 1]]
-      expected.push(WrongTurn { fork, depth: longest_walk(maze, fork, cell), is_lure })
+      expected.push(SidePassage { fork, depth: longest_walk(maze, fork, cell), is_lure })
     }
   }
 
-  expect wrong_turns(maze, distances) == expected
+  expect side_passages(maze, distances) == expected
 }

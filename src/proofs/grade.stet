@@ -95,24 +95,24 @@ spec fn is_within(maze: Maze, first: Int, limit: Int) -> Bool {
   }
 }
 
-proof fn turns_are_within(
+proof fn passages_are_within(
   maze: Maze,
   route: [Size],
   exit_distances: [Int],
-  turns: [WrongTurn],
+  passages: [SidePassage],
   limit: Int,
 ) {
   spec firsts = first_steps(maze, route, maze.size())
 
-  require turns.size == firsts.size
-  require every i, turn in turns {
-    turn.describes(maze, route, exit_distances, firsts[i]) and turn.depth <= limit
+  require passages.size == firsts.size
+  require every i, passage in passages {
+    passage.describes(maze, route, exit_distances, firsts[i]) and passage.depth <= limit
   }
 
   claim every first in 0..maze.size() {
     if is_first_step(maze, route, first) { is_within(maze, first, limit) }
   } by {
-    if firsts.find(first) is some(i) { prove is_depth(maze, first, turns[i].depth) }
+    if firsts.find(first) is some(i) { prove is_depth(maze, first, passages[i].depth) }
   }
 }
 
