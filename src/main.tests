@@ -95,6 +95,87 @@ test "a maze that isn't tempting enough is refused for that reason" with scenari
   })
 }
 
+// Runs on an outline that's one cell wide everywhere, so that it holds only one maze. Where it ends
+// in a thin bracket, that leaves no room for a door, and the exit comes before the last cell.
+fn run_on_corridor(points: Str) -> CommandResult {
+  write_file("corridor", points.replace(";", "\n"))
+  run_command("corridor --age 4 --cell-size 10 -o out")
+}
+
+test "a passage past the exit can't make up for too few forks" with scenarios {
+  with_tool(() => {
+    result = run_on_corridor(
+      "0 60; 60 60; 60 20; 90 20; 90 60; 270 60; 270 73; 336 73; 336 -16; 230 -16; 230 -20;"
+        + "340 -20; 340 170; 230 170; 230 166; 336 166; 336 77; 270 77; 270 90; 0 90"
+    )
+    expect result.exit_code == 1 and result.stdout == ""
+    expect result.stderr.contains("had 1 fork, dead ends up to 2 deep, temptation 2. Try")
+  })
+}
+
+test "a passage past the exit can't make up for shallow dead ends" with scenarios {
+  with_tool(() => {
+    result = run_on_corridor(
+      "0 60; 60 60; 60 40; 90 40; 90 60; 100 60; 100 40; 130 40; 130 60; 270 60; 270 73; 336 73;"
+        + "336 -16; 230 -16; 230 -20; 340 -20; 340 170; 230 170; 230 166; 336 166; 336 77; 270 77;"
+        + "270 90; 0 90"
+    )
+    expect result.exit_code == 1 and result.stdout == ""
+    expect result.stderr.contains("had 2 forks, dead ends up to 1 deep, temptation 2. Try")
+  })
+}
+
+test "a passage past the exit isn't in the report" with scenarios {
+  with_tool(() => {
+    result = run_on_corridor(
+      "0 60; 60 60; 60 20; 90 20; 90 60; 100 60; 100 20; 130 20; 130 60; 270 60; 270 73; 336 73;"
+        + "336 -16; 190 -16; 190 -20; 340 -20; 340 170; 190 170; 190 166; 336 166; 336 77; 270 77;"
+        + "270 90; 0 90"
+    )
+    expect result == CommandResult {
+      stdout: """
+        Maze: 17 square cells of 10 mm, seed 1, with 9 on the route
+        Grade: ages 4-5 (2 forks, dead ends up to 2 deep, temptation 4)
+        Left out as too narrow: 547 mm of the outline at the right, from line 11 to line 22
+
+        """,
+    }
+  })
+}
+
+test "a maze for the youngest may run on for six steps past the exit" with scenarios {
+  with_tool(() => {
+    result = run_on_corridor(
+      "0 60; 20 60; 20 40; 50 40; 50 60; 60 60; 60 20; 90 20; 90 60; 200 60; 200 20; 230 20;"
+        + "230 60; 250 60; 250 73; 336 73; 336 -76; 150 -76; 150 -80; 340 -80; 340 170; 150 170;"
+        + "150 166; 336 166; 336 77; 250 77; 250 90; 0 90"
+    )
+    expect result == CommandResult {
+      stdout: """
+        Maze: 17 square cells of 10 mm, seed 1, with 7 on the route
+        Grade: ages 4-5 (2 forks, dead ends up to 2 deep, temptation 3)
+        Left out as too narrow: 707 mm of the outline at the right, from line 15 to line 26
+
+        """,
+    }
+  })
+}
+
+test "a maze that ends at its exit has all of its side passages graded" with scenarios {
+  with_tool(() => {
+    result = run_on_corridor(
+      "0 60; 80 60; 80 20; 110 20; 110 60; 160 60; 160 20; 190 20; 190 60; 340 60; 340 90; 0 90"
+    )
+    expect result == CommandResult {
+      stdout: """
+        Maze: 20 square cells of 10 mm, seed 1, with 16 on the route
+        Grade: ages 4-5 (2 forks, dead ends up to 2 deep, temptation 4)
+
+        """,
+    }
+  })
+}
+
 test "bad input is refused" with scenarios {
   with_tool(() => {
     write_file("typo", "0 0\n1 O\n")
