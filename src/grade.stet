@@ -164,12 +164,16 @@ pub data Measures {
   temptation: Int,
 }
 
+// Whether the forks, the deepest dead end and the temptation come from just these wrong turns.
+pub spec fn Measures.are_of(self, turns: [SidePassage]) -> Bool {
+  (every turn in turns { turn.depth <= @deepest })
+    and (@deepest == 0 or any turn in turns { turn.depth == @deepest })
+    and @temptation == turns.sum(turn => turn.depth + if turn.is_lure { turn.depth } else { 0 })
+    and @forks == Set.of(turns.map(turn => turn.fork)).size
+}
+
 pub fn Measures.of(passages: [SidePassage]) -> Measures {
-  claim every passage in passages { passage.depth <= result.deepest }
-  claim result.deepest == 0 or any passage in passages { passage.depth == result.deepest }
-  claim result.temptation
-    == passages.sum(passage => passage.depth + if passage.is_lure { passage.depth } else { 0 })
-  claim result.forks == Set.of(passages.map(passage => passage.fork)).size
+  claim result.are_of(passages)
 
   Measures {
     forks: Set.of(passages.map(passage => passage.fork)).size,
@@ -183,6 +187,11 @@ pub fn measure(maze: Maze, exit_distances: [Int]) -> Measures {
   require exit_distances.size == maze.size()
   spec route = maze.route_to(maze.exit)
   claim result == Measures.of(side_passages(maze, exit_distances))
+
+  // What's graded is every wrong turn that a child meets before the exit's cell, and nothing else.
+  spec on_the_way = route[..route.size - 1]
+  spec met = side_passages(maze, exit_distances).filter(passage => on_the_way.has(passage.fork))
+  claim result.are_of(met)
 
   // However a child goes wrong, the way back to the route is no longer than the deepest dead end.
   claim every cell in 0..maze.size() { route.has(maze.back(cell, result.deepest)) }

@@ -107,3 +107,28 @@ test "the wrong turns are those that a walker finds" (
 
   expect side_passages(maze, distances) == expected
 }
+
+test "the measures are those of a child who stops at the exit" (
+  columns: grids.Side,
+  rows: grids.Side,
+  seed: u32,
+) {
+  var rng = random.new(seed), expected = Measures { forks: 0, deepest: 0, temptation: 0 }
+  maze = random_maze(grids.neighbors(columns, rows), edit rng)
+  distances = grids.exit_distances(columns, rows, maze.exit)
+  route = maze.route_to(maze.exit)
+  off_route = List.filled_by(maze.size(), cell => Size(cell)).filter(cell => not route.has(cell))
+  for step, cell in route {
+    ways = off_route.filter(next => maze.joins(cell, next))
+    if cell == maze.exit { break }
+    if not ways.is_empty() { expected.forks += 1 }
+    for next in ways {
+      depth = longest_walk(maze, cell, next)
+      expected.deepest = max(expected.deepest, depth)
+      expected.temptation += depth
+        * if distances[next] < distances[route[step + 1]] { 2 } else { 1 }
+    }
+  }
+
+  expect measure(maze, distances) == expected
+}

@@ -32,15 +32,20 @@ fn distances_to_star(made: Puzzle, seen: Drawing) -> List<F64> {
 fn walk(seen: Drawing, distances: [F64]) -> Measures {
   route = seen.solve()
   var visited = Set.of(route), found = Measures { forks: 0, deepest: 0, temptation: 0 }
-  for step, room in route {
+  for step, room in route[..route.size - 1] {
     turns = seen.ways(room).filter(next => not route.has(next))
     if not turns.is_empty() { found.forks += 1 }
     for next in turns {
       depth = seen.explore(room, next, edit visited)
-      is_lure = route.get(step + 1) is some(right) and distances[next] < distances[right]
+      is_lure = distances[next] < distances[route[step + 1]]
       found.deepest = max(found.deepest, depth)
       found.temptation += if is_lure { 2 * depth } else { depth }
     }
+  }
+
+  last = route[route.size - 1]
+  for next in seen.ways(last).filter(next => not route.has(next)) {
+    _ = seen.explore(last, next, edit visited)
   }
 
   expect visited.size == seen.rooms.size
