@@ -81,7 +81,7 @@ fn steps_to_junction(maze: Maze, cell: Size, other: Size) -> Int {
 
 // How much is wrong with a maze for this grade, in about the cells that would have to change.
 fn flaws(maze: Maze, passages: [SidePassage], wanted: Grade) -> F64 {
-  measures = Measures.of(passages)
+  measures = Measures.of(passages, maze.exit)
   too_deep = passages.sum(passage => max(passage.depth - wanted.deepest.high, 0))
   too_shallow = max(wanted.deepest.low - measures.deepest, 0)
   too_mild = max(wanted.from_temptation - measures.temptation, 0)
@@ -91,7 +91,8 @@ fn flaws(maze: Maze, passages: [SidePassage], wanted: Grade) -> F64 {
     0
   }
 
-  // Nobody walks past the exit, so a wrong turn there would earn a grade without tempting anyone.
+  // A passage past the exit only misleads a child who misses the door, so even a short one is a
+  // flaw.
   past_exit = passages.sum(passage => if passage.fork == maze.exit { passage.depth } else { 0 })
   F64(too_deep + too_shallow + past_exit + 2 * wanted.forks.miss(measures.forks))
     + F64(too_mild + too_tempting) / 4.0
@@ -123,7 +124,7 @@ type Candidate { maze: Maze, is_suitable: Bool, flaws: F64 }
 fn Candidate.of(site: Site, take maze: Maze, wanted: Grade) -> Candidate {
   passages = grade.side_passages(maze, site.exit_distances)
   Candidate {
-    is_suitable: Measures.of(passages).suits(wanted),
+    is_suitable: Measures.of(passages, maze.exit).suits(wanted),
     flaws: flaws(maze, passages, wanted),
     maze,
   }

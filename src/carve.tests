@@ -41,7 +41,7 @@ test "a corridor can't be adjusted, and is still a maze" {
   site = corner_to_corner(9, 1)
   var rng = random.new(1)
   maze = adjust(site, carve(site, edit rng), :first, 100, edit rng)
-  expect site.measure(maze) == Measures { forks: 0, deepest: 0, temptation: 0 }
+  expect site.measure(maze) == Measures { forks: 0, deepest: 0, temptation: 0, past_exit: 0 }
 }
 
 test "an adjusted maze keeps long passages, with few dead ends" {

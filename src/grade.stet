@@ -18,7 +18,7 @@ pub fn Span.has(self, number: Int) -> Bool { @low <= number <= @high }
 fn span(low: Int, high: Int) -> Span { Span { low, high } }
 
 // A grade is a band of ages. A maze earns it by its temptation, and suits those ages if its forks
-// and its deepest dead end are in range too.
+// and its deepest dead end are in range too, and it doesn't run on too far past the exit.
 pub table Grade | ages: Str | from_age: Int | from_temptation: Int | forks: Span  | deepest: Span {
   first         | "4-5"     | 4             | 0                    | span(2, 6)   | span(2, 6)
   easy          | "6-7"     | 6             | 30                   | span(6, 11)  | span(6, 12)
@@ -44,7 +44,8 @@ pub fn Grade.for_age(age: Age) -> Grade {
 // The grade for the next older ages, if there is one.
 pub fn Grade.next(self) -> Grade? { Grade.all.get(Int(self) + 1) }
 
-// A passage that leaves the route.
+// A passage that leaves the route, with all its branches. It's a wrong turn unless it leads on from
+// the exit's cell, where a child is done.
 pub data SidePassage {
   // The cell on the route where it begins.
   fork: Size,
@@ -162,23 +163,35 @@ pub data Measures {
   deepest: Size,
   // The total of the wrong turns' temptations.
   temptation: Int,
+  // The steps from the exit's cell to the farthest end beyond it. They earn nothing toward a grade.
+  past_exit: Size,
 }
 
-// Whether the forks, the deepest dead end and the temptation come from just these wrong turns.
-pub spec fn Measures.are_of(self, turns: [SidePassage]) -> Bool {
+// Whether the deepest dead end and the temptation come from just these wrong turns.
+pub spec fn Measures.have_depths_of(self, turns: [SidePassage]) -> Bool {
   (every turn in turns { turn.depth <= @deepest })
     and (@deepest == 0 or any turn in turns { turn.depth == @deepest })
     and @temptation == turns.sum(turn => turn.depth + if turn.is_lure { turn.depth } else { 0 })
-    and @forks == Set.of(turns.map(turn => turn.fork)).size
 }
 
-pub fn Measures.of(passages: [SidePassage]) -> Measures {
-  claim result.are_of(passages)
+pub fn Measures.of(passages: [SidePassage], exit: Size) -> Measures {
+  spec wrong_turns = passages.filter(passage => passage.fork != exit)
+  claim result.forks == Set.of(wrong_turns.map(turn => turn.fork)).size
+  claim result.have_depths_of(wrong_turns)
+  claim every passage in passages {
+    if passage.fork == exit { passage.depth <= result.past_exit }
+  }
 
+  claim result.past_exit == 0
+    or any passage in passages { passage.fork == exit and passage.depth == result.past_exit }
+
+  turns = passages.filter(passage => passage.fork != exit)
+  beyond = passages.filter(passage => passage.fork == exit)
   Measures {
-    forks: Set.of(passages.map(passage => passage.fork)).size,
-    deepest: passages.map(passage => passage.depth).max() else 0,
-    temptation: passages.sum(passage => passage.temptation()),
+    forks: Set.of(turns.map(turn => turn.fork)).size,
+    deepest: turns.map(turn => turn.depth).max() else 0,
+    temptation: turns.sum(turn => turn.temptation()),
+    past_exit: beyond.map(passage => passage.depth).max() else 0,
   }
 }
 
@@ -186,23 +199,24 @@ pub fn Measures.of(passages: [SidePassage]) -> Measures {
 pub fn measure(maze: Maze, exit_distances: [Int]) -> Measures {
   require exit_distances.size == maze.size()
   spec route = maze.route_to(maze.exit)
-  claim result == Measures.of(side_passages(maze, exit_distances))
+  claim result == Measures.of(side_passages(maze, exit_distances), maze.exit)
 
   // What's graded is every wrong turn that a child meets before the exit's cell, and nothing else.
   spec on_the_way = route[..route.size - 1]
   spec met = side_passages(maze, exit_distances).filter(passage => on_the_way.has(passage.fork))
-  claim result.are_of(met)
+  claim result.forks == Set.of(met.map(turn => turn.fork)).size
+  claim result.have_depths_of(met)
 
-  // However a child goes wrong, the way back to the route is no longer than the deepest dead end.
-  claim every cell in 0..maze.size() { route.has(maze.back(cell, result.deepest)) }
-
-  passages = side_passages(maze, exit_distances)
-  measures = Measures.of(passages)
-  proof passages_are_within(maze, route, exit_distances, passages, measures.deepest)
-  prove every cell in 0..maze.size() { route.has(maze.back(cell, measures.deepest)) } by {
-    comes_back(maze, route, measures.deepest, cell, measures.deepest)
+  // However a child goes wrong, the way back to the route is no longer than the deepest dead end or
+  // the passage past the exit.
+  claim every steps: Int {
+    if steps >= result.deepest and steps >= result.past_exit { maze.keeps_near_route(steps) }
   }
 
+  passages = side_passages(maze, exit_distances)
+  measures = Measures.of(passages, maze.exit)
+  proof other_forks_come_first(maze, route, exit_distances, passages)
+  proof cells_are_within(maze, exit_distances, passages, max(measures.deepest, measures.past_exit))
   measures
 }
 
@@ -220,19 +234,26 @@ pub fn Measures.grade(self) -> Grade {
   found
 }
 
+// A child who misses the door may be led no farther than by the deepest dead end for the age.
+pub fn Measures.runs_on_too_far(self, grade: Grade) -> Bool { @past_exit > grade.deepest.high }
+
 pub fn Measures.suits(self, grade: Grade) -> Bool {
   // Nobody gets a bare corridor, and the youngest are never led far astray.
   claim if result { @forks >= 2 and @deepest >= 2 }
-  claim if result and grade == :first { @forks <= 6 and @deepest <= 6 }
+  claim if result and grade == :first { @forks <= 6 and @deepest <= 6 and @past_exit <= 6 }
   claim result
     == (grade.forks.low <= @forks <= grade.forks.high
       and grade.deepest.low <= @deepest <= grade.deepest.high
+      and @past_exit <= grade.deepest.high
       and (grade == :first or grade.from_temptation <= @temptation)
       and every older: Grade {
         if older.from_age > grade.from_age { @temptation < older.from_temptation }
       })
 
-  @grade() == grade and grade.forks.has(@forks) and grade.deepest.has(@deepest)
+  @grade() == grade
+    and grade.forks.has(@forks)
+    and grade.deepest.has(@deepest)
+    and not @runs_on_too_far(grade)
 }
 
 // More temptation never earns a grade for younger children.

@@ -88,9 +88,9 @@ test "nothing is saved if there's no maze for the age" with scenarios {
 test "a maze that isn't tempting enough is refused for that reason" with scenarios {
   with_tool(() => {
     write_file("plank", "0 0\n150 0\n150 22\n0 22\n")
-    result = run_command("plank --age 12 --cells hex --seed 6 --cell-size 5 -o out")
+    result = run_command("plank --age 12 --cells hex --seed 5 --cell-size 5 -o out")
     expect result.exit_code == 1
-    expect result.stderr.contains("had 31 forks, dead ends up to 34 deep, temptation 122")
+    expect result.stderr.contains("had 30 forks, dead ends up to 37 deep, temptation 127")
     expect result.stderr.contains("temptation of 400 or more")
   })
 }

@@ -116,6 +116,11 @@ pub fn Maze.route_to(self, goal: Size) -> List<Size> {
   route
 }
 
+// Whether every cell is within this many steps of the route to the exit.
+pub spec fn Maze.keeps_near_route(self, steps: Int) -> Bool {
+  every cell in 0..@size() { @route_to(@exit).has(@back(cell, steps)) }
+}
+
 // There's only one route to any cell, and so to the exit.
 pub proof fn routes_are_unique(maze: Maze, goal: Size, first: [Size], second: [Size]) {
   require maze.is_route(first, goal), maze.is_route(second, goal)

@@ -28,10 +28,11 @@ fn distances_to_star(made: Puzzle, seen: Drawing) -> List<F64> {
   })
 }
 
-// Walks from the arrow to the star, and takes every wrong turn on the way.
+// Walks from the arrow to the star, and takes every wrong turn on the way. Then walks on past it.
 fn walk(seen: Drawing, distances: [F64]) -> Measures {
   route = seen.solve()
-  var visited = Set.of(route), found = Measures { forks: 0, deepest: 0, temptation: 0 }
+  var visited = Set.of(route)
+  var found = Measures { forks: 0, deepest: 0, temptation: 0, past_exit: 0 }
   for step, room in route[..route.size - 1] {
     turns = seen.ways(room).filter(next => not route.has(next))
     if not turns.is_empty() { found.forks += 1 }
@@ -45,7 +46,7 @@ fn walk(seen: Drawing, distances: [F64]) -> Measures {
 
   last = route[route.size - 1]
   for next in seen.ways(last).filter(next => not route.has(next)) {
-    _ = seen.explore(last, next, edit visited)
+    found.past_exit = max(found.past_exit, seen.explore(last, next, edit visited))
   }
 
   expect visited.size == seen.rooms.size

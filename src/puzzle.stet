@@ -60,6 +60,9 @@ pub fn make(outline: Outline, request: Request) -> Puzzle {
   claim if succeeds { identical(result.outline, outline) }
   claim if succeeds and request.cell_size is some(size) { result.board.cell_size == size }
 
+  // No cell, even past the exit, is farther from the route than the age's deepest dead end may be.
+  claim if succeeds { result.maze.keeps_near_route(request.grade.deepest.high) }
+
   sizes: List<CellSize> = if request.cell_size is some(size) {
     [size]
   } else {

@@ -12,7 +12,7 @@ fn is_in(range: Str, number: Int) -> Bool {
 
 test "a maze that has all that a refusal asks for suits the age, and no other does" {
   wanted = each(Grade.all)
-  nothing = Measures { forks: 0, deepest: 0, temptation: 0 }
+  nothing = Measures { forks: 0, deepest: 0, temptation: 0, past_exit: 0 }
   message = refusal(:unsuitable(Miss { cell_size: 5, cell_count: 2, measures: nothing }), Request {
     shape: :square,
     grade: wanted,
@@ -29,7 +29,7 @@ test "a maze that has all that a refusal asks for suits the age, and no other do
           ((name, number)) => needs.all(need => not need.contains(name) or is_in(need, number))
         )
 
-        expect has_all == Measures { forks, deepest, temptation }.suits(wanted)
+        expect has_all == Measures { forks, deepest, temptation, past_exit: 0 }.suits(wanted)
       }
     }
   }

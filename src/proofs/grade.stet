@@ -95,6 +95,30 @@ spec fn is_within(maze: Maze, first: Int, limit: Int) -> Bool {
   }
 }
 
+// Every cell off the route is in a side passage, so it's no farther off than that one is deep.
+proof fn cells_are_within(maze: Maze, exit_distances: [Int], passages: [SidePassage], limit: Int) {
+  spec route = maze.route_to(maze.exit)
+  spec firsts = first_steps(maze, route, maze.size())
+
+  require passages.size == firsts.size, limit >= 0
+  require every i, passage in passages {
+    passage.describes(maze, route, exit_distances, firsts[i]) and passage.depth <= limit
+  }
+
+  claim every steps: Int {
+    if steps >= limit { maze.keeps_near_route(steps) }
+  }
+
+  passages_are_within(maze, route, exit_distances, passages, limit)
+  prove every steps: Int {
+    if steps >= limit { maze.keeps_near_route(steps) }
+  } by {
+    prove every cell in 0..maze.size() { route.has(maze.back(cell, steps)) } by {
+      comes_back(maze, route, limit, cell, steps)
+    }
+  }
+}
+
 proof fn passages_are_within(
   maze: Maze,
   route: [Size],
@@ -141,4 +165,27 @@ proof fn steps_add_up(maze: Maze, cell: Size, first: Int, second: Int) {
   claim maze.back(maze.back(cell, first), second) == maze.back(cell, first + second)
 
   if second > 0 { steps_add_up(maze, cell, first, second - 1) }
+}
+
+// The route ends at the exit, so a child comes to every other fork before it.
+proof fn other_forks_come_first(
+  maze: Maze,
+  route: [Size],
+  exit_distances: [Int],
+  passages: [SidePassage],
+) {
+  spec firsts = first_steps(maze, route, maze.size())
+
+  require maze.is_route(route, maze.exit), passages.size == firsts.size
+  require every i, passage in passages { passage.describes(maze, route, exit_distances, firsts[i]) }
+
+  claim identical(
+    passages.filter(passage => passage.fork != maze.exit),
+    passages.filter(passage => route[..route.size - 1].has(passage.fork)),
+  )
+
+  prove every passage in passages { route.has(passage.fork) }
+  prove every passage in passages {
+    (passage.fork != maze.exit) == route[..route.size - 1].has(passage.fork)
+  }
 }
