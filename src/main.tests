@@ -161,6 +161,22 @@ test "a maze for the youngest may run on for six steps past the exit" with scena
   })
 }
 
+test "a maze that runs on for seven steps past the exit is refused for that reason" with scenarios {
+  with_tool(() => {
+    result = run_on_corridor(
+      "0 60; 20 60; 20 40; 50 40; 50 60; 60 60; 60 20; 90 20; 90 60; 200 60; 200 0; 230 0;"
+        + "230 60; 250 60; 250 73; 336 73; 336 -76; 150 -76; 150 -80; 340 -80; 340 170; 150 170;"
+        + "150 166; 336 166; 336 77; 250 77; 250 90; 0 90"
+    )
+    expect result.exit_code == 1 and result.stdout == ""
+    expect result.stderr.contains(
+      "had 2 forks, dead ends up to 2 deep, temptation 3. "
+        + "It ran on for 7 steps past the exit, and the most is 6. Try"
+    )
+    expect read_file("out/puzzle.svg") is none
+  })
+}
+
 test "a maze that ends at its exit has all of its side passages graded" with scenarios {
   with_tool(() => {
     result = run_on_corridor(

@@ -52,9 +52,17 @@ pub fn refusal(problem: NoPuzzle, request: Request) -> Text {
     "or more"
   }
 
+  overrun = if miss.measures.runs_on_too_far(wanted) {
+    "It ran on for {miss.measures.past_exit} steps past the exit, "
+      + "and the most is {wanted.deepest.high}. "
+  } else {
+    ""
+  }
+
   "found no maze for ages {wanted.ages}, who need {wanted.forks.low} to {wanted.forks.high} forks, "
     + "a deepest dead end of {wanted.deepest.low} to {wanted.deepest.high} "
     + "and temptation of {wanted.from_temptation} {upper_end}. "
     + "The best in {miss.cell_count} cells of {miss.cell_size} mm had {describe(miss.measures)}. "
+    + overrun
     + "Try another age, seed, cell shape or cell size"
 }

@@ -34,3 +34,17 @@ test "a maze that has all that a refusal asks for suits the age, and no other do
     }
   }
 }
+
+test "a refusal names the steps past the exit only if there are too many" {
+  (age, most) = each((4, 6), (6, 12), (8, 20), (10, 32), (12, 60))
+  request = Request { shape: :square, grade: Grade.for_age(age), seed: 1 }
+  [at_limit, over] = [most, most + 1].map(past_exit => {
+    measures = Measures { forks: 1, deepest: 99, temptation: 99, past_exit }
+    refusal(:unsuitable(Miss { cell_size: 5, cell_count: 200, measures }), request)
+  }) else panic("there are two lengths")
+
+  expect at_limit.contains("temptation 99. Try another")
+  expect over.contains(
+    "99. It ran on for {most + 1} steps past the exit, and the most is {most}. Try another"
+  )
+}
