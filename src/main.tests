@@ -41,6 +41,19 @@ test "a narrow part is reported" with scenarios {
 }
 
 const cat: [u8] = embed "../outlines/cat.txt"
+const fish: [u8] = embed "../outlines/fish.txt"
+const rocket: [u8] = embed "../outlines/rocket.txt"
+
+test "each sample outline gets a maze at every age, in every shape of cell" with scenarios {
+  set_time_limit(120s)
+  options = "--age {each(4, 6, 8, 10, 12)} --cells {each(Shape.all).name}"
+  with_tool(() => {
+    for sample in [cat, fish, rocket] {
+      write_file("sample", sample)
+      expect run_command("sample {options} -o out").exit_code == 0
+    }
+  })
+}
 
 test "the cat in README.md has all three of its narrow parts reported" with scenarios {
   with_tool(() => {

@@ -156,6 +156,15 @@ test "a house's pages are sound, for every age and shape of cell" {
   expect_sound_pages(house_puzzle(each(Shape.all), wanted), wanted, layout.paper)
 }
 
+const fish: [u8] = embed "../outlines/fish.txt"
+
+test "the fish's rings run on past the star, and only what a child meets before it is graded" {
+  placed = Outline.place(outline.parse(fish.utf8_lossy()), layout.paper.frame())
+  made = puzzle.make(placed, Request { shape: :ring, grade: :first, seed: 1 })
+  expect made.measures().past_exit > 0
+  expect_sound_pages(made, :first, layout.paper)
+}
+
 test "the star isn't squeezed into a narrow bay, where it would cover a wall" {
   curl = "0 0; 65 0; 65 35; 35 35; 35 135; 135 135; 135 36; 134 36; 134 134; 36 134; 36 36; 90 36;"
     + "90 110; 91 110; 91 35; 73 35; 73 0; 170 0; 170 170; 0 170"
