@@ -136,6 +136,7 @@ proof fn passages_are_within(
   claim every first in 0..maze.size() {
     if is_first_step(maze, route, first) { is_within(maze, first, limit) }
   } by {
+    // Each first step begins one of the passages, whose depth is exact.
     if firsts.find(first) is some(i) { prove is_depth(maze, first, passages[i].depth) }
   }
 }
@@ -184,7 +185,6 @@ proof fn other_forks_come_first(
     passages.filter(passage => route[..route.size - 1].has(passage.fork)),
   )
 
-  prove every passage in passages { route.has(passage.fork) }
   prove every passage in passages {
     (passage.fork != maze.exit) == route[..route.size - 1].has(passage.fork)
   }
