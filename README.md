@@ -11,7 +11,7 @@ Build it with `stet build`, and then:
     Left out as too narrow: 201 mm of the outline at the right, from line 15 to line 27
     Left out as too narrow: 8 mm of the outline at the top left, from line 37 to line 3
 
-That saves tmp/cat/puzzle.svg and tmp/cat/key.svg, in place of any that were there. Another `--seed` gives another maze. `--paper letter` changes the page from A4, and `--cell-size MM` overrides the age's cell size. Smaller cells reach into narrower parts.
+That saves tmp/cat/puzzle.svg and tmp/cat/key.svg, in place of any that were there. Another `--seed` gives another maze. `--paper letter` changes the page from A4, and `--cell-size MM` overrides the age's cell size. Smaller cells reach into narrower parts. A title shrinks to fit the page, but its width is an estimate, so a long one in very wide letters can overflow.
 
 It exits with 1 if the outline can't hold a maze for that age, with 2 for a bad outline or option, and with 3 if the pages couldn't be saved. If the pages were saved but the report couldn't be printed, it exits with 101, or with 141 for a closed pipe.
 
@@ -19,7 +19,7 @@ It exits with 1 if the outline can't hold a maze for that age, with 2 for a bad 
 An outline is a text file with one point on each line, as `x y` or `x,y`, in order round the shape. As in SVG, y runs down. Any units will do, since it's scaled to fill the page. A `#` begins a comment. There are three in outlines/.
 
 ## Grades
-A *fork* is a cell on the route that offers a wrong turn. A wrong turn's *depth* is the number of steps to its farthest dead end. The maze's *temptation* is the sum of those depths, where a turn counts twice if its first step ends nearer the exit than the right step does. Temptation sets the grade. A maze suits an age if it has that age's grade, and its forks and deepest dead end are in range too.
+A *wrong turn* is a passage that leaves the route anywhere before the exit's cell, even in the entrance's. A *fork* is a cell on the route that offers one. A wrong turn's *depth* is the number of steps to its farthest dead end. The maze's *temptation* is the sum of those depths, where a turn counts twice if its first step ends nearer the exit than the right step does. Temptation sets the grade. A maze suits an age if it has that age's grade, its forks and deepest dead end are in range, and it doesn't run on too far past the exit.
 
 | Ages | Temptation | Forks | Deepest dead end | Usual cell size (and range) |
 |-|-|-|-|-|
@@ -29,13 +29,16 @@ A *fork* is a cell on the route that offers a wrong turn. A wrong turn's *depth*
 | 10-11 | 180 to 399 | 18 to 30 | 20 to 32 | 6 mm (5 to 8) |
 | 12+ | 400 or more | 30 to 50 | 32 to 60 | 5 mm (5 to 6) |
 
+A passage that leads on from the exit's cell tempts nobody, so it adds nothing to the forks, the deepest dead end or the temptation. The search avoids leaving one. If one is left, the steps from the exit's cell to its farthest end may be at most the top of the age's range for dead ends. When the best try in a refusal is over that limit, the refusal says so: "It ran on for 7 steps past the exit, and the most is 6."
+
 ## How sure it is
 **Proved**
 - In every maze, each cell can be reached, and exactly one route joins the entrance to the exit. The solver returns that route.
 - A puzzle's maze has just the cells of its board, and passages only between cells that the board calls neighbors. Its entrance and exit are the cells of its two doors, and each door is an outer side of its own cell. That neighbors really touch, and the drawing of it all, are only tested.
-- The measures are those of the finished maze: every wrong turn is found, with its fork, its exact depth and whether it counts twice, and no cell is farther from the route than the deepest dead end. The straight-line distances that decide whether a turn counts twice are only tested.
+- The measures are those of the finished maze: every wrong turn is found, with its fork, its exact depth and whether it counts twice. The forks, the deepest dead end and the temptation come from all the wrong turns before the exit's cell, and from nothing else. The steps past the exit are exact too. The straight-line distances that decide whether a turn counts twice are only tested.
+- No cell of a saved maze, even past the exit, is farther from the route than the deepest dead end allowed for its age.
 - A maze gets the highest grade that its temptation reaches, so more temptation never gets a younger grade.
-- A maze passes as suitable exactly when its measures are in its grade's ranges. So it has at least two forks, and for ages 4-5 at most six, with no dead end deeper than six. That the code's ranges are those in the table above is tested.
+- A maze passes as suitable exactly when its measures are in its grade's ranges, and its steps past the exit are within the limit. So it has at least two forks, and for ages 4-5 at most six, with no dead end deeper than six. That the code's ranges are those in the table above is tested.
 - No file is written unless a maze was made for the chosen age, cells and seed, and both pages are drawn from that one puzzle.
 - A lock is taken, and the old key removed, before the puzzle is saved, and the new key is saved only after that. The proof is about the order of those calls. What a crash leaves on the disk, and that the lock keeps other runs out, are only tested.
 - Making and drawing the maze use neither the clock nor the machine's random numbers.
@@ -44,19 +47,20 @@ The proofs are about calls that return. They don't rule out a panic, or show tha
 
 **Checked on every run**
 - Whatever the carver proposes has to be a tree of the board's cells. The first two proofs rest on this check.
-- The finished maze is measured again, and refused if it doesn't suit the age.
+- The finished maze is measured again, and refused if it doesn't suit the age. The proofs about a saved maze's age rest on this check.
 
 **Only tested**
 - The pages, for every age and shape of cell, and on generated outlines. A test reads the SVG, and walks the maze from the arrow to the star. It expects:
-  - one route, every cell reached, and the forks, depth and temptation that were reported
+  - one route, every cell reached, and the forks, depth and temptation that were reported, counting only as far as the star
   - the editor's own outline, with every wall inside it, and 2.8 mm for a pencil in every passage
   - a key whose line follows that route, and touches no wall
   - an arrow that points in, and a star, both clear of the walls
   - a way in that never touches the way out
 - That narrow parts are reported. On generated outlines, the report has to name the outline around every area of two cells or more that's over three and a half cells' walk from a cell's center, and all outline that's over three cells from every center. Smaller parts, and that nothing is reported needlessly, are tested only on outlines made by hand.
-- That the search finds a suitable maze. It can give up on an outline that has one.
+- That the search finds a suitable maze, as it does for the three sample outlines at every age and in every shape of cell, and that it avoids a passage past the exit. It can give up on an outline that has one.
 - That for ages 4 to 7, the maze is at least half as large as one in the age's smallest cells.
-- That a refusal names all that the age needs, and that a page isn't saved over the outline.
+- That a refusal names the forks, depth and temptation that the age needs, and the steps past the exit just when there are too many.
+- That a page isn't saved over the outline.
 - That a seed repeats, and that a key is never left beside another puzzle, after a failing disk or two runs at once.
 
 A run usually takes under a second. An outline of a million points takes about 20.
