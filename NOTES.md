@@ -1,11 +1,13 @@
 # Notes
 
 ## Open questions
-None.
+- Is "the mark that failed first" the right one to name when the two fail at different cell sizes? For now it's the one that failed at the earliest size tried, and the start if both did, even if only the other fails at every size.
+- What should the refusal say when holes block every way outside, for a door that has no mark? For now it's the old "too narrow everywhere".
+- Is a hole's "middle" the center of the box around it? For now it is, though for a crescent that lies outside the hole.
 
 ## Rules that must always hold
-1. Exactly one route joins the entrance to the exit, and the key marks that route.
-2. Every cell can be reached.
+1. Exactly one route joins the entrance to the exit, with holes too, and the key marks that route.
+2. Every cell can be reached, with holes too.
 3. The maze stays inside my outline, and a pencil fits through every passage.
 4. I'm told about the parts of my outline that were too narrow to use.
 5. The grade comes from the finished maze's forks and dead ends, and I never get a maze that doesn't suit the age I chose.
@@ -13,6 +15,8 @@ None.
 7. A key is never left beside a puzzle that it doesn't solve.
 8. The grade counts every wrong turn that a child meets before the exit's cell, and nothing else.
 9. No cell of a saved maze, even past the exit, is farther from the route than the deepest dead end allowed for its age.
+10. No cell or wall lies in a hole.
+11. The arrow is at my start and the star at my finish, never swapped: within 30 mm, or in the same hole.
 
 ## Other rules
 - The figures for each age are those in README.md's table.
@@ -21,12 +25,21 @@ None.
 - A maze that covers under half of what the age's smallest cells would is a last resort, for when no other cell size gives a suitable one that covers half. There's no least number of cells.
 - "Too narrow" means too narrow for the cells in use, which can be 20 mm, though a pencil needs less.
 - Cells are at least 5 mm, which leaves 2.8 mm between the walls of the tightest passage.
-- The ragged fringe around the cells isn't reported as left out, and nor is a part with less than a cell's length of outline. A stretch of outline shorter than a cell needn't be named.
+- The ragged fringe around the cells isn't reported as left out, and nor is a part with less than a cell's length of outline. A stretch of outline shorter than a cell needn't be named, and nor need a hole that's less than that all round.
 - A slit parts the shape however thin it is, so a narrow strip between two slits is reported.
 - Tracings aren't smoothed. One whose jags are deeper than they're wide may have them reported as narrow parts, even if they're only 0.3 mm deep. Rings may have a square corner reported too.
-- Where an outline crosses itself, a part that it encloses twice is outside.
+- Where an outline or a hole crosses itself, a part that it encloses twice is outside it. In a hole, such a part is tinted, and may hold another hole.
+- A hole may have no width, as a line for a smile does. Cells keep clear of it all the same.
+- A hole or a mark touches an edge if it's within a billionth of a millimeter on the page.
+- A line that can't be read is refused first, then a bad outline, and then a bad hole.
+- A narrow part beside a hole is placed, as "at the top", within the whole picture.
 - The page is always upright, and the outline is never turned to fit it.
-- The program chooses the doors, whatever the seed: far apart, close to the outline, with room for the arrow and the star clear of the walls, with paths and marks that never meet, and with the entrance nearer the top left.
+- The seed never moves a door. Doors have room for the arrow and the star clear of the walls, and their paths, arrow and star never meet.
+- A door that has no mark is far from the other, and close to the outline. With no marks at all, the entrance is the one nearer the top left.
+- A door's path, and its arrow or star, keep off the drawn edge of every hole but its own. A path into a hole never leaves the outline.
+- In a hole, the arrow or star needs a round space 11 mm across, straight ahead of the door and at least 1 mm in. It takes the first such place. The door may be wider than the hole.
+- Rings around the finish's hole never shift to fit more cells.
+- If any cell size has doors for the marks, a refusal is about the age, and not about a mark.
 - The arrow and the star stay 5 mm from the paper's edge.
 - Whether a wrong turn is nearer the exit is judged in whole millimeters, from a cell's center to the middle of the exit's door. A tie isn't nearer.
 - An outline whose file is one of the two pages is refused, so that it isn't saved over.
