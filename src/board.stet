@@ -48,7 +48,7 @@ pub fn fit(outline: Outline, shape: Shape, cell_size: CellSize) -> Board {
 
 pub fn wall_width(cell_size: CellSize) -> F64 { F64(cell_size) / 10.0 }
 
-// About the point inside that's farthest from the edge. Rings look best around it.
+// About the point inside that's farthest from the edge and the holes. Rings look best around it.
 fn roomiest_point(outline: Outline) -> Point {
   center = outline.bounds.center()
   step = outline.bounds.size().scale(1.0 / 32.0)
@@ -59,6 +59,9 @@ fn roomiest_point(outline: Outline) -> Point {
       if not outline.contains(at) { continue }
       var room = F64.infinity()
       for edge in outline.edges { room = min(room, edge.distance_to(at)) }
+      for hole in outline.holes {
+        for edge in hole.edges { room = min(room, edge.distance_to(at)) }
+      }
 
       // Along a corridor of even width, the middle of the picture wins.
       score = room - geometry.distance(at, center) / 100.0

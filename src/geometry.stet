@@ -29,6 +29,8 @@ pub fn Bounds.grown(self, margin: F64) -> Bounds {
   Bounds { low: @low - point(margin, margin), high: @high + point(margin, margin) }
 }
 
+pub fn Bounds.has(self, at: Point) -> Bool { @overlaps(Bounds { low: at, high: at }) }
+
 pub fn Bounds.overlaps(self, other: Bounds) -> Bool {
   @low.x <= other.high.x
     and other.low.x <= @high.x
@@ -80,4 +82,25 @@ pub fn Segment.is_within(self, gap: F64, other: Segment) -> Bool {
 pub fn Segment.is_right_of(self, start: Point) -> Bool {
   (@from.y > start.y) != (@to.y > start.y)
     and @at((start.y - @from.y) / (@to.y - @from.y)).x > start.x
+}
+
+// Whether a point is inside the polygon that has these sides. A part that's enclosed twice isn't.
+pub fn is_inside(sides: [Segment], at: Point) -> Bool {
+  sides.count(side => side.is_right_of(at)) % 2 == 1
+}
+
+// Whether any of this is inside the polygon that has these sides, or closer to it than `gap`.
+pub fn Segment.reaches(self, sides: [Segment], gap: F64) -> Bool {
+  sides.any(side => side.is_within(gap, self)) or is_inside(sides, @from)
+}
+
+// Whether any segment of `line` comes closer than `gap` to one of `others`. Each half of the line
+// is tried only against what's near it, since both may be tracings of many thousands of points.
+pub fn any_within(gap: F64, line: [Segment], others: [Segment]) -> Bool {
+  if line.is_empty() or others.is_empty() { return false }
+  if line.size == 1 { return others.any(other => line[0].is_within(gap, other)) }
+
+  area = Bounds.of(line.flat_map(piece => [piece.from, piece.to])).grown(gap)
+  near = others.filter(other => other.bounds().overlaps(area))
+  any_within(gap, line[..line.size / 2], near) or any_within(gap, line[line.size / 2..], near)
 }

@@ -205,6 +205,31 @@ test "a maze that ends at its exit has all of its side passages graded" with sce
   })
 }
 
+const square = "0 0; 170 0; 170 170; 0 170"
+
+test "even a hole that would fit inside one cell cuts a corridor" with scenarios {
+  with_tool(() => {
+    result = run_on_corridor("0 0; 170 0; 170 15; 0 15; hole; 116 7; 117 7; 117 8; 116 8")
+    expect result.exit_code == 1 and result.stdout == ""
+    expect result.stderr.contains("The best in 11 cells of 10 mm had 0 forks")
+  })
+}
+
+// Runs on an outline whose lines are separated by semicolons.
+fn run_on(lines: Str) -> CommandResult {
+  write_file("shape", lines.replace(";", "\n"))
+  run_command("shape --age 8 -o out")
+}
+
+test "a bad hole is refused by its line" with scenarios {
+  with_tool(() => {
+    expect run_on("{square}; hole; 70 70; 100 70")
+      == refused(2, "shape: line 5: a hole needs at least three points")
+    expect run_on("{square}; hole; 70 70; 100 70; 85 100; hole; 40 40; 130 40; 130 130; 40 130")
+      == refused(2, "shape: line 9: a hole must lie inside the outline, clear of other holes")
+  })
+}
+
 test "bad input is refused" with scenarios {
   with_tool(() => {
     write_file("typo", "0 0\n1 O\n")

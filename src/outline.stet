@@ -1,30 +1,58 @@
-// Reads an outline, places it on the page, and answers what's inside it.
+// Reads an outline and its holes, places it on the page, and answers what's inside it.
 import ./geometry { Bounds, Point, Segment, point }
 
 // A point as the editor wrote it, in her own units.
 pub data Corner { at: Point, line: Int }
 
-pub type OutlineError = bad_point(Int) | too_few_points | flat
+// A hole as the editor wrote it. `line` is the one that says "hole".
+pub data Cutout { line: Int, corners: List<Corner> = [] }
+
+// All that an outline's file says.
+pub data Design { corners: List<Corner> = [], holes: List<Cutout> = [] }
+
+// Each number is a line of the file.
+pub type OutlineError =
+  | bad_point(Int)
+  | too_few_points
+  | flat
+  | too_few_hole_points(Int)
+  | misplaced_hole(Int)
 
 pub fn OutlineError.message(self) -> Text {
   match self {
     :bad_point(line) => "line {line}: expected two numbers, as in 12.5 40"
     :too_few_points => "an outline needs at least three points"
     :flat => "the outline has no width or no height"
+    :too_few_hole_points(line) => "line {line}: a hole needs at least three points"
+    :misplaced_hole(line) => "line {line}: a hole must lie inside the outline, clear of other holes"
   }
 }
 
-// Reads one point from each line, as `x y` or `x,y`. A # begins a comment.
-pub fn parse(text: Str) -> List<Corner> {
-  var corners = List<Corner>()
+// Reads one point from each line, as `x y` or `x,y`. A # begins a comment. The points after a line
+// that says "hole" are that hole's.
+pub fn parse(text: Str) -> Design {
+  var design = Design {}
   for index, line in text.trim_prefix("\u{feff}").lines() {
-    content = line.cut('#').0
-    if content.is_blank() { continue }
-    at = parse_point(content) else fail OutlineError.bad_point(index + 1)
-    corners.push(Corner { at, line: index + 1 })
+    content = line.cut('#').0.trim()
+    if not content.is_blank() { design.read_line(content, index + 1) }
   }
 
-  corners
+  design
+}
+
+fn Design.read_line(edit self, content: Str, line: Int) {
+  if content == "hole" {
+    @holes.push(Cutout { line })
+  } else if @holes.is_empty() {
+    @corners.push(parse_corner(content, line))
+  } else {
+    @holes[@holes.size - 1].corners.push(parse_corner(content, line))
+  }
+}
+
+fn parse_corner(text: Str, line: Int) -> Corner {
+  at = parse_point(text) else fail OutlineError.bad_point(line)
+  Corner { at, line }
 }
 
 fn parse_point(text: Str) -> Point? {
@@ -34,48 +62,106 @@ fn parse_point(text: Str) -> Point? {
   if at.is_finite() { at } else { none }
 }
 
-// A closed polygon on the page. If it crosses itself, a part that's enclosed twice is outside.
+// A polygon that's cut out of an outline. Its fields are like the outline's.
+pub data Hole { edges: List<Segment>, lines: List<Int>, bounds: Bounds }
+
+pub fn Hole.contains(self, at: Point) -> Bool { @bounds.has(at) and geometry.is_inside(@edges, at) }
+
+// A closed polygon on the page, less its holes. If it crosses itself, a part that's enclosed twice
+// is outside.
 pub type Outline {
   // Edge i leads from corner i to the next, and the last one leads back to the first.
   pub readonly edges: List<Segment>,
   // The line of the file that each corner came from.
   pub readonly lines: List<Int>,
   pub readonly bounds: Bounds,
-  // The edges that touch each horizontal strip, so that a traced outline's many edges aren't all
-  // tested for every cell.
+  // In the file's order. Each is inside the polygon, and clear of the others.
+  pub readonly holes: List<Hole>,
+  // The edges that touch each horizontal strip, including the holes', so that a traced outline's
+  // many edges aren't all tested for every cell.
   strips: List<List<Segment>>,
 }
 
 const strip_count = 64
 
-// Makes the drawing as large as fits in `frame`, in its own proportions, and centers it.
-pub fn Outline.place(corners: [Corner], frame: Bounds) -> Outline {
-  if corners.size < 3 { fail OutlineError.too_few_points }
+// Things touch if they're closer than this many millimeters. Scaling rounds, so a point that was
+// written on an edge may land just beside it.
+const touching = 1e-9
 
-  // Halving first keeps the width finite, however far apart the points are.
-  halved = corners.map(corner => corner.at.scale(0.5))
-  drawn = Bounds.of(halved)
+// Makes the drawing as large as fits in `frame`, in its own proportions, and centers it.
+pub fn Outline.place(design: Design, frame: Bounds) -> Outline {
+  if design.corners.size < 3 { fail OutlineError.too_few_points }
+
+  scaling = Scaling.of(design.corners, frame)
+  points = design.corners.map(corner => scaling.apply(corner.at))
+  var placed = Outline {
+    edges: geometry.segments(points + [points[0]]),
+    lines: design.corners.map(corner => corner.line),
+    bounds: Bounds.of(points),
+    holes: [],
+    strips: List.filled(strip_count, List<Segment>()),
+  }
+
+  placed.add_to_strips(copy placed.edges)
+  for cutout in design.holes { placed.cut_out(cutout, scaling) }
+
+  placed
+}
+
+// Takes the editor's units to the page. `low` and `longest` are halved, which keeps the width
+// finite, however far apart the points are.
+type Scaling { low: Point, longest: F64, scale: F64, origin: Point }
+
+fn Scaling.of(corners: [Corner], frame: Bounds) -> Scaling {
+  drawn = Bounds.of(corners.map(corner => corner.at.scale(0.5)))
   if drawn.size().x == 0.0 or drawn.size().y == 0.0 { fail OutlineError.flat }
   longest = drawn.size().max_abs_component()
   shape = drawn.size().map(side => side / longest)
   scale = min(frame.size().x / shape.x, frame.size().y / shape.y)
-  origin = frame.center() - shape.scale(scale / 2.0)
-  points = halved.map(at => origin + (at - drawn.low).map(offset => offset / longest * scale))
+  Scaling { low: drawn.low, longest, scale, origin: frame.center() - shape.scale(scale / 2.0) }
+}
 
-  var placed = Outline {
+// A point that's very far off the outline becomes infinite.
+fn Scaling.apply(self, at: Point) -> Point {
+  @origin + (at.scale(0.5) - @low).map(offset => offset / @longest * @scale)
+}
+
+fn Outline.cut_out(edit self, cutout: Cutout, scaling: Scaling) {
+  if cutout.corners.size < 3 { fail OutlineError.too_few_hole_points(cutout.line) }
+
+  points = cutout.corners.map(corner => scaling.apply(corner.at))
+  hole = Hole {
     edges: geometry.segments(points + [points[0]]),
-    lines: corners.map(corner => corner.line),
+    lines: cutout.corners.map(corner => corner.line),
     bounds: Bounds.of(points),
-    strips: List.filled(strip_count, List<Segment>()),
   }
 
-  for edge in copy placed.edges {
-    for strip in placed.strip_at(edge.bounds().low.y)..=placed.strip_at(edge.bounds().high.y) {
-      placed.strips[strip].push(edge)
+  if not @has_room_for(hole) { fail OutlineError.misplaced_hole(cutout.line) }
+  @add_to_strips(hole.edges)
+  @holes.push(hole)
+}
+
+// Whether a hole is inside the outline, and clear of the holes so far.
+fn Outline.has_room_for(self, hole: Hole) -> Bool {
+  if not (@bounds.has(hole.bounds.low) and @bounds.has(hole.bounds.high)) { return false }
+
+  area = hole.bounds.grown(touching)
+  near = @strips[@strip_at(area.low.y)..@strip_at(area.high.y) + 1].flat_map(
+    strip => strip.filter(edge => edge.bounds().overlaps(area))
+  )
+  if geometry.any_within(touching, hole.edges, near) { return false }
+
+  // No edges meet, so one corner tells where the whole of a hole is.
+  @contains(hole.edges[0].from)
+    and not @holes.any(other => area.overlaps(other.bounds) and hole.contains(other.edges[0].from))
+}
+
+fn Outline.add_to_strips(edit self, edges: [Segment]) {
+  for edge in edges {
+    for strip in @strip_at(edge.bounds().low.y)..=@strip_at(edge.bounds().high.y) {
+      @strips[strip].push(edge)
     }
   }
-
-  placed
 }
 
 // The first and last strips take in everything above and below the outline.
@@ -83,11 +169,12 @@ fn Outline.strip_at(self, y: F64) -> Int {
   ((y - @bounds.low.y) / @bounds.size().y * F64(strip_count)).to_int_clamped(0, strip_count - 1)
 }
 
+// A point in a hole isn't contained.
 pub fn Outline.contains(self, at: Point) -> Bool {
-  @strips[@strip_at(at.y)].count(edge => edge.is_right_of(at)) % 2 == 1
+  geometry.is_inside(@strips[@strip_at(at.y)], at)
 }
 
-// Whether `test` passes any of the edges that reach into `area`.
+// Whether `test` passes any of the edges that reach into `area`, the outline's or a hole's.
 pub fn Outline.any_edge_in(self, area: Bounds, test: fn(Segment) -> Bool) -> Bool {
   for strip in @strip_at(area.low.y)..=@strip_at(area.high.y) {
     if @strips[strip].any(edge => edge.bounds().overlaps(area) and test(edge)) { return true }
@@ -96,16 +183,13 @@ pub fn Outline.any_edge_in(self, area: Bounds, test: fn(Segment) -> Bool) -> Boo
   false
 }
 
-// Whether a polygon is wholly inside, and at least `margin` from the edge.
+// Whether a polygon is wholly inside, and at least `margin` from the edge and from every hole.
 pub fn Outline.encloses(self, polygon: [Point], margin: F64) -> Bool {
   require polygon.size >= 3
 
   if not @contains(polygon[0]) { return false }
 
-  // The outline is one unbroken line, so it can't get into the polygon without passing a side.
+  // A small hole can be in the polygon without coming near a side.
   sides = geometry.segments(polygon + [polygon[0]])
-  not @any_edge_in(
-    Bounds.of(polygon).grown(margin),
-    edge => sides.any(side => side.is_within(margin, edge)),
-  )
+  not @any_edge_in(Bounds.of(polygon).grown(margin), edge => edge.reaches(sides, margin))
 }

@@ -6,8 +6,8 @@ import ./outline { Outline }
 
 // Places the points, which are separated by semicolons, so that their units are millimeters.
 pub fn at_full_size(points: Str) -> Outline {
-  corners = outline.parse(points.replace(";", "\n"))
-  Outline.place(corners, Bounds.of(corners.map(corner => corner.at)))
+  design = outline.parse(points.replace(";", "\n"))
+  Outline.place(design, Bounds.of(design.corners.map(corner => corner.at)))
 }
 
 pub type Coordinate = Int where 0 <= it <= 100
