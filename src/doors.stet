@@ -2,7 +2,7 @@
 import graph
 import ./board { Board, wall_width }
 import ./geometry { Bounds, Point, Segment }
-import ./outline { Outline }
+import ./outline { Outline, edge_width }
 import ./tiling { Side }
 
 // An open side of a cell, with a straight path from it to the outside of the outline.
@@ -32,6 +32,28 @@ const mark_radius = 5.5
 // The room for a mark begins at most this far outside the outline's bounds, and is 12 mm long. A
 // page has 15 mm to spare.
 const overhang = 3.0
+
+// The corners of the white strip from a door across the silhouette, and just past its edge.
+pub fn Door.strip(self) -> List<Point> {
+  across = @outward.scale(@path_length + 1.0)
+  @side.points + [@side.last() + across, @side.first() + across]
+}
+
+// The strip is drawn with a line this wide round it, so that no seam shows.
+pub const seam_width = 0.1
+
+// Whether the strip or the mark would cover any of these edges, as they're drawn.
+fn Door.covers(self, edges: [Segment]) -> Bool {
+  gap = (edge_width + seam_width) / 2.0
+  corners = @strip()
+  sides = geometry.segments(corners + [corners[0]])
+  mark = @mark()
+  area = Bounds.of(corners + [mark]).grown(mark_radius)
+  edges.any(edge => {
+    edge.bounds().overlaps(area)
+      and (edge.reaches(sides, gap) or edge.distance_to(mark) < mark_radius)
+  })
+}
 
 // The path and the mark are within `half_width` of this line.
 fn Door.center_line(self) -> Segment {
@@ -63,7 +85,8 @@ pub fn choose(board: Board, outline: Outline) -> Doors? {
   claim if result is some(doors) { doors.entrance.cell != doors.exit.cell }
   claim if result is some(doors) { doors.entrance.is_on(board) and doors.exit.is_on(board) }
 
-  options = possible_doors(board, outline)
+  hole_edges = outline.holes.flat_map(hole => hole.edges)
+  options = possible_doors(board, outline).filter(door => not door.covers(hole_edges))
   network = network_of(board)
   steps = List.filled(network.edge_count, u32(1))
   var best: Doors? = none, best_score = -F64.infinity()

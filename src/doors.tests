@@ -18,6 +18,18 @@ test "a horseshoe has a door at each end, though they're close together" {
   expect doors.exit.outside(0.0).x > 40.0 and doors.exit.outside(0.0).y < 20.0
 }
 
+test "a door's path doesn't cross a hole, however small" {
+  corridor = "0 0; 56 0; 56 19; 0 19"
+  plain = at_full_size(corridor)
+  fitted = board.fit(plain, :square, 10)
+  expect choose(fitted, plain) is some(doors) and doors.entrance.outward.x == -1.0
+
+  // The second lies between the middle of the path and its side, and the third just beside it.
+  hole = each("1 2; 1.5 9; 1 17", "1 7; 1.2 7; 1 7.2", "0.5 3; 1.5 3; 1 4.3")
+  holed = at_full_size("{corridor}; hole; {hole}")
+  expect choose(fitted, holed) is some(moved) and moved.entrance.outward.x == 0.0
+}
+
 test "one cell isn't enough" {
   outline = at_full_size("0 0; 15 0; 15 15; 0 15")
   expect choose(board.fit(outline, :square, 10), outline) is none

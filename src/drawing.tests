@@ -49,6 +49,7 @@ pub fn Gap.outward(self) -> Point {
 
 pub data Drawing {
   outline: List<Line>,
+  holes: List<List<Line>>,
   rooms: List<List<Line>>,
   walls: List<Line>,
   wall_width: F64,
@@ -63,8 +64,10 @@ pub data Drawing {
 pub fn Drawing.read(svg: Str) -> Drawing {
   rooms = parts(svg, "floor")
   walls = parts(svg, "walls").flat_map(wall => wall)
+  silhouette = parts(svg, "outline")
   Drawing {
-    outline: polygon(svg, "outline"),
+    outline: silhouette[0],
+    holes: copy silhouette[1..],
     gaps: gaps_of(rooms, walls),
     rooms,
     walls,

@@ -84,6 +84,9 @@ pub type Outline {
 
 const strip_count = 64
 
+// The edges of the outline and its holes are drawn this many millimeters wide.
+pub const edge_width = 0.6
+
 // Things touch if they're closer than this many millimeters. Scaling rounds, so a point that was
 // written on an edge may land just beside it.
 const touching = 1e-9

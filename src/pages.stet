@@ -3,8 +3,9 @@ import markup
 import math { tau }
 import unicode
 import ./board
-import ./doors { Door }
-import ./geometry { Bounds, Point, point }
+import ./doors { Door, seam_width }
+import ./geometry { Bounds, Point, Segment, point }
+import ./outline { edge_width }
 import ./puzzle { Puzzle }
 import ./tiling { Side }
 
@@ -73,17 +74,18 @@ fn caption(paper: Paper, text: Str, y: F64, height: F64) -> Html {
     """
 }
 
-// The outline is a tinted silhouette, and the cells are cut out of it in white.
+// The outline is a tinted silhouette, and the holes and the cells are cut out of it in white.
 fn picture(puzzle: Puzzle) -> Html {
-  silhouette = closed_path(puzzle.outline.edges.map(edge => edge.from))
+  holes = puzzle.outline.holes.map(hole => edge_path(hole.edges)).join("")
+  silhouette = edge_path(puzzle.outline.edges) + holes
   floor = puzzle.board.cells.map(cell => closed_path(cell.polygon())).join("")
-  paths = door_path(puzzle.doors.entrance) + door_path(puzzle.doors.exit)
+  paths = closed_path(puzzle.doors.entrance.strip()) + closed_path(puzzle.doors.exit.strip())
   walls = standing_walls(puzzle).map(side => open_path(side.points)).join("")
   wall_width = number(board.wall_width(puzzle.board.cell_size))
   """
-    <path id="outline" d="{silhouette}" fill="#a5d8e6" fill-rule="evenodd" stroke="#3b8499" stroke-width="0.6"/>
+    <path id="outline" d="{silhouette}" fill="#a5d8e6" fill-rule="evenodd" stroke="#3b8499" stroke-width="{number(edge_width)}"/>
     <path id="floor" d="{floor}" fill="#fff"/>
-    <path id="doors" d="{paths}" fill="#fff" stroke="#fff" stroke-width="0.1"/>
+    <path id="doors" d="{paths}" fill="#fff" stroke="#fff" stroke-width="{number(seam_width)}"/>
     <path id="walls" d="{walls}" fill="none" stroke="#16303a" stroke-width="{wall_width}"/>
     <path id="arrow" d="{arrow(puzzle.doors.entrance)}" fill="#2f9e44"/>
     <path id="star" d="{star(puzzle.doors.exit)}" fill="#ffd43b" stroke="#16303a" stroke-width="0.4"/>
@@ -107,12 +109,6 @@ fn standing_walls(puzzle: Puzzle) -> List<Side> {
   }
 
   walls
-}
-
-// The white strip from a door across the silhouette, and just past its stroke.
-fn door_path(door: Door) -> Text {
-  across = door.outward.scale(door.path_length + 1.0)
-  closed_path(door.side.points + [door.side.last() + across, door.side.first() + across])
 }
 
 fn arrow(door: Door) -> Text {
@@ -146,6 +142,8 @@ fn route_path(puzzle: Puzzle) -> Text {
 
   path + "L{pair(puzzle.doors.exit.outside(1.0))}"
 }
+
+fn edge_path(edges: [Segment]) -> Text { closed_path(edges.map(edge => edge.from)) }
 
 fn open_path(points: [Point]) -> Text { "M" + points.map(pair).join(" ") }
 

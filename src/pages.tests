@@ -69,6 +69,38 @@ fn expect_maze_inside(placed: Outline, seen: Drawing) {
   expect Obstacles.of(seen.outline).first_within(seen.wall_width / 2.0, sides) is none
 }
 
+// The holes are the editor's own. No room is in one or around one, and the rooms keep a wall's
+// width from them.
+fn expect_holes_empty(placed: Outline, seen: Drawing) {
+  expect seen.holes.map(hole => hole.size) == placed.holes.map(hole => hole.edges.size)
+  sides = seen.rooms.flat_map(room => room)
+  for number, hole in seen.holes {
+    for index, edge in placed.holes[number].edges {
+      expect (hole[index].from - edge.from).length() < rounding
+    }
+
+    expect Obstacles.of(hole).first_within(seen.wall_width - rounding, sides) is none
+    for room in seen.rooms {
+      expect not ruler.is_inside(hole, room[0].from) and not ruler.is_inside(room, hole[0].from)
+    }
+  }
+}
+
+// Whether a polygon covers any of the 0.6 mm line round another.
+fn covers(sides: [Line], edge: [Line]) -> Bool {
+  Obstacles.of(edge).first_within(0.3 - rounding, sides) is not none
+    or ruler.is_inside(sides, edge[0].from)
+}
+
+// No door's strip or mark touches a hole.
+fn expect_doors_avoid_holes(seen: Drawing) {
+  for index, mark in [seen.arrow, seen.star] {
+    for hole in seen.holes {
+      expect not covers(seen.strips[index], hole) and not covers(mark, hole)
+    }
+  }
+}
+
 // NOTES.md promises this much between the walls of the tightest passage, in millimeters.
 const pencil = 2.8
 
@@ -139,6 +171,8 @@ fn expect_sound_pages(made: Puzzle, wanted: Grade, paper: Paper) {
   seen = Drawing.read(page)
   expect Drawing.read(key) == seen
   expect_maze_inside(made.outline, seen)
+  expect_holes_empty(made.outline, seen)
+  expect_doors_avoid_holes(seen)
   expect_pencil_fits(seen)
   expect_marks_clear(seen, paper)
   expect_no_shortcut(seen)
@@ -189,6 +223,27 @@ test "any outline's pages are sound" (
   request = Request { shape, grade: wanted, seed, cell_size: [14, 11, 8, 6, 5][Int(wanted)] }
   made = puzzle.make(sketch.outline(paper.frame()), request) catch _ { return }
   expect_sound_pages(made, wanted, paper)
+}
+
+test "a house with a window and a keyhole has sound pages" {
+  holes = "hole; 35 70; 70 70; 70 100; 35 100; hole; 100 120; 101 121; 100 122"
+  made = puzzle_in("{shapes.house}; {holes}", each(Shape.all), :medium)
+  expect made.outline.holes.size == 2
+  expect_sound_pages(made, :medium, layout.paper)
+}
+
+test "any outline with holes has sound pages" (
+  sketch: Sketch,
+  shape: Shape,
+  wanted: Grade,
+  seed: Int,
+) {
+  set_time_limit(120s)
+  frame = layout.paper.frame()
+  placed = Outline.place(outline.parse(sketch.with_holes(frame)), frame)
+  request = Request { shape, grade: wanted, seed, cell_size: [14, 11, 8, 6, 5][Int(wanted)] }
+  made = puzzle.make(placed, request) catch _ { return }
+  expect_sound_pages(made, wanted, layout.paper)
 }
 
 // The tests above read only the paths' points and widths. This one sees a transform, a change of

@@ -31,6 +31,10 @@ pub type Kind = blob | comb | snake | tangle
 pub data Sketch { kind: Kind, seed: u32 }
 
 pub fn Sketch.outline(self, frame: Bounds) -> Outline {
+  Outline.place(outline.parse(@text()), frame)
+}
+
+fn Sketch.text(self) -> Text {
   var rng = random.new(@seed)
   points = match @kind {
     :blob => blob(edit rng)
@@ -41,8 +45,38 @@ pub fn Sketch.outline(self, frame: Bounds) -> Outline {
 
   // Half are turned, so that their edges don't line up with the cells.
   turn = direction(if rng.chance(0.5) { rng.float() } else { 0.0 })
-  text = points.map(at => "{at.dot(turn)} {at.cross(turn)}\n").join("")
-  Outline.place(outline.parse(text), frame)
+  lines_of(points.map(at => point(at.dot(turn), at.cross(turn))))
+}
+
+fn lines_of(points: [Point]) -> Text { points.map(at => "{at.x} {at.y}\n").join("") }
+
+// The sketch's file, in millimeters on the page, with up to five holes. They range from specks to
+// windows, and some cross themselves.
+pub fn Sketch.with_holes(self, frame: Bounds) -> Text {
+  plain = @outline(frame)
+  var rng = random.new(Int(@seed) + 1), text = lines_of(plain.edges.map(edge => edge.from))
+  for _ in 0..60 {
+    center = somewhere_in(plain.bounds, edit rng)
+    radius = 0.3 + 30.0 * rng.float()
+    points = if rng.chance(0.7) {
+      count = rng.between(3, 12)
+      List.filled_by(count, i => direction(F64(i) / F64(count)).scale(0.7 + 0.3 * rng.float()))
+    } else {
+      List.filled_by(rng.between(3, 7), _ => direction(rng.float()))
+    }
+
+    hole = points.map(at => center + at.scale(radius))
+    longer = text + "hole\n" + lines_of(if rng.chance(0.5) { hole } else { hole.reversed() })
+    placed = Outline.place(outline.parse(longer), frame) catch _ { continue }
+    text = longer
+    if placed.holes.size == 5 { break }
+  }
+
+  text
+}
+
+fn somewhere_in(area: Bounds, edit rng: Rng) -> Point {
+  area.low + area.size().times(point(rng.float(), rng.float()))
 }
 
 fn direction(turns: F64) -> Point { point((tau * turns).cos(), (tau * turns).sin()) }
