@@ -4,8 +4,11 @@ import ./board { Board }
 import ./geometry { Bounds, Point, Segment }
 import ./outline { Outline }
 
-// A stretch of the outline, which lies between two lines of its file.
-pub data Part { from_line: Int, to_line: Int, length: F64, middle: Point }
+// Whether an edge is the outline's own or a hole's.
+pub type Border = outline | hole
+
+// A stretch of the outline or of a hole's edge, which lies between two lines of the file.
+pub data Part { border: Border, from_line: Int, to_line: Int, length: F64, middle: Point }
 
 // The outline is examined at this many points for each cell size of its length.
 const samples_per_cell = 6
@@ -17,37 +20,59 @@ const fringe = 2.25
 // the jitter of a tracing.
 const jitter = 0.3
 
-// A point on the outline, and the index of its edge.
+// A point on the outline or a hole, and the index of its edge.
 type Sample {
   at: Point,
   edge: Size,
+  // A step of 1 mm at right angles to the edge.
+  across: Point,
   // Beside a slit that's thinner than `jitter`, this points to the sample's own side of it.
   own_side: Point?,
 }
 
+// The outline's parts come first, and then each hole's.
 pub fn find(outline: Outline, board: Board) -> List<Part> {
+  parts_along(outline, board, :outline, outline.edges, outline.lines)
+    + outline.holes.flat_map(hole => parts_along(outline, board, :hole, hole.edges, hole.lines))
+}
+
+fn parts_along(
+  outline: Outline,
+  board: Board,
+  border: Border,
+  edges: [Segment],
+  lines: [Int],
+) -> List<Part> {
   step = F64(board.cell_size) / F64(samples_per_cell)
-  samples = samples_of(outline, step)
+  samples = samples_of(outline, border, edges, step)
   is_left_out = samples.map(sample => not is_reached(outline, board, sample))
   runs(is_left_out).map(run => {
     last = samples[run[run.size - 1]]
     Part {
-      from_line: outline.lines[samples[run[0]].edge],
-      to_line: outline.lines[(last.edge + 1) % outline.lines.size],
+      border,
+      from_line: lines[samples[run[0]].edge],
+      to_line: lines[(last.edge + 1) % lines.size],
       length: F64(run.size) * step,
       middle: samples[run[run.size / 2]].at,
     }
   })
 }
 
-fn samples_of(outline: Outline, step: F64) -> List<Sample> {
-  is_clockwise = outline.edges.sum(edge => edge.from.cross(edge.to)) > 0.0
+fn samples_of(outline: Outline, border: Border, edges: [Segment], step: F64) -> List<Sample> {
+  is_clockwise = edges.sum(edge => edge.from.cross(edge.to)) > 0.0
+  is_shape_on_right = is_clockwise == (border == :outline)
   var samples = List<Sample>(), along = step / 2.0
-  for index, edge in outline.edges {
-    inward = across(edge).scale(if is_clockwise { 1.0 } else { -1.0 })
+  for index, edge in edges {
+    inward = across(edge).scale(if is_shape_on_right { 1.0 } else { -1.0 })
     while along < edge.length() {
       at = edge.at(along / edge.length())
-      samples.push(Sample { at, edge: index, own_side: side_of_slit(outline, at, inward) })
+      samples.push(Sample {
+        at,
+        edge: index,
+        across: inward,
+        own_side: side_of_slit(outline, at, inward),
+      })
+
       along += step
     }
 
@@ -81,7 +106,7 @@ fn is_reached(outline: Outline, board: Board, sample: Sample) -> Bool {
 
 // Whether the shape is at least `width` across, straight in from the sample.
 fn is_wide(outline: Outline, sample: Sample, width: F64) -> Bool {
-  move = across(outline.edges[sample.edge]).scale(width)
+  move = sample.across.scale(width)
   is_clear(outline, sample, move) or is_clear(outline, sample, move.scale(-1.0))
 }
 

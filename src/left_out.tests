@@ -79,6 +79,31 @@ test "a part says how long it is, and where" {
   expect geometry.distance(part.middle, geometry.point(42.5, -40.0)) < 5.0
 }
 
+const sheet = "0 0; 120 0; 120 120; 0 120"
+
+test "a hole with room all round it isn't reported, even if it's a speck or a line" {
+  hole = each(
+    "58 58; 61 58; 60 61",
+    "40 50; 60 70; 80 50; 60 70",
+    "50 40; 70 40; 80 60; 70 80; 50 80; 40 60",
+    "40 60; 50 80; 70 80; 80 60; 70 40; 50 40",
+  )
+
+  expect lines_left_out("{sheet}; hole; {hole}", each(Shape.all)) == []
+}
+
+test "a thin tongue that reaches into a hole is reported" {
+  hole = "30 30; 58 30; 58 70; 62 70; 62 30; 90 30; 90 90; 30 90"
+  expect lines_left_out("{sheet}; hole; {hole}", :square) == [(7, 10)]
+}
+
+test "a strip between two hairline cracks from a hole is reported, whichever way it goes round" {
+  hole = "30 30; 58 30; 58 90; 58 30; 62 30; 62 90; 62 30; 90 30; 90 20; 30 20"
+  expect lines_left_out("{sheet}; hole; {hole}", :square) == [(8, 11)]
+  backward = hole.split(';').list().reversed().join(";")
+  expect lines_left_out("{sheet}; hole; {backward}", :square) == [(10, 13)]
+}
+
 // The rest finds what's unused in another way: by pouring water from the cells over a grid of
 // spots, and seeing which spots inside the outline stay dry.
 type Spot = (Int, Int)
@@ -141,28 +166,47 @@ fn Survey.spot_near(self, at: Point) -> Spot {
   )
 }
 
+// The edges of the outline, and then those of each hole.
+fn borders(placed: Outline) -> List<List<Segment>> {
+  [placed.edges] + placed.holes.map(hole => hole.edges)
+}
+
 // The same outline with a point every 3 mm or less, so that a line number names a place closely.
 fn traced(placed: Outline) -> Outline {
-  points = placed.edges.flat_map(edge => {
-    pieces = (edge.length() / 3.0).to_int_clamped(0, 999) + 1
-    List.filled_by(pieces, i => edge.at(F64(i) / F64(pieces)))
+  texts = borders(placed).map(edges => {
+    points = edges.flat_map(edge => {
+      pieces = (edge.length() / 3.0).to_int_clamped(0, 999) + 1
+      List.filled_by(pieces, i => edge.at(F64(i) / F64(pieces)))
+    })
+
+    points.map(at => "{at.x} {at.y}").join(";")
   })
 
-  at_full_size(points.map(at => "{at.x} {at.y}").join(";"))
+  at_full_size(texts.join(";hole;"))
 }
 
-// The edges between a part's two lines. In these tests, edge 0 begins on line 1.
-fn named_edges(parts: [Part], edges: [Line]) -> List<Line> {
-  parts.flat_map(part => {
-    count = (part.to_line - part.from_line - 1).floor_mod(edges.size) + 1
-    List.filled_by(count, i => edges[(part.from_line - 1 + i) % edges.size])
-  })
+// The edges between each part's two lines. A traced file has no lines but its points and `hole`.
+fn named_edges(parts: [Part], placed: Outline) -> List<Line> {
+  var named = List<Line>(), first_line = 1
+  for edges in borders(placed) {
+    for part in parts.filter(part => first_line <= part.from_line < first_line + edges.size) {
+      expect (part.border == :outline) == (first_line == 1)
+      for i in 0..=(part.to_line - part.from_line - 1).floor_mod(edges.size) {
+        edge = edges[(part.from_line - first_line + i) % edges.size]
+        named.push(Line { from: edge.from, to: edge.to })
+      }
+    }
+
+    first_line += edges.size + 1
+  }
+
+  named
 }
 
-fn crossings_of(drawn: Outline) -> List<Point> {
+fn crossings_of(edges: [Segment]) -> List<Point> {
   var found = List<Point>()
-  for index, edge in drawn.edges {
-    for other in drawn.edges[..index] {
+  for index, edge in edges {
+    for other in edges[..index] {
       if other.to == edge.from or other.from == edge.to { continue }
       if edge.crossing(other) is some(along) { found.push(edge.at(along)) }
     }
@@ -175,12 +219,16 @@ fn expect_unused_is_reported(drawn: Outline, shape: Shape, cell_size: CellSize) 
   placed = traced(drawn)
   fitted = board.fit(placed, shape, cell_size)
   size = F64(cell_size)
-  edges = placed.edges.map(edge => Line { from: edge.from, to: edge.to })
-  named = Obstacles.of(named_edges(find(placed, fitted), edges))
+  all_borders = borders(placed).map(border => ruler.around(border.map(edge => edge.from)))
+  edges = all_borders.flat_map(border => border)
+
+  // A hole that's shorter all round than a cell needn't be named.
+  specks = all_borders[1..].filter(hole => hole.sum(edge => edge.length()) < size)
+  named = Obstacles.of(named_edges(find(placed, fitted), placed) + specks.flat_map(hole => hole))
 
   // Wherever a large dry area meets the outline, the report names the outline there. A stretch
   // that's shorter than a cell isn't reported, and between two crossings that can be a whole side.
-  crossings = crossings_of(drawn)
+  crossings = borders(drawn).flat_map(crossings_of)
   survey = Survey { step: size / F64(spots_per_cell), edges, banks: Obstacles.of(edges) }
   for area in survey.unused_areas(placed.bounds, fitted) {
     steps = area.flat_map(spot => beside(spot).map(next => survey.line(spot, next)))
@@ -216,4 +264,14 @@ test "a large unused part of any outline is reported" (
   set_time_limit(120s)
   frame = Bounds { low: geometry.point(20.0, 45.0), high: geometry.point(190.0, 267.0) }
   expect_unused_is_reported(sketch.outline(frame), shape, size)
+}
+
+test "a large unused part of any outline with holes is reported" (
+  sketch: Sketch,
+  shape: Shape,
+  size: UsualSize,
+) {
+  set_time_limit(120s)
+  frame = Bounds { low: geometry.point(20.0, 45.0), high: geometry.point(190.0, 267.0) }
+  expect_unused_is_reported(at_full_size(sketch.with_holes(frame)), shape, size)
 }

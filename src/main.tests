@@ -221,6 +221,18 @@ fn run_on(lines: Str) -> CommandResult {
   run_command("shape --age 8 -o out")
 }
 
+test "narrow parts beside holes are reported after the outline's, in file order" with scenarios {
+  with_tool(() => {
+    holes = "hole; 60 166; 110 166; 85 130; hole; 60 4; 110 4; 85 40; hole; 80 80; 90 80; 85 90"
+    expect run_on("{square}; {holes}").stdout.lines()[2..] == [
+      "Left out as too narrow: 51 mm of the outline at the top, from line 1 to line 2",
+      "Left out as too narrow: 49 mm of the outline at the bottom, from line 3 to line 4",
+      "Left out as too narrow: 49 mm of the hole at the bottom, from line 6 to line 7",
+      "Left out as too narrow: 49 mm of the hole at the top, from line 10 to line 11",
+    ]
+  })
+}
+
 test "a bad hole is refused by its line" with scenarios {
   with_tool(() => {
     expect run_on("{square}; hole; 70 70; 100 70")

@@ -18,7 +18,7 @@ pub fn lines(puzzle: Puzzle, request: Request) -> List<Text> {
   ]
   for part in left_out.find(puzzle.outline, puzzle.board) {
     printed.push(
-      "Left out as too narrow: {part.length.to_fixed(0)} mm of the outline "
+      "Left out as too narrow: {part.length.to_fixed(0)} mm of the {part.border.name} "
         + "at the {region(part.middle, puzzle.outline.bounds)}, "
         + "from line {part.from_line} to line {part.to_line}"
     )
