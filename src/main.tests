@@ -242,6 +242,14 @@ test "a bad hole is refused by its line" with scenarios {
   })
 }
 
+test "a second start or finish is refused" with scenarios {
+  word = each("start", "finish")
+  with_tool(() => {
+    expect run_on("{word} 0 40; {square}; {word} 170 40")
+      == refused(2, "shape: line 6: there is already a {word}")
+  })
+}
+
 test "bad input is refused" with scenarios {
   with_tool(() => {
     write_file("typo", "0 0\n1 O\n")

@@ -1,4 +1,4 @@
-// Reads an outline and its holes, places it on the page, and answers what's inside it.
+// Reads an outline with its holes and marks, places it on the page, and answers what's inside it.
 import ./geometry { Bounds, Point, Segment, point }
 
 // A point as the editor wrote it, in her own units.
@@ -8,11 +8,20 @@ pub data Corner { at: Point, line: Int }
 pub data Cutout { line: Int, corners: List<Corner> = [] }
 
 // All that an outline's file says.
-pub data Design { corners: List<Corner> = [], holes: List<Cutout> = [] }
+pub data Design {
+  corners: List<Corner> = [],
+  holes: List<Cutout> = [],
+  start: Corner? = none,
+  finish: Corner? = none,
+}
+
+// The two ends of a maze, by the words that mark them in the file.
+pub type End = start | finish
 
 // Each number is a line of the file.
 pub type OutlineError =
   | bad_point(Int)
+  | second_mark(Int, End)
   | too_few_points
   | flat
   | too_few_hole_points(Int)
@@ -21,6 +30,7 @@ pub type OutlineError =
 pub fn OutlineError.message(self) -> Text {
   match self {
     :bad_point(line) => "line {line}: expected two numbers, as in 12.5 40"
+    :second_mark(line, end) => "line {line}: there is already a {end.name}"
     :too_few_points => "an outline needs at least three points"
     :flat => "the outline has no width or no height"
     :too_few_hole_points(line) => "line {line}: a hole needs at least three points"
@@ -29,7 +39,7 @@ pub fn OutlineError.message(self) -> Text {
 }
 
 // Reads one point from each line, as `x y` or `x,y`. A # begins a comment. The points after a line
-// that says "hole" are that hole's.
+// that says "hole" are that hole's. A point after the word "start" or "finish" is a mark.
 pub fn parse(text: Str) -> Design {
   var design = Design {}
   for index, line in text.trim_prefix("\u{feff}").lines() {
@@ -41,7 +51,12 @@ pub fn parse(text: Str) -> Design {
 }
 
 fn Design.read_line(edit self, content: Str, line: Int) {
-  if content == "hole" {
+  word = content.words().first() else panic("the line isn't blank")
+  if End.from_name(word) is some(end) {
+    edit mark = if end == :start { @start } else { @finish }
+    if mark is not none { fail OutlineError.second_mark(line, end) }
+    mark = parse_corner(content.trim_prefix(word), line)
+  } else if content == "hole" {
     @holes.push(Cutout { line })
   } else if @holes.is_empty() {
     @corners.push(parse_corner(content, line))
@@ -67,6 +82,14 @@ pub data Hole { edges: List<Segment>, lines: List<Int>, bounds: Bounds }
 
 pub fn Hole.contains(self, at: Point) -> Bool { @bounds.has(at) and geometry.is_inside(@edges, at) }
 
+// Where on the page the editor wants an end of the maze.
+pub data Mark {
+  at: Point,
+  line: Int,
+  // The index of the hole that it's in, or on the edge of.
+  hole: Size?,
+}
+
 // A closed polygon on the page, less its holes. If it crosses itself, a part that's enclosed twice
 // is outside.
 pub type Outline {
@@ -77,6 +100,8 @@ pub type Outline {
   pub readonly bounds: Bounds,
   // In the file's order. Each is inside the polygon, and clear of the others.
   pub readonly holes: List<Hole>,
+  pub readonly start: Mark? = none,
+  pub readonly finish: Mark? = none,
   // The edges that touch each horizontal strip, including the holes', so that a traced outline's
   // many edges aren't all tested for every cell.
   strips: List<List<Segment>>,
@@ -107,6 +132,8 @@ pub fn Outline.place(design: Design, frame: Bounds) -> Outline {
 
   placed.add_to_strips(copy placed.edges)
   for cutout in design.holes { placed.cut_out(cutout, scaling) }
+  placed.start = design.start.map(corner => placed.mark_at(corner, scaling))
+  placed.finish = design.finish.map(corner => placed.mark_at(corner, scaling))
 
   placed
 }
@@ -157,6 +184,15 @@ fn Outline.has_room_for(self, hole: Hole) -> Bool {
   // No edges meet, so one corner tells where the whole of a hole is.
   @contains(hole.edges[0].from)
     and not @holes.any(other => area.overlaps(other.bounds) and hole.contains(other.edges[0].from))
+}
+
+fn Outline.mark_at(self, corner: Corner, scaling: Scaling) -> Mark {
+  at = scaling.apply(corner.at)
+  hole = @holes.find_where(hole => {
+    hole.contains(at) or hole.edges.any(edge => edge.distance_to(at) < touching)
+  })
+
+  Mark { at, line: corner.line, hole }
 }
 
 fn Outline.add_to_strips(edit self, edges: [Segment]) {

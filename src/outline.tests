@@ -132,3 +132,32 @@ test "a polygon isn't enclosed if it's in a hole, near one or around one" {
   expect placed.encloses(square_at(22.0, 15.0), 0.9)
   expect not placed.encloses(square_at(22.0, 15.0), 1.1)
 }
+
+test "a mark may stand on any line, and is no corner" {
+  design = parse("finish\t-1,2 # cheese\n0 0\nhole\n1 1\n  start 3 4e1\n2 2")
+  expect design.start == Corner { at: point(3.0, 40.0), line: 5 }
+  expect design.finish == Corner { at: point(-1.0, 2.0), line: 1 }
+  expect design.corners.size == 1 and design.holes.map(hole => hole.corners.size) == [2]
+}
+
+test "a second mark is refused, and so is one that isn't two finite numbers" {
+  end = each(End.all)
+  expect parse("{end.name} 1 2\n0 0\n{end.name} 1 2") fails :second_mark(3, named) and named == end
+  numbers = each("", " 1", " 1 2 3", ",1,2", "1 2", " nan 1", " 1e999 0", " start 1 2")
+  expect parse("0 0\n{end.name}{numbers}") fails :bad_point(2)
+}
+
+test "a mark is scaled with the outline, and doesn't change its scale" {
+  placed = with_holes("start -90 9; finish 1.7e308 -1.7e308")
+  expect placed.edges == with_holes("").edges
+  expect placed.start is some(mark) and (mark.at - point(-90.0, 80.0)).length() < 1e-9
+  expect placed.finish is some(far) and far.hole is none
+}
+
+test "a mark on a hole's edge is in that hole" {
+  holes = "hole; 80 80; 85 80; 85 85; hole; 40 20; 70 20; 70 50"
+  inside = each("60 30", "40 20", "70 50", "55 20", "70 33", "51 31", "40.1 20.1")
+  placed = with_holes("{holes}; start {inside}; finish 51 31.000001")
+  expect placed.start is some(start) and start.hole == 1
+  expect placed.finish is some(finish) and finish.hole is none
+}
