@@ -13,23 +13,23 @@ pub data Door {
   outward: Point,
   // How far the path runs before it's clear of the outline.
   path_length: F64,
-  // How far from the door the room for its mark begins. That's the end of the path, unless the path
+  // How far from the door the room for its sign begins. That's the end of the path, unless the path
   // is so wide and slanting that its middle runs on into the page's margin.
-  mark_offset: F64,
+  sign_offset: F64,
 }
 
-// The point in line with the door that's this far into the room for its mark.
+// The point in line with the door that's this far into the room for its sign.
 pub fn Door.outside(self, distance: F64) -> Point {
-  @side.middle() + @outward.scale(@mark_offset + distance)
+  @side.middle() + @outward.scale(@sign_offset + distance)
 }
 
-// The arrow or the star is drawn within `mark_radius` of this point.
-pub fn Door.mark(self) -> Point { @outside(mark_center) }
+// The sign, which is the arrow or the star, is drawn within `sign_radius` of this point.
+pub fn Door.sign(self) -> Point { @outside(sign_center) }
 
-const mark_center = 6.5
-const mark_radius = 5.5
+const sign_center = 6.5
+const sign_radius = 5.5
 
-// The room for a mark begins at most this far outside the outline's bounds, and is 12 mm long. A
+// The room for a sign begins at most this far outside the outline's bounds, and is 12 mm long. A
 // page has 15 mm to spare.
 const overhang = 3.0
 
@@ -42,29 +42,29 @@ pub fn Door.strip(self) -> List<Point> {
 // The strip is drawn with a line this wide round it, so that no seam shows.
 pub const seam_width = 0.1
 
-// Whether the strip or the mark would cover any of these edges, as they're drawn.
+// Whether the strip or the sign would cover any of these edges, as they're drawn.
 fn Door.covers(self, edges: [Segment]) -> Bool {
   gap = (edge_width + seam_width) / 2.0
   corners = @strip()
   sides = geometry.segments(corners + [corners[0]])
-  mark = @mark()
-  area = Bounds.of(corners + [mark]).grown(mark_radius)
+  sign = @sign()
+  area = Bounds.of(corners + [sign]).grown(sign_radius)
   edges.any(edge => {
     edge.bounds().overlaps(area)
-      and (edge.reaches(sides, gap) or edge.distance_to(mark) < mark_radius)
+      and (edge.reaches(sides, gap) or edge.distance_to(sign) < sign_radius)
   })
 }
 
-// The path and the mark are within `half_width` of this line.
+// The path and the sign are within `half_width` of this line.
 fn Door.center_line(self) -> Segment {
-  Segment { from: @side.middle(), to: @side.middle() + @outward.scale(@path_length + mark_center) }
+  Segment { from: @side.middle(), to: @side.middle() + @outward.scale(@path_length + sign_center) }
 }
 
 fn Door.half_width(self) -> F64 {
-  max(geometry.distance(@side.middle(), @side.first()), mark_radius)
+  max(geometry.distance(@side.middle(), @side.first()), sign_radius)
 }
 
-// Whether the two doors' paths and marks are at least a millimeter apart. If they met, a child
+// Whether the two doors' paths and signs are at least a millimeter apart. If they met, a child
 // could get from the arrow to the star without going into the maze.
 fn Door.is_apart_from(self, other: Door) -> Bool {
   not @center_line().is_within(@half_width() + other.half_width() + 1.0, other.center_line())
@@ -123,7 +123,7 @@ fn network_of(board: Board) -> graph.Network {
   graph.Network.from_edges(board.cells.size, steps) else panic("neighbors are on the board")
 }
 
-// The outer sides from which nothing of the maze blocks the way out, or would be under the mark.
+// The outer sides from which nothing of the maze blocks the way out, or would be under the sign.
 fn possible_doors(board: Board, outline: Outline) -> List<Door> {
   claim every door in result { door.is_on(board) }
 
@@ -147,9 +147,9 @@ fn possible_doors(board: Board, outline: Outline) -> List<Door> {
     var path_length = 0.0
     for ray in rays { path_length = max(path_length, last_crossing(outline, ray)) }
     to_margin = distance_out_of(outline.bounds.grown(overhang), side.middle(), outward)
-    door = Door { cell, side, outward, path_length, mark_offset: min(path_length, to_margin) }
-    room = mark_radius + wall_width(board.cell_size) / 2.0
-    if not rim.any(((_, wall)) => wall != side and is_near(wall, door.mark(), room)) {
+    door = Door { cell, side, outward, path_length, sign_offset: min(path_length, to_margin) }
+    room = sign_radius + wall_width(board.cell_size) / 2.0
+    if not rim.any(((_, wall)) => wall != side and is_near(wall, door.sign(), room)) {
       found.push(door)
     }
   }

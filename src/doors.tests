@@ -54,16 +54,16 @@ test "a door's path leads out of the outline, and through no cell" (drawn: Scrib
   }
 }
 
-// The edges of a door's path, and of a square under its mark.
+// The edges of a door's path, and of a square under its sign.
 fn way_through(door: Door) -> List<Line> {
   (first, last) = (door.side.first(), door.side.last())
   along = door.outward.scale(door.path_length + 1.0)
   aside = door.outward.perpendicular().scale(5.0)
   ruler.around([first, last, last + along, first + along]) + ruler.around([
     door.outside(1.0),
-    door.mark() + aside,
+    door.sign() + aside,
     door.outside(11.5),
-    door.mark() - aside,
+    door.sign() - aside,
   ])
 }
 
@@ -91,7 +91,7 @@ test "the way in never touches the way out" (kind: Kind, shape: Shape, seed: u32
 
 // Every paper has 15 mm free around its frame, before the captions or the 5 mm that can't be
 // printed.
-test "a mark stays within 15 mm of the picture, however wide its door is" (
+test "a sign stays within 15 mm of the picture, however wide its door is" (
   drawn: Scribble,
   shape: Shape,
 ) {
@@ -99,7 +99,7 @@ test "a mark stays within 15 mm of the picture, however wide its door is" (
   outline = drawn.outline()
   for cell_size in [10, 14, 18, 22, 26, 30, 40] {
     doors = choose(board.fit(outline, shape, cell_size), outline) else continue
-    for at in [doors.entrance.mark(), doors.exit.mark()] {
+    for at in [doors.entrance.sign(), doors.exit.sign()] {
       expect [at.x, at.y].all(middle => -15.0 < middle - 5.2 and middle + 5.2 < 115.0)
     }
   }

@@ -120,7 +120,7 @@ fn arrow(door: Door) -> Text {
 fn star(door: Door) -> Text {
   closed_path(List.filled_by(10, i => {
     angle = tau * F64(i) / 10.0
-    door.mark() + point(angle.sin(), -angle.cos()).scale(if i % 2 == 0 { 5.0 } else { 2.2 })
+    door.sign() + point(angle.sin(), -angle.cos()).scale(if i % 2 == 0 { 5.0 } else { 2.2 })
   }))
 }
 

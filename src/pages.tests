@@ -92,11 +92,11 @@ fn covers(sides: [Line], edge: [Line]) -> Bool {
     or ruler.is_inside(sides, edge[0].from)
 }
 
-// No door's strip or mark touches a hole.
+// No door's strip or sign touches a hole.
 fn expect_doors_avoid_holes(seen: Drawing) {
-  for index, mark in [seen.arrow, seen.star] {
+  for index, sign in [seen.arrow, seen.star] {
     for hole in seen.holes {
-      expect not covers(seen.strips[index], hole) and not covers(mark, hole)
+      expect not covers(seen.strips[index], hole) and not covers(sign, hole)
     }
   }
 }
@@ -105,7 +105,7 @@ fn expect_doors_avoid_holes(seen: Drawing) {
 const pencil = 2.8
 
 // A pencil can go from the middle of each room through each of its gaps, and from each
-// door to its mark, without touching a wall.
+// door to its sign, without touching a wall.
 fn expect_pencil_fits(seen: Drawing) {
   var strokes = seen.gaps.flat_map(gaps => gaps).flat_map(gap => {
     // A ring's cells narrow toward the middle of the rings, so the pencil leans a little.
@@ -114,20 +114,20 @@ fn expect_pencil_fits(seen: Drawing) {
     [Line { from: center, to: before }, Line { from: before, to: gap.middle() }]
   })
 
-  for mark in [seen.arrow, seen.star] {
-    strokes.push(Line { from: seen.door_at(mark).middle(), to: ruler.centroid(mark) })
+  for sign in [seen.arrow, seen.star] {
+    strokes.push(Line { from: seen.door_at(sign).middle(), to: ruler.centroid(sign) })
   }
 
   expect Obstacles.of(seen.walls).first_within((pencil + seen.wall_width) / 2.0, strokes) is none
 }
 
 // The arrow and the star hide no wall, nor each other, and lie between the captions.
-fn expect_marks_clear(seen: Drawing, paper: Paper) {
-  marks = seen.arrow + seen.star
-  expect Obstacles.of(seen.walls).first_within(seen.wall_width / 2.0, marks) is none
+fn expect_signs_clear(seen: Drawing, paper: Paper) {
+  signs = seen.arrow + seen.star
+  expect Obstacles.of(seen.walls).first_within(seen.wall_width / 2.0, signs) is none
   expect Obstacles.of(seen.arrow).first_within(0.2, seen.star) is none
-  expect marks.all(side => 5.0 < side.from.x < paper.width - 5.0)
-  expect marks.all(side => 30.0 < side.from.y < paper.height - 15.0)
+  expect signs.all(side => 5.0 < side.from.x < paper.width - 5.0)
+  expect signs.all(side => 30.0 < side.from.y < paper.height - 15.0)
 }
 
 // The arrow and its strip don't touch the star and its strip, which would be a way round the maze.
@@ -144,11 +144,11 @@ fn expect_arrow_points_in(seen: Drawing) {
   expect nearest.normalize_or_zero().dot(door.outward()) > 0.999
 }
 
-// From each door to its mark, the silhouette is cut away.
+// From each door to its sign, the silhouette is cut away.
 fn expect_doors_open(seen: Drawing) {
-  for mark in [seen.arrow, seen.star] {
+  for sign in [seen.arrow, seen.star] {
     for step in 1..=20 {
-      at = seen.door_at(mark).middle().mix(ruler.centroid(mark), F64(step) / 20.0)
+      at = seen.door_at(sign).middle().mix(ruler.centroid(sign), F64(step) / 20.0)
       expect not ruler.is_inside(seen.outline, at)
         or seen.strips.any(strip => ruler.is_inside(strip, at))
     }
@@ -174,7 +174,7 @@ fn expect_sound_pages(made: Puzzle, wanted: Grade, paper: Paper) {
   expect_holes_empty(made.outline, seen)
   expect_doors_avoid_holes(seen)
   expect_pencil_fits(seen)
-  expect_marks_clear(seen, paper)
+  expect_signs_clear(seen, paper)
   expect_no_shortcut(seen)
   expect_arrow_points_in(seen)
   expect_doors_open(seen)
