@@ -2,7 +2,7 @@
 import graph
 import ./board { Board, wall_width }
 import ./geometry { Bounds, Point, Segment }
-import ./outline { Outline, edge_width }
+import ./outline { End, Mark, Outline, edge_width, touching }
 import ./tiling { Side }
 
 // An open side of a cell, with a straight path from it to the outside of the outline.
@@ -70,6 +70,20 @@ fn Door.is_apart_from(self, other: Door) -> Bool {
   not @center_line().is_within(@half_width() + other.half_width() + 1.0, other.center_line())
 }
 
+fn Door.can_lead_to(self, exit: Door) -> Bool { @cell != exit.cell and @is_apart_from(exit) }
+
+// A door is only as near as the farther of its opening and its sign.
+fn Door.distance_from(self, mark: Mark) -> F64 {
+  max(geometry.distance(@side.middle(), mark.at), geometry.distance(@sign(), mark.at))
+}
+
+// How far an outside door may be from its mark, in millimeters.
+pub const reach = 30.0
+
+fn Door.serves(self, mark: Mark) -> Bool {
+  mark.hole is none and @distance_from(mark) <= reach + touching
+}
+
 // Whether the door is a side of its own cell, with no cell beyond it.
 pub spec fn Door.is_on(self, board: Board) -> Bool {
   @cell < board.cells.size
@@ -79,26 +93,56 @@ pub spec fn Door.is_on(self, board: Board) -> Bool {
 
 pub data Doors { entrance: Door, exit: Door }
 
-// Picks two doors that are a long walk apart and close to the outline. The entrance is the one
-// nearer the top left. Returns none unless two cells can have doors that keep apart.
-pub fn choose(board: Board, outline: Outline) -> Doors? {
-  claim if result is some(doors) { doors.entrance.cell != doors.exit.cell }
-  claim if result is some(doors) { doors.entrance.is_on(board) and doors.exit.is_on(board) }
+pub type NoDoors = no_room | none_at(End, Mark)
+
+// Picks the door that's nearest to each mark, and for an end with no mark, one that's far off.
+pub fn choose(board: Board, outline: Outline) -> Doors {
+  claim if succeeds { result.entrance.cell != result.exit.cell }
+  claim if succeeds { result.entrance.is_on(board) and result.exit.is_on(board) }
+
+  outside = possible_doors(board, outline)
+
+  // A board that couldn't have two doors anywhere is no fault of the marks or the holes.
+  if not outside.any(one => outside.any(other => one.can_lead_to(other))) { fail NoDoors.no_room }
 
   hole_edges = outline.holes.flat_map(hole => hole.edges)
-  options = possible_doors(board, outline).filter(door => not door.covers(hole_edges))
+  usable = outside.filter(door => not door.covers(hole_edges))
+  var entrances = usable, exits = usable
+  if outline.start is some(start) {
+    entrance = nearest(usable, start) else fail NoDoors.none_at(:start, start)
+    entrances = [entrance]
+    exits = usable.filter(exit => entrance.can_lead_to(exit))
+  }
+
+  if outline.finish is some(finish) {
+    exit = nearest(exits, finish) else fail NoDoors.none_at(:finish, finish)
+    exits = [exit]
+  }
+
+  is_unmarked = outline.start is none and outline.finish is none
+  farthest(board, entrances, exits, is_unmarked) else fail NoDoors.no_room
+}
+
+// Of doors that are equally near, the first wins.
+fn nearest(options: [Door], mark: Mark) -> Door? {
+  options.filter(door => door.serves(mark)).min_by(door => door.distance_from(mark))
+}
+
+// Picks two doors that are a long walk apart and close to the outline. If `from_top_left` is set,
+// the entrance is the one nearer the top left. Returns none unless two of them keep apart.
+fn farthest(board: Board, entrances: [Door], exits: [Door], from_top_left: Bool) -> Doors? {
   network = network_of(board)
   steps = List.filled(network.edge_count, u32(1))
   var best: Doors? = none, best_score = -F64.infinity()
-  for entrance in options {
+  for entrance in entrances {
     walks = network.shortest_paths([entrance.cell], steps)
-    for exit in options {
-      if exit.cell == entrance.cell or reading_order(exit) < reading_order(entrance) { continue }
+    for exit in exits {
+      if from_top_left and reading_order(exit) < reading_order(entrance) { continue }
       walk = walks.cost(exit.cell) else panic("a board is connected")
       score = F64(walk) * F64(board.cell_size)
         + geometry.distance(entrance.outside(0.0), exit.outside(0.0))
         - path_penalty * (entrance.path_length + exit.path_length)
-      if score > best_score and entrance.is_apart_from(exit) {
+      if score > best_score and entrance.can_lead_to(exit) {
         best = Doors { entrance, exit }
         best_score = score
       }

@@ -6,14 +6,14 @@ import ./tiling { Shape }
 test "a rectangle is entered at the top left, and left at the bottom right" {
   outline = at_full_size("0 0; 54 0; 54 46; 0 46")
   fitted = board.fit(outline, :square, 10)
-  doors = choose(fitted, outline) else panic("there's room")
+  doors = choose(fitted, outline)
   ends = [doors.entrance, doors.exit].map(door => fitted.cells[door.cell].center)
   expect ends == [geometry.point(7.0, 8.0), geometry.point(47.0, 38.0)]
 }
 
 test "a horseshoe has a door at each end, though they're close together" {
   outline = at_full_size("0 0; 30 0; 30 90; 45 90; 45 0; 75 0; 75 120; 0 120")
-  doors = choose(board.fit(outline, each(Shape.all), 6), outline) else panic("there's room")
+  doors = choose(board.fit(outline, each(Shape.all), 6), outline)
   expect doors.entrance.outside(0.0).x < 35.0 and doors.entrance.outside(0.0).y < 20.0
   expect doors.exit.outside(0.0).x > 40.0 and doors.exit.outside(0.0).y < 20.0
 }
@@ -22,25 +22,28 @@ test "a door's path doesn't cross a hole, however small" {
   corridor = "0 0; 56 0; 56 19; 0 19"
   plain = at_full_size(corridor)
   fitted = board.fit(plain, :square, 10)
-  expect choose(fitted, plain) is some(doors) and doors.entrance.outward.x == -1.0
+  expect choose(fitted, plain).entrance.outward.x == -1.0
 
   // The second lies between the middle of the path and its side, and the third just beside it.
   hole = each("1 2; 1.5 9; 1 17", "1 7; 1.2 7; 1 7.2", "0.5 3; 1.5 3; 1 4.3")
   holed = at_full_size("{corridor}; hole; {hole}")
-  expect choose(fitted, holed) is some(moved) and moved.entrance.outward.x == 0.0
+  expect choose(fitted, holed).entrance.outward.x == 0.0
 }
 
 test "one cell isn't enough" {
   outline = at_full_size("0 0; 15 0; 15 15; 0 15")
-  expect choose(board.fit(outline, :square, 10), outline) is none
+  expect choose(board.fit(outline, :square, 10), outline) fails :no_room
 }
 
 test "a door's path leads out of the outline, and through no cell" (drawn: Scribble, shape: Shape) {
   outline = drawn.outline()
   fitted = board.fit(outline, shape, 10)
-  chosen = choose(fitted, outline)
-  expect (chosen is none) == (fitted.cells.size < 2)
-  doors = chosen else return
+  if fitted.cells.size < 2 {
+    expect choose(fitted, outline) fails :no_room
+    return
+  }
+
+  doors = choose(fitted, outline)
   for door in [doors.entrance, doors.exit] {
     expect fitted.cells[door.cell].sides.has(door.side)
     for millimeters in 1..60 {
@@ -74,7 +77,7 @@ fn expect_apart(doors: Doors) {
 
 test "the entrance and the exit aren't one wide opening" {
   outline = at_full_size("4 0; 170 6; 156 123; 0 123")
-  expect_apart(choose(board.fit(outline, :ring, 35), outline) else panic("there's room"))
+  expect_apart(choose(board.fit(outline, :ring, 35), outline))
 }
 
 // Doors are crowded on a board of a few cells, which is quick to make, so each case tries many.
@@ -84,7 +87,7 @@ test "the way in never touches the way out" (kind: Kind, shape: Shape, seed: u32
   frame = geometry.Bounds { low: geometry.point(0.0, 0.0), high: geometry.point(40.0, 40.0) }
   for _ in 0..20 {
     outline = Sketch { kind, seed: u32(rng.below(1_000_000)) }.outline(frame)
-    doors = choose(board.fit(outline, shape, 5 + rng.below(6)), outline) else continue
+    doors = choose(board.fit(outline, shape, 5 + rng.below(6)), outline) catch :no_room { continue }
     expect_apart(doors)
   }
 }
@@ -98,9 +101,55 @@ test "a sign stays within 15 mm of the picture, however wide its door is" (
   set_time_limit(120s)
   outline = drawn.outline()
   for cell_size in [10, 14, 18, 22, 26, 30, 40] {
-    doors = choose(board.fit(outline, shape, cell_size), outline) else continue
+    doors = choose(board.fit(outline, shape, cell_size), outline) catch :no_room { continue }
     for at in [doors.entrance.sign(), doors.exit.sign()] {
       expect [at.x, at.y].all(middle => -15.0 < middle - 5.2 and middle + 5.2 < 115.0)
     }
   }
+}
+
+// Ten by six cells of 10 mm, from (2, 2) to (102, 62). The lines that follow begin on line 5.
+fn choose_in_box(lines: Str) -> Doors {
+  outline = at_full_size("0 0; 104 0; 104 64; 0 64; {lines}")
+  choose(board.fit(outline, :square, 10), outline)
+}
+
+fn Door.opening(self) -> (F64, F64) { (@side.middle().x.round(), @side.middle().y.round()) }
+
+fn Doors.openings(self) -> [(F64, F64); 2] { [@entrance.opening(), @exit.opening()] }
+
+test "each door is the nearest to its mark, even if the start is at the bottom right" {
+  expect choose_in_box("start 110 46; finish 28 12").openings() == [(102.0, 47.0), (27.0, 2.0)]
+}
+
+test "a door's sign counts toward its distance, as well as its opening" {
+  // The left door's opening is the nearer, but its sign is 3 mm farther out than the top door's.
+  outline = at_full_size("0 0; 109 0; 109 63; 0 63; start 9.5 7")
+  expect choose(board.fit(outline, :square, 10), outline).entrance.outward.y == -1.0
+}
+
+test "with one mark, the other door is far off" {
+  expect choose_in_box("start 110 57").openings() == [(102.0, 57.0), (2.0, 7.0)]
+  expect choose_in_box("finish -5 7").openings() == [(102.0, 57.0), (2.0, 7.0)]
+}
+
+test "the exit makes way for the entrance, if both marks are at one place" {
+  expect choose_in_box("finish 48 0; start 48 0").openings() == [(47.0, 2.0), (67.0, 2.0)]
+}
+
+test "a door may be 30 mm from its mark, and no more" {
+  end = each(End.all)
+
+  // The opening is 2 mm inside the outline, and the sign's center is 6.5 mm outside it.
+  (near, far) = each(("47 -28", "47 -28.01"), ("47 23.5", "47 23.51"), ("47 0", "1e308 -1e308"))
+  expect choose_in_box("{end.name} {near}").openings().has((47.0, 2.0))
+  expect choose_in_box("{end.name} {far}") fails :none_at(failed, _) and failed == end
+}
+
+test "the start fails before the finish, wherever its line is" {
+  expect choose_in_box("finish 52 32; start 52 32") fails :none_at(:start, Mark { line: 6, .. })
+}
+
+test "a hole along the edge can leave a mark without a door" {
+  expect choose_in_box("start 52 0; hole; 9 0.4; 95 0.4; 52 0.8") fails :none_at(:start, _)
 }

@@ -242,6 +242,50 @@ test "a bad hole is refused by its line" with scenarios {
   })
 }
 
+const towers = "0 60; 80 60; 80 20; 110 20; 110 60; 160 60; 160 20; 190 20; 190 60; 240 60; 240 20;"
+  + "270 20; 270 60; 340 60; 340 90; 0 90"
+
+test "the route runs from the start to the finish" with scenarios {
+  with_tool(() => {
+    expect run_on_corridor("{towers}; start 340 75; finish 95 20") == CommandResult {
+      stdout: """
+        Maze: 22 square cells of 10 mm, seed 1, with 14 on the route
+        Grade: ages 4-5 (3 forks, dead ends up to 4 deep, temptation 8)
+
+        """,
+    }
+  })
+}
+
+test "with only a start, the route runs to the far end" with scenarios {
+  with_tool(() => {
+    expect run_on_corridor("start 255,20  # the top of the last tower; {towers}") == CommandResult {
+      stdout: """
+        Maze: 22 square cells of 10 mm, seed 1, with 15 on the route
+        Grade: ages 4-5 (3 forks, dead ends up to 3 deep, temptation 7)
+
+        """,
+    }
+  })
+}
+
+test "a mark that's far from every door is refused" with scenarios {
+  word = each("start", "finish")
+  with_tool(() => {
+    expect run_on("{square}; {word} 85 85")
+      == refused(1, "no door within 30 mm of the {word} on line 5")
+    expect read_file("out/puzzle.svg") is none
+  })
+}
+
+test "an outline that's too narrow everywhere is refused for that, and not for its marks"
+    with scenarios {
+  with_tool(() => {
+    expect run_on("0 0; 100 0; 100 1; 0 1; start 0 0; finish 900 900")
+      == refused(1, "the outline is too narrow everywhere for cells this wide")
+  })
+}
+
 test "a second start or finish is refused" with scenarios {
   word = each("start", "finish")
   with_tool(() => {

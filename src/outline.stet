@@ -114,7 +114,7 @@ pub const edge_width = 0.6
 
 // Things touch if they're closer than this many millimeters. Scaling rounds, so a point that was
 // written on an edge may land just beside it.
-const touching = 1e-9
+pub const touching = 1e-9
 
 // Makes the drawing as large as fits in `frame`, in its own proportions, and centers it.
 pub fn Outline.place(design: Design, frame: Bounds) -> Outline {

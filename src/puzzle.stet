@@ -2,11 +2,11 @@
 import random
 import ./board { Board, CellSize }
 import ./carve { Site }
-import ./doors { Doors }
+import ./doors { Doors, NoDoors }
 import ./geometry
 import ./grade { Grade, Measures }
 import ./maze { Maze }
-import ./outline { Outline }
+import ./outline { End, Mark, Outline }
 import ./tiling { Shape }
 
 pub data Request { shape: Shape, grade: Grade, seed: Int, cell_size: CellSize? = none }
@@ -37,7 +37,7 @@ pub fn Puzzle.measures(self) -> Measures {
 // The best maze that was found with the first cell size that left room for one.
 pub data Miss { cell_size: CellSize, cell_count: Size, measures: Measures }
 
-pub type NoPuzzle = no_room | unsuitable(Miss)
+pub type NoPuzzle = no_room | no_door(End, Mark) | unsuitable(Miss)
 
 // The cell sizes to try, in order. Younger hands get wider passages. If the first size doesn't
 // work, a roomy outline needs larger cells to keep its dead ends short, and a slim one needs
@@ -72,12 +72,16 @@ pub fn make(outline: Outline, request: Request) -> Puzzle {
   smallest = sizes.min() else panic("every age has a cell size")
   var problem = NoPuzzle.no_room, last_resort: Puzzle? = none
   for cell_size in sizes {
-    puzzle = attempt(outline, request, cell_size) else continue
+    puzzle = attempt(outline, request, cell_size) catch reason {
+      if problem is :no_room and reason is :none_at(end, mark) { problem = :no_door(end, mark) }
+      continue
+    }
+
     measures = puzzle.measures()
     if measures.suits(request.grade) {
       if puzzle.fills_outline(request.shape, smallest) { return puzzle }
       if last_resort is none { last_resort = puzzle }
-    } else if problem is :no_room {
+    } else if problem is not :unsuitable(_) {
       problem = :unsuitable(Miss { cell_size, cell_count: puzzle.maze.size(), measures })
     }
   }
@@ -91,10 +95,10 @@ fn Puzzle.fills_outline(self, shape: Shape, smallest: CellSize) -> Bool {
   @board.cell_size == smallest or 2.0 * @board.area() >= board.fit(@outline, shape, smallest).area()
 }
 
-// The best maze that's found with cells of one size, or none if there's no room for two doors.
-fn attempt(outline: Outline, request: Request, cell_size: CellSize) -> Puzzle? {
+// The best maze that's found with cells of one size. It fails if they have no room for the doors.
+fn attempt(outline: Outline, request: Request, cell_size: CellSize) -> Puzzle {
   fitted = board.fit(outline, request.shape, cell_size)
-  ends = try doors.choose(fitted, outline)
+  ends = doors.choose(fitted, outline)
   site = site_of(fitted, ends)
   var rng = random.new(request.seed)
   maze = carve.adjust(site, carve.carve(site, edit rng), request.grade, moves, edit rng)

@@ -39,6 +39,31 @@ test "a full page gets larger cells for the youngest, and a slim outline gets sm
   expect make(at_full_size("0 0; 80 0; 80 {height}; 0 {height}"), request).board.cell_size < 12
 }
 
+// A room with a spout that's 12 mm wide, and so holds cells of 10 mm at most.
+const kettle = "0 0; 70 0; 70 29; 130 29; 130 41; 70 41; 70 70; 0 70"
+
+test "a cell size that has no door for a mark is passed over" {
+  request = Request { shape: :square, grade: :first, seed: 1 }
+  expect make(at_full_size(kettle), request).board.cell_size == 12
+  expect make(at_full_size("{kettle}; finish 130 35"), request).board.cell_size <= 10
+}
+
+test "the mark that failed at the first cell size is named" {
+  request = Request { shape: :square, grade: :first, seed: 1 }
+  expect make(at_full_size("{kettle}; start 130 35; finish 999 0"), request) fails :no_door(
+    :start, _,
+  )
+  expect make(at_full_size("{kettle}; start 0 35; finish 999 0"), request) fails :no_door(
+    :finish, _,
+  )
+}
+
+test "if any cell size has the doors, a refusal is about the age" {
+  needle = "0 0; 16 0; 16 2; 130 2; 130 14; 16 14; 16 16; 0 16; finish 130 8"
+  request = Request { shape: :square, grade: :first, seed: 1 }
+  expect make(at_full_size(needle), request) fails :unsuitable(Miss { cell_size: 10, .. })
+}
+
 const frame = geometry.Bounds {
   low: geometry.point(20.0, 45.0),
   high: geometry.point(190.0, 267.0),

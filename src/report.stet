@@ -1,8 +1,9 @@
 // What the command tells the editor.
+import ./doors
 import ./geometry { Bounds, Point }
-import ./grade { Measures }
+import ./grade { Grade, Measures }
 import ./left_out
-import ./puzzle { NoPuzzle, Puzzle, Request }
+import ./puzzle { Miss, NoPuzzle, Puzzle, Request }
 
 // Names a maze by the options that make it again.
 pub fn label(puzzle: Puzzle, request: Request) -> Text {
@@ -44,8 +45,16 @@ fn describe(measures: Measures) -> Text {
 }
 
 pub fn refusal(problem: NoPuzzle, request: Request) -> Text {
-  :unsuitable(miss) = problem else return "the outline is too narrow everywhere for cells this wide"
-  wanted = request.grade
+  match problem {
+    :no_room => "the outline is too narrow everywhere for cells this wide"
+    :no_door(end, mark) if mark.hole is none =>
+      "no door within {doors.reach} mm of the {end.name} on line {mark.line}"
+    :no_door(end, mark) => "no room for a door at the {end.name} on line {mark.line}"
+    :unsuitable(miss) => describe_miss(miss, request.grade)
+  }
+}
+
+fn describe_miss(miss: Miss, wanted: Grade) -> Text {
   upper_end = if wanted.next() is some(older) {
     "to {older.from_temptation - 1}"
   } else {
