@@ -2,19 +2,21 @@
 import graph
 import ./board { Board, wall_width }
 import ./geometry { Bounds, Point, Segment }
-import ./outline { End, Mark, Outline, edge_width, touching }
+import ./outline { End, Hole, Mark, Outline, edge_width, touching }
 import ./tiling { Side }
 
-// An open side of a cell, with a straight path from it to the outside of the outline.
+// An open side of a cell, with a straight path from it to the outside of the outline, or to a hole.
 pub data Door {
   cell: Size,
   side: Side,
+  // The index of the hole that it opens into.
+  hole: Size? = none,
   // A step of 1 mm away from the cell.
   outward: Point,
-  // How far the path runs before it's clear of the outline.
+  // How far the path runs before it's clear of the outline, or in its hole.
   path_length: F64,
   // How far from the door the room for its sign begins. That's the end of the path, unless the path
-  // is so wide and slanting that its middle runs on into the page's margin.
+  // is so wide and slanting that its middle runs on into the page's margin, or into the hole.
   sign_offset: F64,
 }
 
@@ -81,7 +83,7 @@ fn Door.distance_from(self, mark: Mark) -> F64 {
 pub const reach = 30.0
 
 fn Door.serves(self, mark: Mark) -> Bool {
-  mark.hole is none and @distance_from(mark) <= reach + touching
+  @hole == mark.hole and (@hole is not none or @distance_from(mark) <= reach + touching)
 }
 
 // Whether the door is a side of its own cell, with no cell beyond it.
@@ -100,7 +102,7 @@ pub fn choose(board: Board, outline: Outline) -> Doors {
   claim if succeeds { result.entrance.cell != result.exit.cell }
   claim if succeeds { result.entrance.is_on(board) and result.exit.is_on(board) }
 
-  outside = possible_doors(board, outline)
+  outside = doors_to_outside(board, outline)
 
   // A board that couldn't have two doors anywhere is no fault of the marks or the holes.
   if not outside.any(one => outside.any(other => one.can_lead_to(other))) { fail NoDoors.no_room }
@@ -109,13 +111,15 @@ pub fn choose(board: Board, outline: Outline) -> Doors {
   usable = outside.filter(door => not door.covers(hole_edges))
   var entrances = usable, exits = usable
   if outline.start is some(start) {
-    entrance = nearest(usable, start) else fail NoDoors.none_at(:start, start)
+    options = if start.hole is some(hole) { doors_to_hole(board, outline, hole) } else { usable }
+    entrance = nearest(options, start) else fail NoDoors.none_at(:start, start)
     entrances = [entrance]
-    exits = usable.filter(exit => entrance.can_lead_to(exit))
   }
 
   if outline.finish is some(finish) {
-    exit = nearest(exits, finish) else fail NoDoors.none_at(:finish, finish)
+    options = if finish.hole is some(hole) { doors_to_hole(board, outline, hole) } else { usable }
+    apart = options.filter(exit => outline.start is none or entrances[0].can_lead_to(exit))
+    exit = nearest(apart, finish) else fail NoDoors.none_at(:finish, finish)
     exits = [exit]
   }
 
@@ -167,10 +171,8 @@ fn network_of(board: Board) -> graph.Network {
   graph.Network.from_edges(board.cells.size, steps) else panic("neighbors are on the board")
 }
 
-// The outer sides from which nothing of the maze blocks the way out, or would be under the sign.
-fn possible_doors(board: Board, outline: Outline) -> List<Door> {
-  claim every door in result { door.is_on(board) }
-
+// The sides that have no cell beyond them, each with the number of its own cell.
+fn rim_of(board: Board) -> List<(Size, Side)> {
   var rim = List<(Size, Side)>()
   for number, cell in board.cells {
     for side in cell.sides {
@@ -178,18 +180,37 @@ fn possible_doors(board: Board, outline: Outline) -> List<Door> {
     }
   }
 
+  rim
+}
+
+fn outward_from(side: Side) -> Point {
+  (side.first() - side.last()).perpendicular().normalize_or_zero()
+}
+
+// Three lines along a path from this side. The outer two are just inside the path's edges, so that
+// walls alongside it don't block it.
+fn rays_from(side: Side, length: F64) -> List<Segment> {
+  opening = Segment { from: side.first(), to: side.last() }
+  far = outward_from(side).scale(length)
+  [0.01, 0.5, 0.99].map(at => Segment { from: opening.at(at), to: opening.at(at) + far })
+}
+
+// The outer sides from which nothing of the maze blocks the way out, or would be under the sign.
+fn doors_to_outside(board: Board, outline: Outline) -> List<Door> {
+  claim every door in result { door.is_on(board) }
+
+  rim = rim_of(board)
   var found = List<Door>()
   for (cell, side) in rim {
-    opening = Segment { from: side.first(), to: side.last() }
-    outward = (opening.from - opening.to).perpendicular().normalize_or_zero()
-    far = outward.scale(outline.bounds.size().length())
-
-    // The outer rays are just inside the path's edges, so that walls alongside it don't block it.
-    rays = [0.01, 0.5, 0.99].map(at => Segment { from: opening.at(at), to: opening.at(at) + far })
+    outward = outward_from(side)
+    rays = rays_from(side, outline.bounds.size().length())
     if rim.any(((_, wall)) => wall != side and rays.any(ray => blocks(wall, ray))) { continue }
 
     var path_length = 0.0
-    for ray in rays { path_length = max(path_length, last_crossing(outline, ray)) }
+    for ray in rays {
+      path_length = max(path_length, last_crossing(outline.edges, ray))
+    }
+
     to_margin = distance_out_of(outline.bounds.grown(overhang), side.middle(), outward)
     door = Door { cell, side, outward, path_length, sign_offset: min(path_length, to_margin) }
     room = sign_radius + wall_width(board.cell_size) / 2.0
@@ -201,6 +222,55 @@ fn possible_doors(board: Board, outline: Outline) -> List<Door> {
   found
 }
 
+// The outer sides that face room for a sign in a hole, with no wall or other edge in the way.
+fn doors_to_hole(board: Board, outline: Outline, number: Size) -> List<Door> {
+  claim every door in result { door.is_on(board) }
+
+  hole = outline.holes[number]
+  other_holes = outline.holes[..number] + outline.holes[number + 1..]
+  other_edges = outline.edges + other_holes.flat_map(other => other.edges)
+  rim = rim_of(board)
+  var found = List<Door>()
+  for (cell, side) in rim {
+    outward = outward_from(side)
+    sign_offset = room_for_sign(outline, hole, side.middle(), outward) else continue
+
+    // A side of the path may meet the hole later than its middle, or miss a small hole altogether.
+    var path_length = sign_offset
+    for ray in rays_from(side, sign_offset + sign_center) {
+      path_length = max(path_length, last_crossing(hole.edges, ray))
+    }
+
+    // This path has an end, where a cell's corner could reach in between the rays.
+    rays = rays_from(side, path_length + 1.0)
+    lines = rays + [Segment { from: rays[0].to, to: rays[2].to }]
+    if rim.any(((_, wall)) => wall != side and lines.any(line => blocks(wall, line))) { continue }
+
+    door = Door { cell, side, hole: number, outward, path_length, sign_offset }
+    if not door.covers(other_edges) { found.push(door) }
+  }
+
+  found
+}
+
+// The least `sign_offset`, in steps of half a millimeter from the hole's edge, that puts a sign
+// wholly inside the hole.
+fn room_for_sign(outline: Outline, hole: Hole, from: Point, outward: Point) -> F64? {
+  ray = Segment { from, to: from + outward.scale(outline.bounds.size().length()) }
+  crossings = hole.edges.filter_map(edge => ray.crossing(edge)).map(at => at * ray.length())
+  var offset = try crossings.min()
+  last = try crossings.max()
+  while offset + sign_center < last {
+    center = from + outward.scale(offset + sign_center)
+    area = Bounds.of([center]).grown(sign_radius)
+    is_clear = not outline.any_edge_in(area, edge => edge.distance_to(center) < sign_radius)
+    if is_clear and hole.contains(center) { return offset }
+    offset += 0.5
+  }
+
+  none
+}
+
 fn blocks(wall: Side, ray: Segment) -> Bool {
   geometry.segments(wall.points).any(piece => ray.crossing(piece) is not none)
 }
@@ -209,10 +279,10 @@ fn is_near(wall: Side, at: Point, distance: F64) -> Bool {
   geometry.segments(wall.points).any(piece => piece.distance_to(at) < distance)
 }
 
-// How far along the ray it leaves the outline for good.
-fn last_crossing(outline: Outline, ray: Segment) -> F64 {
+// How far along the ray it last crosses one of the edges.
+fn last_crossing(edges: [Segment], ray: Segment) -> F64 {
   var last = 0.0
-  for edge in outline.edges {
+  for edge in edges {
     if ray.crossing(edge) is some(at) { last = max(last, at) }
   }
 

@@ -108,7 +108,8 @@ test "a sign stays within 15 mm of the picture, however wide its door is" (
   }
 }
 
-// Ten by six cells of 10 mm, from (2, 2) to (102, 62). The lines that follow begin on line 5.
+// Ten by six cells of 10 mm, from (2, 2) to (102, 62), unless a hole moves them. The lines that
+// follow begin on line 5.
 fn choose_in_box(lines: Str) -> Doors {
   outline = at_full_size("0 0; 104 0; 104 64; 0 64; {lines}")
   choose(board.fit(outline, :square, 10), outline)
@@ -152,4 +153,42 @@ test "the start fails before the finish, wherever its line is" {
 
 test "a hole along the edge can leave a mark without a door" {
   expect choose_in_box("start 52 0; hole; 9 0.4; 95 0.4; 52 0.8") fails :none_at(:start, _)
+}
+
+const window = "hole; 30 20; 75 20; 75 44; 30 44"
+
+test "a mark in a hole or on its edge gets a door into that hole" {
+  doors = choose_in_box("{window}; finish {each("73 30", "75 30")}")
+  expect doors.exit.hole == 0 and doors.exit.sign().x > 60.0
+  expect doors.entrance.hole is none
+}
+
+test "a door into a hole may be over 30 mm from its mark" {
+  outline =
+    at_full_size("0 0; 144 0; 144 144; 0 144; hole; 24 24; 120 24; 120 120; 24 120; start 72 72")
+
+  expect choose(board.fit(outline, :square, 10), outline).entrance.hole == 0
+}
+
+test "a mark just outside a hole gets a door that leads outside" {
+  exit = choose_in_box("{window}; finish 47 19.9").exit
+  expect exit.hole is none and exit.sign().y < 0.0
+}
+
+test "a hole needs room for each sign that's in it" {
+  expect choose_in_box("hole; 42 24; 52 24; 52 40; 42 40; start 47 30") fails :none_at(:start, _)
+  both = "start 47 30; finish 47 30"
+  expect choose_in_box("hole; 38 22; 56 22; 56 40; 38 40; {both}") fails :none_at(:finish, _)
+  doors = choose_in_box("{window}; {both}")
+  expect doors.entrance.hole == 0 and doors.exit.hole == 0
+  expect_apart(doors)
+}
+
+test "a path into a hole crosses no other hole, and doesn't leave the outline" {
+  // The cells are all on the left. A hairline at x = 62 stands between them and the hole.
+  room = "hole; 66 3; 101 3; 101 61; 66 61; finish 80 30"
+  expect choose_in_box(room).exit.hole == 0
+  expect choose_in_box("{room}; hole; 62 1; 62 30; 62 63") fails :none_at(:finish, _)
+  slit = at_full_size("0 0; 62 0; 62 63; 62.1 0; 104 0; 104 64; 0 64; {room}")
+  expect choose(board.fit(slit, :square, 10), slit) fails :none_at(:finish, _)
 }

@@ -269,6 +269,29 @@ test "with only a start, the route runs to the far end" with scenarios {
   })
 }
 
+test "the route ends in the hole that has the finish" with scenarios {
+  with_tool(() => {
+    result = run_on_corridor(
+      "0 0; 80 0; 80 -20; 98 -20; 98 0; 170 0; 170 70; 0 70;"
+        + "hole; 18 18; 152 18; finish 40 22; 152 52; 18 52; start -3 30"
+    )
+    expect result == CommandResult {
+      stdout: """
+        Maze: 42 square cells of 10 mm, seed 1, with 36 on the route
+        Grade: ages 4-5 (2 forks, dead ends up to 4 deep, temptation 10)
+
+        """,
+    }
+  })
+}
+
+test "a mark in a hole that's too small for its sign is refused" with scenarios {
+  with_tool(() => {
+    expect run_on("{square}; hole; 81 81; 89 81; 89 89; 81 89; start 0 40; finish 85 85")
+      == refused(1, "no room for a door at the finish on line 11")
+  })
+}
+
 test "a mark that's far from every door is refused" with scenarios {
   word = each("start", "finish")
   with_tool(() => {

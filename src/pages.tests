@@ -92,11 +92,35 @@ fn covers(sides: [Line], edge: [Line]) -> Bool {
     or ruler.is_inside(sides, edge[0].from)
 }
 
-// No door's strip or sign touches a hole.
+// A sign touches no hole's edge, and its strip touches no hole but the one that the sign is in.
 fn expect_doors_avoid_holes(seen: Drawing) {
   for index, sign in [seen.arrow, seen.star] {
     for hole in seen.holes {
-      expect not covers(seen.strips[index], hole) and not covers(sign, hole)
+      expect not covers(sign, hole)
+      if ruler.is_inside(hole, sign[0].from) {
+        expect not covers(seen.strips[index], seen.outline)
+      } else {
+        expect not covers(seen.strips[index], hole)
+      }
+    }
+  }
+}
+
+// The arrow is at the start, and the star at the finish. Which hole a mark is in is judged from the
+// page, unless it's so near the edge that rounding could tip it.
+fn expect_signs_at_marks(placed: Outline, seen: Drawing) {
+  for (sign, wanted) in [(seen.arrow, placed.start), (seen.star, placed.finish)] {
+    center = ruler.centroid(sign)
+    hole = seen.holes.find_where(hole => ruler.is_inside(hole, center))
+    expect hole == wanted?.hole
+    mark = wanted else continue
+    if seen.holes.all(edges => edges.all(edge => edge.distance_to(mark.at) > rounding)) {
+      expect hole == seen.holes.find_where(edges => ruler.is_inside(edges, mark.at))
+    }
+
+    if hole is none {
+      expect (center - mark.at).length() < 30.0 + rounding
+      expect (seen.door_at(sign).middle() - mark.at).length() < 30.0 + rounding
     }
   }
 }
@@ -150,6 +174,7 @@ fn expect_doors_open(seen: Drawing) {
     for step in 1..=20 {
       at = seen.door_at(sign).middle().mix(ruler.centroid(sign), F64(step) / 20.0)
       expect not ruler.is_inside(seen.outline, at)
+        or seen.holes.any(hole => ruler.is_inside(hole, at))
         or seen.strips.any(strip => ruler.is_inside(strip, at))
     }
   }
@@ -173,6 +198,7 @@ fn expect_sound_pages(made: Puzzle, wanted: Grade, paper: Paper) {
   expect_maze_inside(made.outline, seen)
   expect_holes_empty(made.outline, seen)
   expect_doors_avoid_holes(seen)
+  expect_signs_at_marks(made.outline, seen)
   expect_pencil_fits(seen)
   expect_signs_clear(seen, paper)
   expect_no_shortcut(seen)
@@ -232,6 +258,31 @@ test "a house with a window and a keyhole has sound pages" {
   expect_sound_pages(made, :medium, layout.paper)
 }
 
+test "a house's pages are sound, wherever its start and finish are" {
+  holes = "hole; 35 70; 70 70; 70 100; 35 100; hole; 90 105; 112 120; 88 135"
+  (one, other) = each(("70 0", "50 85"), ("50 85", "95 120"), ("125 150", "0 60"))
+  marks = each("start {one}; finish {other}", "start {other}; finish {one}", "finish {other}")
+  made = puzzle_in("{shapes.house}; {holes}; {marks}", each(Shape.all), :medium)
+  expect_sound_pages(made, :medium, layout.paper)
+}
+
+test "any outline with holes and marks has sound pages" (
+  sketch: Sketch,
+  shape: Shape,
+  wanted: Grade,
+  seed: Int,
+) {
+  set_time_limit(120s)
+  expect_sound_if_made(sketch.with_marks(layout.paper.frame()), shape, wanted, seed)
+}
+
+fn expect_sound_if_made(file: Str, shape: Shape, wanted: Grade, seed: Int) {
+  placed = Outline.place(outline.parse(file), layout.paper.frame())
+  request = Request { shape, grade: wanted, seed, cell_size: [14, 11, 8, 6, 5][Int(wanted)] }
+  made = puzzle.make(placed, request) catch _ { return }
+  expect_sound_pages(made, wanted, layout.paper)
+}
+
 test "any outline with holes has sound pages" (
   sketch: Sketch,
   shape: Shape,
@@ -239,11 +290,7 @@ test "any outline with holes has sound pages" (
   seed: Int,
 ) {
   set_time_limit(120s)
-  frame = layout.paper.frame()
-  placed = Outline.place(outline.parse(sketch.with_holes(frame)), frame)
-  request = Request { shape, grade: wanted, seed, cell_size: [14, 11, 8, 6, 5][Int(wanted)] }
-  made = puzzle.make(placed, request) catch _ { return }
-  expect_sound_pages(made, wanted, layout.paper)
+  expect_sound_if_made(sketch.with_holes(layout.paper.frame()), shape, wanted, seed)
 }
 
 // The tests above read only the paths' points and widths. This one sees a transform, a change of

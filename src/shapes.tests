@@ -75,6 +75,26 @@ pub fn Sketch.with_holes(self, frame: Bounds) -> Text {
   text
 }
 
+// The same, with a start, a finish or both. Each is near a corner of a hole or of the outline.
+pub fn Sketch.with_marks(self, frame: Bounds) -> Text {
+  var rng = random.new(Int(@seed) + 2), text = @with_holes(frame)
+  placed = Outline.place(outline.parse(text), frame)
+  left_off = rng.below(4)
+  for index, word in ["start", "finish"] {
+    if index == left_off { continue }
+    at = if rng.chance(0.5) and rng.choice(placed.holes) is some(hole) {
+      hole.edges[0].from.mix(hole.bounds.center(), rng.float())
+    } else {
+      corner = placed.edges[rng.below(placed.edges.size)].from
+      somewhere_in(Bounds.of([corner]).grown(10.0), edit rng)
+    }
+
+    text.add("{word} {at.x} {at.y}\n")
+  }
+
+  text
+}
+
 fn somewhere_in(area: Bounds, edit rng: Rng) -> Point {
   area.low + area.size().times(point(rng.float(), rng.float()))
 }
