@@ -20,9 +20,14 @@ pub type Board {
   claim every cell in @cells { @numbers.has(cell.place) }
 
 // Tries several positions of the tiling, and keeps the one that connects the most cells. The board
-// is empty if no cell fits.
+// is empty if no cell fits. If the finish is in a hole, rings have just one position: around it.
 pub fn fit(outline: Outline, shape: Shape, cell_size: CellSize) -> Board {
   claim result.cell_size == cell_size
+
+  if shape == :ring and outline.finish?.hole is some(hole) {
+    hub = outline.holes[hole].bounds.center()
+    return Board.of(cell_size, cells_inside(outline, shape, cell_size, hub)).largest_piece()
+  }
 
   size = F64(cell_size)
   middle = roomiest_point(outline)
@@ -32,8 +37,7 @@ pub fn fit(outline: Outline, shape: Shape, cell_size: CellSize) -> Board {
   shifts = [0.0, 0.5, 0.25, -0.25]
   for y in shifts {
     for x in shifts {
-      var cells = tiling.cells(shape, size, middle + point(x, y).scale(size), outline.bounds)
-      cells.retain(cell => outline.encloses(cell.polygon(), wall_width(cell_size)))
+      cells = cells_inside(outline, shape, cell_size, middle + point(x, y).scale(size))
       board = Board.of(cell_size, cells).largest_piece()
 
       // Rings look lopsided off center, so they only move if a neck cuts something off.
@@ -44,6 +48,12 @@ pub fn fit(outline: Outline, shape: Shape, cell_size: CellSize) -> Board {
   }
 
   best
+}
+
+fn cells_inside(outline: Outline, shape: Shape, cell_size: CellSize, origin: Point) -> List<Cell> {
+  var cells = tiling.cells(shape, F64(cell_size), origin, outline.bounds)
+  cells.retain(cell => outline.encloses(cell.polygon(), wall_width(cell_size)))
+  cells
 }
 
 pub fn wall_width(cell_size: CellSize) -> F64 { F64(cell_size) / 10.0 }

@@ -16,6 +16,22 @@ test "rings are centered in a circle" {
   expect disc.place == (0, 0) and disc.center.length() < 0.001
 }
 
+// Whether each cell is in the middle of its ring, if those are 8 mm wide and centered on `hub`.
+fn Board.is_around(self, hub: Point) -> Bool {
+  @cells.size > 50 and @cells.all(cell => {
+    (geometry.distance(cell.center, hub) - 8.0 * (F64(cell.place.0) + 0.2)).abs() < 1e-9
+  })
+}
+
+test "rings are laid around the finish's hole, even if a neck cuts something off" {
+  dumbbell =
+    "0 0; 120 0; 120 48; 130 48; 130 10; 170 10; 170 90; 130 90; 130 52; 120 52; 120 100; 0 100"
+  holed = "{dumbbell}; hole; 90 80; 95 80; 95 85; hole; 20 20; 44 20; 30 42; 29 42"
+  hub = point(32.0, 31.0)
+  expect fit(at_full_size("{holed}; finish 22 21"), :ring, 8).is_around(hub)
+  expect not fit(at_full_size("{holed}; start 22 21"), :ring, 8).is_around(hub)
+}
+
 test "a room beyond a narrow neck is dropped" {
   dumbbell =
     at_full_size("0 0; 60 0; 60 28; 80 28; 80 10; 120 10; 120 50; 80 50; 80 32; 60 32; 60 60; 0 60")

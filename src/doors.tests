@@ -192,3 +192,11 @@ test "a path into a hole crosses no other hole, and doesn't leave the outline" {
   slit = at_full_size("0 0; 62 0; 62 63; 62.1 0; 104 0; 104 64; 0 64; {room}")
   expect choose(board.fit(slit, :square, 10), slit) fails :none_at(:finish, _)
 }
+
+test "a door may be wider than its hole" {
+  outline =
+    at_full_size("0 0; 150 0; 150 150; 0 150; hole; 68 68; 82 68; 82 82; 68 82; finish 75 75")
+
+  exit = choose(board.fit(outline, :ring, 35), outline).exit
+  expect exit.hole == 0 and geometry.distance(exit.side.first(), exit.side.last()) > 24.0
+}
