@@ -42,13 +42,15 @@ test "a narrow part is reported" with scenarios {
 
 const cat: [u8] = embed "../outlines/cat.txt"
 const fish: [u8] = embed "../outlines/fish.txt"
+const fish_with_eye: [u8] = embed "../outlines/fish-with-eye.txt"
+const doughnut: [u8] = embed "../outlines/doughnut.txt"
 const rocket: [u8] = embed "../outlines/rocket.txt"
 
 test "each sample outline gets a maze at every age, in every shape of cell" with scenarios {
   set_time_limit(120s)
   options = "--age {each(4, 6, 8, 10, 12)} --cells {each(Shape.all).name}"
   with_tool(() => {
-    for sample in [cat, fish, rocket] {
+    for sample in [cat, fish, fish_with_eye, doughnut, rocket] {
       write_file("sample", sample)
       expect run_command("sample {options} -o out").exit_code == 0
     }

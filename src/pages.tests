@@ -225,6 +225,30 @@ test "the fish's rings run on past the star, and only what a child meets before 
   expect_sound_pages(made, :first, layout.paper)
 }
 
+const fish_with_eye: [u8] = embed "../outlines/fish-with-eye.txt"
+const doughnut: [u8] = embed "../outlines/doughnut.txt"
+
+// Checks a sample's pages at every age and in every shape of cell, and returns what they show.
+fn sound_sample(file: [u8]) -> Drawing {
+  wanted = each(Grade.all)
+  made = puzzle_in(file.utf8_lossy(), each(Shape.all), wanted)
+  expect_sound_pages(made, wanted, layout.paper)
+  Drawing.read(puzzle_page(made, layout))
+}
+
+test "the fish with an eye is solved from its mouth to its tail" {
+  set_time_limit(120s)
+  seen = sound_sample(fish_with_eye)
+  expect seen.holes.size == 1
+  expect ruler.centroid(seen.arrow).x < 30.0 and ruler.centroid(seen.star).x > 180.0
+}
+
+test "the doughnut has its star in its hole" {
+  set_time_limit(120s)
+  seen = sound_sample(doughnut)
+  expect seen.star.all(side => ruler.is_inside(seen.holes[0], side.from))
+}
+
 test "the star isn't squeezed into a narrow bay, where it would cover a wall" {
   curl = "0 0; 65 0; 65 35; 35 35; 35 135; 135 135; 135 36; 134 36; 134 134; 36 134; 36 36; 90 36;"
     + "90 110; 91 110; 91 35; 73 35; 73 0; 170 0; 170 170; 0 170"
