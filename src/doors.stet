@@ -87,10 +87,22 @@ fn Door.serves(self, mark: Mark) -> Bool {
 }
 
 // Whether the door is a side of its own cell, with no cell beyond it.
-pub spec fn Door.is_on(self, board: Board) -> Bool {
-  @cell < board.cells.size
-    and (any side in board.cells[@cell].sides { identical(side, @side) })
-    and board.beyond(@side) is none
+pub spec fn Door.is_on(self, board: Board) -> Bool { is_on_rim(board, @cell, @side) }
+
+spec fn is_on_rim(board: Board, cell: Size, side: Side) -> Bool {
+  cell < board.cells.size
+    and (any own in board.cells[cell].sides { identical(own, side) })
+    and board.beyond(side) is none
+}
+
+// Whether the door is where the editor asked: in her mark's hole, or else outside, with both its
+// opening and its sign within 30 mm of the mark. With no mark, it leads outside.
+pub spec fn Door.is_at(self, wanted: Mark?) -> Bool {
+  mark = wanted else return @hole is none
+  if mark.hole is some(hole) { return @hole == hole }
+  @hole is none
+    and geometry.distance(@side.middle(), mark.at) <= 30.0 + 1e-9
+    and geometry.distance(@sign(), mark.at) <= 30.0 + 1e-9
 }
 
 pub data Doors { entrance: Door, exit: Door }
@@ -101,6 +113,9 @@ pub type NoDoors = no_room | none_at(End, Mark)
 pub fn choose(board: Board, outline: Outline) -> Doors {
   claim if succeeds { result.entrance.cell != result.exit.cell }
   claim if succeeds { result.entrance.is_on(board) and result.exit.is_on(board) }
+  claim if succeeds {
+    result.entrance.is_at(outline.start) and result.exit.is_at(outline.finish)
+  }
 
   outside = doors_to_outside(board, outline)
 
@@ -109,32 +124,54 @@ pub fn choose(board: Board, outline: Outline) -> Doors {
 
   hole_edges = outline.holes.flat_map(hole => hole.edges)
   usable = outside.filter(door => not door.covers(hole_edges))
-  var entrances = usable, exits = usable
-  if outline.start is some(start) {
-    options = if start.hole is some(hole) { doors_to_hole(board, outline, hole) } else { usable }
-    entrance = nearest(options, start) else fail NoDoors.none_at(:start, start)
-    entrances = [entrance]
-  }
+  entrances = options_for(:start, outline.start, board, outline, usable, [])
 
-  if outline.finish is some(finish) {
-    options = if finish.hole is some(hole) { doors_to_hole(board, outline, hole) } else { usable }
-    apart = options.filter(exit => outline.start is none or entrances[0].can_lead_to(exit))
-    exit = nearest(apart, finish) else fail NoDoors.none_at(:finish, finish)
-    exits = [exit]
-  }
-
+  // The exit makes way for an entrance that the start has settled.
+  settled: List<Door> = if outline.start is none { [] } else { entrances }
+  exits = options_for(:finish, outline.finish, board, outline, usable, settled)
   is_unmarked = outline.start is none and outline.finish is none
   farthest(board, entrances, exits, is_unmarked) else fail NoDoors.no_room
 }
 
+// With no mark, an end may have any of the `usable` doors to the outside. With one, it has just the
+// nearest that keeps apart from those that are `settled`.
+fn options_for(
+  end: End,
+  wanted: Mark?,
+  board: Board,
+  outline: Outline,
+  usable: [Door],
+  settled: [Door],
+) -> List<Door> {
+  proved require every door in usable { door.is_on(board) and door.hole is none }
+  claim if succeeds {
+    every door in result { door.is_on(board) and door.is_at(wanted) }
+  }
+
+  mark = wanted else return copy usable
+  options = if mark.hole is some(hole) { doors_to_hole(board, outline, hole) } else { copy usable }
+  apart = options.filter(door => settled.all(other => other.can_lead_to(door)))
+  [nearest(apart, mark) else fail NoDoors.none_at(end, mark)]
+}
+
 // Of doors that are equally near, the first wins.
 fn nearest(options: [Door], mark: Mark) -> Door? {
+  claim if result is some(door) {
+    door.is_at(mark) and any option in options { identical(option, door) }
+  }
+
   options.filter(door => door.serves(mark)).min_by(door => door.distance_from(mark))
 }
 
 // Picks two doors that are a long walk apart and close to the outline. If `from_top_left` is set,
 // the entrance is the one nearer the top left. Returns none unless two of them keep apart.
 fn farthest(board: Board, entrances: [Door], exits: [Door], from_top_left: Bool) -> Doors? {
+  claim if result is some(doors) {
+    doors.entrance.cell != doors.exit.cell
+      and (any door in entrances { identical(door, doors.entrance) })
+      and (any door in exits { identical(door, doors.exit) })
+  }
+
   network = network_of(board)
   steps = List.filled(network.edge_count, u32(1))
   var best: Doors? = none, best_score = -F64.infinity()
@@ -173,6 +210,8 @@ fn network_of(board: Board) -> graph.Network {
 
 // The sides that have no cell beyond them, each with the number of its own cell.
 fn rim_of(board: Board) -> List<(Size, Side)> {
+  claim every outer in result { is_on_rim(board, outer.0, outer.1) }
+
   var rim = List<(Size, Side)>()
   for number, cell in board.cells {
     for side in cell.sides {
@@ -197,7 +236,7 @@ fn rays_from(side: Side, length: F64) -> List<Segment> {
 
 // The outer sides from which nothing of the maze blocks the way out, or would be under the sign.
 fn doors_to_outside(board: Board, outline: Outline) -> List<Door> {
-  claim every door in result { door.is_on(board) }
+  claim every door in result { door.is_on(board) and door.hole is none }
 
   rim = rim_of(board)
   var found = List<Door>()
@@ -224,7 +263,7 @@ fn doors_to_outside(board: Board, outline: Outline) -> List<Door> {
 
 // The outer sides that face room for a sign in a hole, with no wall or other edge in the way.
 fn doors_to_hole(board: Board, outline: Outline, number: Size) -> List<Door> {
-  claim every door in result { door.is_on(board) }
+  claim every door in result { door.is_on(board) and door.hole == number }
 
   hole = outline.holes[number]
   other_holes = outline.holes[..number] + outline.holes[number + 1..]

@@ -1,6 +1,6 @@
 import random
 import ./ruler { Line, Obstacles }
-import ./shapes { Kind, Scribble, Sketch, at_full_size }
+import ./shapes { Coordinate, Kind, Scribble, Sketch, at_full_size }
 import ./tiling { Shape }
 
 test "a rectangle is entered at the top left, and left at the bottom right" {
@@ -145,6 +145,32 @@ test "a door may be 30 mm from its mark, and no more" {
   (near, far) = each(("47 -28", "47 -28.01"), ("47 23.5", "47 23.51"), ("47 0", "1e308 -1e308"))
   expect choose_in_box("{end.name} {near}").openings().has((47.0, 2.0))
   expect choose_in_box("{end.name} {far}") fails :none_at(failed, _) and failed == end
+}
+
+// How far a door of the box is from a place. Its sign is 8.5 mm beyond its opening.
+fn box_distance(opening: (F64, F64), x: F64, y: F64) -> F64 {
+  (across, down) = opening
+  sign_x = if across == 2.0 { -6.5 } else if across == 102.0 { 110.5 } else { across }
+  sign_y = if down == 2.0 { -6.5 } else if down == 62.0 { 70.5 } else { down }
+  max((across - x).powi(2) + (down - y).powi(2), (sign_x - x).powi(2) + (sign_y - y).powi(2)).sqrt()
+}
+
+test "a mark anywhere gets the nearest of the box's doors, if that's within 30 mm" (
+  end: End,
+  across: Coordinate,
+  down: Coordinate,
+) {
+  (x, y) = (1.6 * F64(across) - 30.0, 1.2 * F64(down) - 30.0)
+  var openings = List<(F64, F64)>()
+  for step in 7..100 by 10 { openings.extend([(F64(step), 2.0), (F64(step), 62.0)]) }
+  for step in 7..60 by 10 { openings.extend([(2.0, F64(step)), (102.0, F64(step))]) }
+  least = openings.map(opening => box_distance(opening, x, y)).min() else panic("there are 32")
+  if least > 30.0 + 1e-9 {
+    expect choose_in_box("{end.name} {x} {y}") fails :none_at(_, _)
+  } else {
+    chosen = choose_in_box("{end.name} {x} {y}").openings()[Int(end)]
+    expect box_distance(chosen, x, y) < least + 1e-9
+  }
 }
 
 test "the start fails before the finish, wherever its line is" {
