@@ -47,6 +47,15 @@ awk 'BEGIN {
 expect_exit 0 "$PROGRAM" traced.txt --age 12 --cells ring --out pages/traced
 expect_text out 'Grade: ages 12+'
 
+# The same, with the finish in a traced hole of as many points.
+{
+  cat traced.txt
+  printf 'start 100 0\nfinish 0 0\nhole\n'
+  awk '{ print $1 / 4, $2 / 4 }' traced.txt
+} > holed.txt
+expect_exit 0 "$PROGRAM" holed.txt --age 12 --cells ring --out pages/holed
+expect_text out 'Grade: ages 12+'
+
 expect_exit 2 "$PROGRAM" missing.txt --age 8 --out pages
 expect_text err 'no such file or folder'
 
