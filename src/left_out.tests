@@ -235,13 +235,24 @@ fn expect_unused_is_reported(drawn: Outline, shape: Shape, cell_size: CellSize) 
     shore = steps.filter(step => survey.banks.first_within(1e-9, [step]) is not none)
     unnamed = shore.filter(step => named.first_within(size / 2.0, [step]) is none)
     expect unnamed.size < shore.size
-    expect unnamed.filter(step => crossings.count(at => step.distance_to(at) < size) < 2) == []
+
+    // So can all that the area meets of a hole. A cell's length of edge cuts at most this many
+    // steps.
+    short_shores = all_borders[1..].flat_map(hole => {
+      cut = shore.filter(step => hole.any(edge => edge.gap_to(step) < 1e-9))
+      if cut.size <= 2 * spots_per_cell { cut } else { [] }
+    })
+
+    missed = unnamed.filter(step => not short_shores.has(step))
+    expect missed.filter(step => crossings.count(at => step.distance_to(at) < size) < 2) == []
   }
 
   // A part may be too thin to hold a spot, so look for outline that's far from every cell too.
-  for edge in edges {
+  // A part that goes all round a hole is named to the nearest sixth of a cell, where its ends meet.
+  for index, edge in edges {
     if fitted.cells.all(cell => edge.distance_to(cell.center) > 3.0 * size) {
-      expect named.first_within(1e-9, [edge]) is not none
+      seam = if index < placed.edges.size { 1e-9 } else { size / 12.0 }
+      expect named.first_within(seam, [edge]) is not none
     }
   }
 }
@@ -264,6 +275,14 @@ test "a large unused part of any outline is reported" (
   set_time_limit(120s)
   frame = Bounds { low: geometry.point(20.0, 45.0), high: geometry.point(190.0, 267.0) }
   expect_unused_is_reported(sketch.outline(frame), shape, size)
+}
+
+test "an unused part is reported, though a short stretch of a hole beside it isn't" {
+  frame = Bounds { low: geometry.point(20.0, 45.0), high: geometry.point(190.0, 267.0) }
+  (seed, shape, size) =
+    each((3, Shape.ring, 7), (1727668264, Shape.square, 12), (44, Shape.square, 20))
+  file = Sketch { kind: :snake, seed: u32(seed) }.with_holes(frame)
+  expect_unused_is_reported(at_full_size(file), shape, size)
 }
 
 test "a large unused part of any outline with holes is reported" (
