@@ -30,7 +30,7 @@
 - Tracings aren't smoothed. One whose jags are deeper than they're wide may have them reported as narrow parts, even if they're only 0.3 mm deep. Rings may have a square corner reported too.
 - Where an outline or a hole crosses itself, a part that it encloses twice is outside it. In a hole, such a part is tinted, and may hold another hole.
 - A hole may have no width, as a line for a smile does. Cells keep clear of it all the same.
-- A hole or a mark touches an edge if it's within a billionth of a millimeter on the page.
+- A hole or a mark touches an edge if it's within a billionth of a millimeter on the page. A door's 30 mm has the same allowance for rounding.
 - A line that can't be read is refused first, then a bad outline, and then a bad hole.
 - A narrow part beside a hole is placed, as "at the top", within the whole picture.
 - The page is always upright, and the outline is never turned to fit it.

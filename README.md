@@ -13,10 +13,32 @@ Build it with `stet build`, and then:
 
 That saves tmp/cat/puzzle.svg and tmp/cat/key.svg, in place of any that were there. Another `--seed` gives another maze. `--paper letter` changes the page from A4, and `--cell-size MM` overrides the age's cell size. Smaller cells reach into narrower parts. A title shrinks to fit the page, but its width is an estimate, so a long one in very wide letters can overflow.
 
-It exits with 1 if the outline can't hold a maze for that age, with 2 for a bad outline or option, and with 3 if the pages couldn't be saved. If the pages were saved but the report couldn't be printed, it exits with 101, or with 141 for a closed pipe.
+It exits with 1 if the outline can't hold a maze for that age or has no door for a mark, with 2 for a bad outline or option, and with 3 if the pages couldn't be saved. If the pages were saved but the report couldn't be printed, it exits with 101, or with 141 for a closed pipe.
 
 ## Outlines
-An outline is a text file with one point on each line, as `x y` or `x,y`, in order round the shape. As in SVG, y runs down. Any units will do, since it's scaled to fill the page. A `#` begins a comment. There are three in outlines/.
+An outline is a text file with one point on each line, as `x y` or `x,y`, in order round the shape. As in SVG, y runs down. Any units will do, since it's scaled to fill the page. A `#` begins a comment. There are five in outlines/.
+
+### Holes
+A line that says `hole` begins a hole, such as an eye or a window. The points after it, up to the next `hole`, go round it in either direction. It needs at least three, and has to lie inside the outline, clear of other holes. A hole is white, and edged like the outline. Cells keep clear of it, and narrow parts beside it are reported after the outline's.
+
+### The start and the finish
+`start X Y` and `finish X Y` may each stand once, on any line, and mark a place on or off the shape. They don't change its scale. Here the way in is on the left, and the star is in the hole:
+
+    0 0
+    100 0
+    100 100
+    0 100
+    hole
+    40 40
+    60 40
+    60 60
+    40 60
+    start 0 50
+    finish 50 50
+
+A mark in a hole, or on its edge, gets a door into that hole, which needs room for the arrow or the star: about 12 mm on the page, and more to be sure that a door lines up with it. Every other door leads outside, and is at most 30 mm from its mark, both at the middle of its opening and at the center of its arrow or star. The entrance is the usable door nearest the start, and the exit is the nearest to the finish that keeps apart from it. An end with no mark goes far from the other. If the finish is in a hole, rings are laid around that hole.
+
+A cell size that has no doors for the marks is passed over. If none is left, the refusal names the mark, as in "no door within 30 mm of the start on line 5". See outlines/fish-with-eye.txt and outlines/doughnut.txt.
 
 ## Grades
 A *wrong turn* is a passage that leaves the route anywhere before the exit's cell, even in the entrance's. A *fork* is a cell on the route that offers one. A wrong turn's *depth* is the number of steps to its farthest dead end. The maze's *temptation* is the sum of those depths, where a turn counts twice if its first step ends nearer the exit than the right step does. Temptation sets the grade. A maze suits an age if it has that age's grade, its forks and deepest dead end are in range, and it doesn't run on too far past the exit.
@@ -33,8 +55,9 @@ A passage that leads on from the exit's cell tempts nobody, so it adds nothing t
 
 ## How sure it is
 **Proved**
-- In every maze, each cell can be reached, and exactly one route joins the entrance to the exit. The solver returns that route.
+- In every maze, with or without holes, each cell can be reached, and exactly one route joins the entrance to the exit. The solver returns that route.
 - A puzzle's maze has just the cells of its board, and passages only between cells that the board calls neighbors. Its entrance and exit are the cells of its two doors, and each door is an outer side of its own cell. That neighbors really touch, and the drawing of it all, are only tested.
+- A puzzle's entrance is at the start and its exit at the finish. Each is a door for its mark's hole, or else an outside door whose opening and whose arrow or star are within 30 mm. A door with no mark is an outside door. Reading the marks, finding which hole one is in, measuring a distance, that a door really leads where it says, and drawing the arrow at the entrance and the star at the exit are only tested.
 - The measures are those of the finished maze: every wrong turn is found, with its fork, its exact depth and whether it counts twice. The forks, the deepest dead end and the temptation come from all the wrong turns before the exit's cell, and from nothing else. The steps past the exit are exact too. The straight-line distances that decide whether a turn counts twice are only tested.
 - No cell of a saved maze, even past the exit, is farther from the route than the deepest dead end allowed for its age.
 - A maze gets the highest grade that its temptation reaches, so more temptation never gets a younger grade.
@@ -56,11 +79,14 @@ The proofs are about calls that return. They don't rule out a panic, or show tha
   - a key whose line follows that route, and touches no wall
   - an arrow that points in, and a star, both clear of the walls
   - a way in that never touches the way out
-- That narrow parts are reported. On generated outlines, the report has to name the outline around every area of two cells or more that's over three and a half cells' walk from a cell's center, and all outline that's over three cells from every center. Smaller parts, and that nothing is reported needlessly, are tested only on outlines made by hand.
-- That the search finds a suitable maze, as it does for the three sample outlines at every age and in every shape of cell, and that it avoids a passage past the exit. It can give up on an outline that has one.
+  - the editor's own holes, with no cell or wall in one or around one, and no door's path touching any but its own
+  - the arrow at the start and the star at the finish: within 30 mm, or wholly inside the same hole
+- That bad holes and marks are refused, that the nearest door is chosen, and that rings go around the finish's hole.
+- That narrow parts are reported. On generated outlines, the report has to name the outline around every area of two cells or more that's over three and a half cells' walk from a cell's center, and all outline that's over three cells from every center. The same goes for the edges of holes, but for stretches of about a cell's length or less. Smaller parts, and that nothing is reported needlessly, are tested only on outlines made by hand.
+- That the search finds a suitable maze, as it does for the five sample outlines at every age and in every shape of cell, and that it avoids a passage past the exit. It can give up on an outline that has one, as it now and then does for ages 4-5 when both marks are in one corner.
 - That for ages 4 to 7, the maze is at least half as large as one in the age's smallest cells.
 - That a refusal names the forks, depth and temptation that the age needs, and the steps past the exit just when there are too many.
 - That a page isn't saved over the outline.
 - That a seed repeats, and that a key is never left beside another puzzle, after a failing disk or two runs at once.
 
-A run usually takes under a second. An outline of a million points takes about 20.
+A run usually takes under a second. An outline of a million points takes about 20, and so does one with 100,000 holes.
