@@ -1,9 +1,8 @@
 # Notes
 
 ## Open questions
-- Is "the mark that failed first" the right one to name when the two fail at different cell sizes? For now it's the one that failed at the earliest size tried, and the start if both did, even if only the other fails at every size.
-- What should the refusal say when holes block every way outside, for a door that has no mark? For now it's the old "too narrow everywhere".
-- Is a hole's "middle" the center of the box around it? For now it is, though for a crescent that lies outside the hole.
+- Is it right to refuse a `--wall` that leaves no room for a pencil? The ticket allows up to 3 mm at any cell size, but 3 mm walls all but close a 5 mm hex cell. For now rule 3 wins: such a cell size is passed over, and if none of the age's is left, the run exits with 1. So ages 12+ can have hex walls of 1.2 mm at most, unless `--cell-size` is given.
+- Should the two editions always have the same maze? For now a bold wall can give another, where it needs larger cells, or more room from an edge or a sign. The small print keeps its form, so it may not tell the two apart.
 
 ## Rules that must always hold
 1. Exactly one route joins the entrance to the exit, with holes too, and the key marks that route.
@@ -17,6 +16,8 @@
 9. No cell of a saved maze, even past the exit, is farther from the route than the deepest dead end allowed for its age.
 10. No cell or wall lies in a hole.
 11. The arrow is at my start and the star at my finish, never swapped: within 30 mm, or in the same hole.
+12. On a page saved with `--wall`, every wall has the thickness that I asked for.
+13. Without `--wall`, I get exactly the pages and the report that I got before there was such an option.
 
 ## Other rules
 - The figures for each age are those in README.md's table.
@@ -24,7 +25,12 @@
 - Only whole cells are used, and only their largest connected group. The rest of the outline is drawn as a tinted silhouette.
 - A maze that covers under half of what the age's smallest cells would is a last resort, for when no other cell size gives a suitable one that covers half. There's no least number of cells.
 - "Too narrow" means too narrow for the cells in use, which can be 20 mm, though a pencil needs less.
-- Cells are at least 5 mm, which leaves 2.8 mm between the walls of the tightest passage.
+- A pencil needs 2.8 mm between the walls of the tightest passage. Cells are at least 5 mm, which leaves that much between the usual walls, a tenth of the cell size.
+- A cell size is passed over if the walls would leave less than 2.8 mm of any cell's side, open or not. Walls are never thinned to fit.
+- `--wall` has to be from 0.2 to 3 as it's written. It's then rounded to a hundredth, and the rounded wall is the one that has to fit.
+- Cells keep a tenth of their size from the edges of the outline and its holes, or more if a bolder wall would cover the edge's line.
+- At one cell size, a wall that's thinner than usual gives the same maze and report as the usual one.
+- The key's line is three tenths of the cell size, or narrower if it would come within 0.1 mm of a wall.
 - The ragged fringe around the cells isn't reported as left out, and nor is a part with less than a cell's length of outline. A stretch of outline shorter than a cell needn't be named, and nor need a hole that's less than that all round.
 - A slit parts the shape however thin it is, so a narrow strip between two slits is reported.
 - Tracings aren't smoothed. One whose jags are deeper than they're wide may have them reported as narrow parts, even if they're only 0.3 mm deep. Rings may have a square corner reported too.
@@ -39,7 +45,10 @@
 - A door's path, and its arrow or star, keep off the drawn edge of every hole but its own. A path into a hole never leaves the outline.
 - In a hole, the arrow or star needs a round space 11 mm across, straight ahead of the door and at least 1 mm in. It takes the first such place. The door may be wider than the hole.
 - Rings around the finish's hole never shift to fit more cells.
-- If any cell size has doors for the marks, a refusal is about the age, and not about a mark.
+- A hole's middle is the center of the box around it, though for a crescent that lies outside the hole.
+- If any cell size has doors for the marks, a refusal is about the age, and not about a mark. If the walls are too thick for every size that has doors, it's about the walls.
+- A refusal names the mark that failed at the earliest cell size tried, and the start if both did, even if only the other fails at every size.
+- If holes block every way outside for a door that has no mark, the refusal is "too narrow everywhere".
 - The arrow and the star stay 5 mm from the paper's edge.
 - Whether a wrong turn is nearer the exit is judged in whole millimeters, from a cell's center to the middle of the exit's door. A tie isn't nearer.
 - An outline whose file is one of the two pages is refused, so that it isn't saved over.

@@ -21,6 +21,8 @@ An outline is a text file with one point on each line, as `x y` or `x,y`, in ord
 ### Holes
 A line that says `hole` begins a hole, such as an eye or a window. The points after it, up to the next `hole`, go round it in either direction. It needs at least three, and has to lie inside the outline, clear of other holes. A hole is white, and edged like the outline. Cells keep clear of it, and narrow parts beside it are reported after the outline's.
 
+A door's path can't cross a hole. If holes block every way out for an end that has no mark, the refusal says that the outline is "too narrow everywhere", however wide it is. Leave a gap between the holes, or move them in from the edge.
+
 ### The start and the finish
 `start X Y` and `finish X Y` may each stand once, on any line, and mark a place on or off the shape. They don't change its scale. Here the way in is on the left, and the star is in the hole:
 
