@@ -2,7 +2,7 @@
 import graph
 import ./geometry { Point, point }
 import ./maze { Neighbors }
-import ./outline { Outline }
+import ./outline { Outline, edge_width }
 import ./tiling { Cell, Place, Shape, Side }
 
 // In millimeters. At this size the tightest gap between two walls is 2.8 mm, which a pencil passes.
@@ -10,9 +10,13 @@ pub const smallest_cell = 5
 
 pub type CellSize = Int where it >= smallest_cell, "must be 5 or more, to leave room for a pencil"
 
+// The thickness that the editor asks for, in millimeters.
+pub type Wall = F64 where 0.2 <= it <= 3.0, "must be from 0.2 to 3"
+
 // Cells that are wholly inside an outline, and all connected. A cell's number is its index.
 pub type Board {
   pub readonly cell_size: CellSize,
+  pub readonly wall_width: F64,
   pub readonly cells: List<Cell>,
   numbers: Map<Place, Size>,
 }
@@ -21,24 +25,26 @@ pub type Board {
 
 // Tries several positions of the tiling, and keeps the one that connects the most cells. The board
 // is empty if no cell fits. If the finish is in a hole, rings have just one position: around it.
-pub fn fit(outline: Outline, shape: Shape, cell_size: CellSize) -> Board {
+pub fn fit(outline: Outline, shape: Shape, cell_size: CellSize, wall: Wall? = none) -> Board {
   claim result.cell_size == cell_size
 
+  wall_width = wall.map(asked => asked.round_to(2)) else usual_wall(cell_size)
+  empty = Board { cell_size, wall_width, cells: [], numbers: Map() }
   if shape == :ring and outline.finish?.hole is some(hole) {
     hub = outline.holes[hole].bounds.center()
-    return Board.of(cell_size, cells_inside(outline, shape, cell_size, hub)).largest_piece()
+    return empty.holding(empty.cells_inside(outline, shape, hub)).largest_piece()
   }
 
   size = F64(cell_size)
   middle = roomiest_point(outline)
-  var best = Board.of(cell_size, [])
+  var best = empty
 
   // The symmetrical positions come first, so that they win a tie.
   shifts = [0.0, 0.5, 0.25, -0.25]
   for y in shifts {
     for x in shifts {
-      cells = cells_inside(outline, shape, cell_size, middle + point(x, y).scale(size))
-      board = Board.of(cell_size, cells).largest_piece()
+      cells = empty.cells_inside(outline, shape, middle + point(x, y).scale(size))
+      board = empty.holding(cells).largest_piece()
 
       // Rings look lopsided off center, so they only move if a neck cuts something off.
       is_whole = not cells.is_empty() and board.cells.size == cells.size
@@ -50,13 +56,20 @@ pub fn fit(outline: Outline, shape: Shape, cell_size: CellSize) -> Board {
   best
 }
 
-fn cells_inside(outline: Outline, shape: Shape, cell_size: CellSize, origin: Point) -> List<Cell> {
-  var cells = tiling.cells(shape, F64(cell_size), origin, outline.bounds)
-  cells.retain(cell => outline.encloses(cell.polygon(), wall_width(cell_size)))
+fn Board.cells_inside(self, outline: Outline, shape: Shape, origin: Point) -> List<Cell> {
+  var cells = tiling.cells(shape, F64(@cell_size), origin, outline.bounds)
+  cells.retain(cell => outline.encloses(cell.polygon(), @margin()))
   cells
 }
 
-pub fn wall_width(cell_size: CellSize) -> F64 { F64(cell_size) / 10.0 }
+pub fn usual_wall(cell_size: CellSize) -> F64 { F64(cell_size) / 10.0 }
+
+// How far the cells keep from every edge. A bold wall moves them only as far as keeps it off the
+// edge's line, so that the maze is the usual one wherever it can be.
+fn Board.margin(self) -> F64 {
+  usual = usual_wall(@cell_size)
+  if @wall_width <= usual { usual } else { max(usual, (@wall_width + edge_width) / 2.0) }
+}
 
 // About the point inside that's farthest from the edge and the holes. Rings look best around it.
 fn roomiest_point(outline: Outline) -> Point {
@@ -85,17 +98,18 @@ fn roomiest_point(outline: Outline) -> Point {
   best
 }
 
-fn Board.of(cell_size: CellSize, take cells: List<Cell>) -> Board {
+// A board with the same cell size and walls, and these cells.
+fn Board.holding(self, take cells: List<Cell>) -> Board {
   var numbers = Map<Place, Size>()
   for number, cell in cells { numbers[cell.place] = number }
-  Board { cell_size, cells, numbers }
+  Board { cell_size: @cell_size, wall_width: @wall_width, cells, numbers }
 }
 
 // Drops the cells that narrow necks cut off from the largest group.
 fn Board.largest_piece(self) -> Board {
   pieces = @graph().connected_components().to_lists()
   largest = pieces.max_by(piece => piece.size) else return self
-  Board.of(@cell_size, largest.map(number => @cells[number]))
+  @holding(largest.map(number => @cells[number]))
 }
 
 // About how many square millimeters the cells cover.

@@ -6,6 +6,13 @@ test "a rectangle holds every square that fits, in its middle" {
   expect geometry.Bounds.of(board.cells.map(cell => cell.center)).center() == point(28.0, 23.5)
 }
 
+test "a wall costs cells only if it would cover the outline's edge" {
+  // The five squares have 1.5 mm to spare on each side, and the edge's line takes 0.3 of that.
+  strip = at_full_size("0 0; 53 0; 53 13; 0 13")
+  expect fit(strip, :square, 10, Wall(each(0.2, 1.0, 2.39))).cells.size == 5
+  expect fit(strip, :square, 10, 2.41).cells.is_empty()
+}
+
 test "rings are centered in a circle" {
   points = List.filled_by(60, i => {
     angle = F64(6 * i).to_radians()

@@ -1,6 +1,6 @@
 // Chooses the entrance and the exit.
 import graph
-import ./board { Board, wall_width }
+import ./board { Board, usual_wall }
 import ./geometry { Bounds, Point, Segment }
 import ./outline { End, Hole, Mark, Outline, edge_width, touching }
 import ./tiling { Side }
@@ -238,6 +238,8 @@ fn rays_from(side: Side, length: F64) -> List<Segment> {
 fn doors_to_outside(board: Board, outline: Outline) -> List<Door> {
   claim every door in result { door.is_on(board) and door.hole is none }
 
+  // A thin wall gets the usual room, so that it doesn't move a door.
+  room = sign_radius + max(board.wall_width, usual_wall(board.cell_size)) / 2.0
   rim = rim_of(board)
   var found = List<Door>()
   for (cell, side) in rim {
@@ -252,7 +254,6 @@ fn doors_to_outside(board: Board, outline: Outline) -> List<Door> {
 
     to_margin = distance_out_of(outline.bounds.grown(overhang), side.middle(), outward)
     door = Door { cell, side, outward, path_length, sign_offset: min(path_length, to_margin) }
-    room = sign_radius + wall_width(board.cell_size) / 2.0
     if not rim.any(((_, wall)) => wall != side and is_near(wall, door.sign(), room)) {
       found.push(door)
     }

@@ -2,7 +2,6 @@
 import markup
 import math { tau }
 import unicode
-import ./board
 import ./doors { Door, seam_width }
 import ./geometry { Bounds, Point, Segment, point }
 import ./outline { edge_width }
@@ -81,7 +80,7 @@ fn picture(puzzle: Puzzle) -> Html {
   floor = puzzle.board.cells.map(cell => closed_path(cell.polygon())).join("")
   paths = closed_path(puzzle.doors.entrance.strip()) + closed_path(puzzle.doors.exit.strip())
   walls = standing_walls(puzzle).map(side => open_path(side.points)).join("")
-  wall_width = number(board.wall_width(puzzle.board.cell_size))
+  wall_width = number(puzzle.board.wall_width)
   """
     <path id="outline" d="{silhouette}" fill="#a5d8e6" fill-rule="evenodd" stroke="#3b8499" stroke-width="{number(edge_width)}"/>
     <path id="floor" d="{floor}" fill="#fff"/>

@@ -1,4 +1,5 @@
 // These tests solve the maze from what's drawn in the SVG, without looking at the Maze.
+import ./board { CellSize, Wall }
 import ./drawing { Drawing, KeyLine }
 import ./grade { Grade, Measures }
 import ./outline { Outline }
@@ -9,9 +10,15 @@ import ./tiling { Shape }
 
 const layout = Layout { paper: :a4, title: "Home", label: "a label" }
 
-fn puzzle_in(points: Str, shape: Shape, grade: Grade, cell_size: board.CellSize? = none) -> Puzzle {
+fn puzzle_in(
+  points: Str,
+  shape: Shape,
+  grade: Grade,
+  cell_size: CellSize? = none,
+  wall: Wall? = none,
+) -> Puzzle {
   placed = Outline.place(outline.parse(points.replace(";", "\n")), layout.paper.frame())
-  puzzle.make(placed, Request { shape, grade, seed: 3, cell_size })
+  puzzle.make(placed, Request { shape, grade, seed: 3, cell_size, wall })
 }
 
 fn house_puzzle(shape: Shape, grade: Grade) -> Puzzle { puzzle_in(shapes.house, shape, grade) }
@@ -69,9 +76,9 @@ fn expect_maze_inside(placed: Outline, seen: Drawing) {
   expect Obstacles.of(seen.outline).first_within(seen.wall_width / 2.0, sides) is none
 }
 
-// The holes are the editor's own. No room is in one or around one, and the rooms keep a wall's
-// width from them.
-fn expect_holes_empty(placed: Outline, seen: Drawing) {
+// The holes are the editor's own. No room is in one or around one, and the rooms keep a tenth of
+// their size from them.
+fn expect_holes_empty(placed: Outline, seen: Drawing, cell_size: CellSize) {
   expect seen.holes.map(hole => hole.size) == placed.holes.map(hole => hole.edges.size)
   sides = seen.rooms.flat_map(room => room)
   for number, hole in seen.holes {
@@ -79,11 +86,19 @@ fn expect_holes_empty(placed: Outline, seen: Drawing) {
       expect (hole[index].from - edge.from).length() < rounding
     }
 
-    expect Obstacles.of(hole).first_within(seen.wall_width - rounding, sides) is none
+    expect Obstacles.of(hole).first_within(F64(cell_size) / 10.0 - rounding, sides) is none
     for room in seen.rooms {
       expect not ruler.is_inside(hole, room[0].from) and not ruler.is_inside(room, hole[0].from)
     }
   }
+}
+
+// No wall covers the 0.6 mm line round the outline or a hole. The usual wall of the smallest cells
+// may, by 0.05 mm.
+fn expect_walls_off_edges(seen: Drawing) {
+  overlap = if seen.wall_width <= 0.5 { 0.05 } else { 0.0 }
+  edges = Obstacles.of(seen.outline + seen.holes.flat_map(hole => hole))
+  expect edges.first_within(seen.wall_width / 2.0 + 0.3 - overlap - rounding, seen.walls) is none
 }
 
 // Whether a polygon covers any of the 0.6 mm line round another.
@@ -196,7 +211,8 @@ fn expect_sound_pages(made: Puzzle, wanted: Grade, paper: Paper) {
   seen = Drawing.read(page)
   expect Drawing.read(key) == seen
   expect_maze_inside(made.outline, seen)
-  expect_holes_empty(made.outline, seen)
+  expect_holes_empty(made.outline, seen, made.board.cell_size)
+  expect_walls_off_edges(seen)
   expect_doors_avoid_holes(seen)
   expect_signs_at_marks(made.outline, seen)
   expect_pencil_fits(seen)
@@ -315,6 +331,25 @@ test "any outline with holes has sound pages" (
 ) {
   set_time_limit(120s)
   expect_sound_if_made(sketch.with_holes(layout.paper.frame()), shape, wanted, seed)
+}
+
+const windows = "hole; 35 70; 70 70; 70 100; 35 100; hole; 90 105; 112 120; 88 135"
+
+test "bold walls stay inside the outline, out of its holes and clear of the signs" {
+  marks = each("", "start 70 0; finish 50 85")
+  made = puzzle_in("{shapes.house}; {windows}; {marks}", each(Shape.all), :easy, 10, 1.9)
+  expect Drawing.read(puzzle_page(made, layout)).wall_width == 1.9
+  expect_sound_pages(made, :easy, layout.paper)
+}
+
+test "a thin wall changes nothing on either page but the walls' width" {
+  (file, shape) = ("{shapes.house}; {windows}", each(Shape.all))
+  (asked, drawn) = each((0.2, "0.2"), (0.754, "0.75"), (0.756, "0.76"), (0.996, "1"), (1.0, "1"))
+  usual = puzzle_in(file, shape, :easy, 10)
+  thin = puzzle_in(file, shape, :easy, 10, Wall(asked))
+  (before, after) = (`"#16303a" stroke-width="1"`, "\"#16303a\" stroke-width=\"{drawn}\"")
+  expect puzzle_page(thin, layout) == puzzle_page(usual, layout).replace(before, after)
+  expect key_page(thin, layout) == key_page(usual, layout).replace(before, after)
 }
 
 // The tests above read only the paths' points and widths. This one sees a transform, a change of

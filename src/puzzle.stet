@@ -1,6 +1,6 @@
 // Makes a whole puzzle from an outline.
 import random
-import ./board { Board, CellSize }
+import ./board { Board, CellSize, Wall }
 import ./carve { Site }
 import ./doors { Doors, NoDoors }
 import ./geometry
@@ -9,7 +9,13 @@ import ./maze { Maze }
 import ./outline { End, Mark, Outline }
 import ./tiling { Shape }
 
-pub data Request { shape: Shape, grade: Grade, seed: Int, cell_size: CellSize? = none }
+pub data Request {
+  shape: Shape,
+  grade: Grade,
+  seed: Int,
+  cell_size: CellSize? = none,
+  wall: Wall? = none,
+}
 
 pub type Puzzle {
   pub readonly outline: Outline,
@@ -81,7 +87,7 @@ pub fn make(outline: Outline, request: Request) -> Puzzle {
 
     measures = puzzle.measures()
     if measures.suits(request.grade) {
-      if puzzle.fills_outline(request.shape, smallest) { return puzzle }
+      if puzzle.fills_outline(request, smallest) { return puzzle }
       if last_resort is none { last_resort = puzzle }
     } else if problem is not :unsuitable(_) {
       problem = :unsuitable(Miss { cell_size, cell_count: puzzle.maze.size(), measures })
@@ -93,13 +99,14 @@ pub fn make(outline: Outline, request: Request) -> Puzzle {
 
 // Whether the maze covers at least half of what the smallest cells would. Larger cells can break up
 // at a bend or a neck, and leave a suitable maze in one corner of the picture.
-fn Puzzle.fills_outline(self, shape: Shape, smallest: CellSize) -> Bool {
-  @board.cell_size == smallest or 2.0 * @board.area() >= board.fit(@outline, shape, smallest).area()
+fn Puzzle.fills_outline(self, request: Request, smallest: CellSize) -> Bool {
+  @board.cell_size == smallest
+    or 2.0 * @board.area() >= board.fit(@outline, request.shape, smallest, request.wall).area()
 }
 
 // The best maze that's found with cells of one size. It fails if they have no room for the doors.
 fn attempt(outline: Outline, request: Request, cell_size: CellSize) -> Puzzle {
-  fitted = board.fit(outline, request.shape, cell_size)
+  fitted = board.fit(outline, request.shape, cell_size, request.wall)
   ends = doors.choose(fitted, outline)
   site = site_of(fitted, ends)
   var rng = random.new(request.seed)
