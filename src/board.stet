@@ -2,10 +2,13 @@
 import graph
 import ./geometry { Point, point }
 import ./maze { Neighbors }
-import ./outline { Outline, edge_width }
+import ./outline { Outline, edge_width, touching }
 import ./tiling { Cell, Place, Shape, Side }
 
-// In millimeters. At this size the tightest gap between two walls is 2.8 mm, which a pencil passes.
+// A pencil needs this many millimeters between two walls.
+const pencil = 2.8
+
+// In millimeters. At this size a pencil just passes between the usual walls.
 pub const smallest_cell = 5
 
 pub type CellSize = Int where it >= smallest_cell, "must be 5 or more, to leave room for a pencil"
@@ -110,6 +113,13 @@ fn Board.largest_piece(self) -> Board {
   pieces = @graph().connected_components().to_lists()
   largest = pieces.max_by(piece => piece.size) else return self
   @holding(largest.map(number => @cells[number]))
+}
+
+// Whether a pencil could pass through any side, between the walls that end at its corners.
+pub fn Board.has_room_for_pencil(self) -> Bool {
+  @cells.all(cell => cell.sides.all(side => {
+    geometry.distance(side.first(), side.last()) - @wall_width >= pencil - touching
+  }))
 }
 
 // About how many square millimeters the cells cover.

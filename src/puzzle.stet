@@ -45,7 +45,7 @@ pub fn Puzzle.measures(self) -> Measures {
 // The best maze that was found with the first cell size that left room for one.
 pub data Miss { cell_size: CellSize, cell_count: Size, measures: Measures }
 
-pub type NoPuzzle = no_room | no_door(End, Mark) | unsuitable(Miss)
+pub type NoPuzzle = no_room | no_door(End, Mark) | thick_walls(F64) | unsuitable(Miss)
 
 // The cell sizes to try, in order. Younger hands get wider passages. If the first size doesn't
 // work, a roomy outline needs larger cells to keep its dead ends short, and a slim one needs
@@ -82,6 +82,11 @@ pub fn make(outline: Outline, request: Request) -> Puzzle {
   for cell_size in sizes {
     puzzle = attempt(outline, request, cell_size) catch reason {
       if problem is :no_room and reason is :none_at(end, mark) { problem = :no_door(end, mark) }
+      continue
+    }
+
+    if not puzzle.board.has_room_for_pencil() {
+      if problem is not :unsuitable(_) { problem = :thick_walls(puzzle.board.wall_width) }
       continue
     }
 

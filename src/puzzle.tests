@@ -20,6 +20,28 @@ test "the seed decides the maze" {
   expect first == again and first != other
 }
 
+// A square's side is the cell size, and a hexagon's is two thirds of it. The house's rings have
+// sides as short as seven tenths.
+test "a wall may leave a pencil exactly its 2.8 mm, and no less" {
+  (shape, cell_size, most) =
+    each((Shape.square, 5, 2.2), (Shape.hex, 5, 0.53), (Shape.hex, 6, 1.2), (Shape.ring, 7, 2.1))
+
+  request = Request { shape, grade: :hard, seed: 1, cell_size: CellSize(cell_size) }
+  expect make(at_full_size(house), Request { ..request, wall: most + 0.004 }).board.wall_width
+    == most
+  expect make(at_full_size(house), Request { ..request, wall: most + 0.006 }) fails :thick_walls(_)
+}
+
+test "a cell size that's too small for the walls is passed over, within the age's range" {
+  request = Request { shape: :hex, grade: :hard, seed: 1 }
+  sizes = [1.2, 1.5, 2.5].map(wall => {
+    make(at_full_size(house), Request { ..request, wall }).board.cell_size
+  })
+
+  expect sizes == [6, 7, 8]
+  expect make(at_full_size(house), Request { ..request, wall: 2.6 }) fails :thick_walls(_)
+}
+
 test "a sliver has no room, and a corridor suits nobody" {
   request = Request { shape: :square, grade: :first, seed: 1, cell_size: 10 }
   expect make(at_full_size("0 0; 100 0; 100 4; 0 4"), request) fails :no_room
@@ -62,6 +84,23 @@ test "if any cell size has the doors, a refusal is about the age" {
   needle = "0 0; 16 0; 16 2; 130 2; 130 14; 16 14; 16 16; 0 16; finish 130 8"
   request = Request { shape: :square, grade: :first, seed: 1 }
   expect make(at_full_size(needle), request) fails :unsuitable(Miss { cell_size: 10, .. })
+}
+
+test "the walls are blamed only if they rule out every cell size that has the doors" {
+  request = Request { shape: :square, grade: :expert, seed: 1, wall: 3.0 }
+
+  // Cells of 5 mm are too small for these walls, and those of 6 mm need a strip of 9.6 mm.
+  expect make(at_full_size("0 0; 100 0; 100 9; 0 9"), request) fails :thick_walls(_)
+  expect make(at_full_size("0 0; 100 0; 100 10; 0 10"), request) fails :unsuitable(Miss {
+    cell_size: 6,
+    ..,
+  })
+
+  expect make(at_full_size("0 0; 100 0; 100 4; 0 4"), request) fails :no_room
+  expect make(at_full_size("0 0; 100 0; 100 9; 0 9; start 999 0"), request) fails :no_door(_, _)
+
+  spout = "0 0; 30 0; 30 10.5; 90 10.5; 90 19.5; 30 19.5; 30 30; 0 30; finish 90 15"
+  expect make(at_full_size(spout), request) fails :thick_walls(_)
 }
 
 const frame = geometry.Bounds {

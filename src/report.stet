@@ -50,6 +50,8 @@ pub fn refusal(problem: NoPuzzle, request: Request) -> Text {
     :no_door(end, mark) if mark.hole is none =>
       "no door within {doors.reach} mm of the {end.name} on line {mark.line}"
     :no_door(end, mark) => "no room for a door at the {end.name} on line {mark.line}"
+    :thick_walls(width) => "walls of {width} mm leave no room for a pencil between them. "
+      + "Try a thinner --wall, or a larger --cell-size"
     :unsuitable(miss) => describe_miss(miss, request.grade)
   }
 }
