@@ -26,7 +26,7 @@
 - A maze that covers under half of what the age's smallest cells would is a last resort, for when no other cell size gives a suitable one that covers half. There's no least number of cells.
 - "Too narrow" means too narrow for the cells in use, which can be 20 mm, though a pencil needs less.
 - A pencil needs 2.8 mm between the walls of the tightest passage. Cells are at least 5 mm, which leaves that much between the usual walls, a tenth of the cell size.
-- A cell size is passed over if the walls would leave less than 2.8 mm of any cell's side, open or not. Walls are never thinned to fit.
+- A cell size is passed over if the walls would leave less than 2.8 mm anywhere across any cell, whichever of its sides are open. Walls are never thinned to fit.
 - `--wall` has to be from 0.2 to 3 as it's written. It's then rounded to a hundredth, and the rounded wall is the one that has to fit.
 - Cells keep a tenth of their size from the edges of the outline and its holes, or more if a bolder wall would cover the edge's line.
 - At one cell size, a wall that's thinner than usual gives the same maze and report as the usual one.

@@ -115,11 +115,9 @@ fn Board.largest_piece(self) -> Board {
   @holding(largest.map(number => @cells[number]))
 }
 
-// Whether a pencil could pass through any side, between the walls that end at its corners.
+// Whether a pencil could pass through every cell, whichever of its sides were walls.
 pub fn Board.has_room_for_pencil(self) -> Bool {
-  @cells.all(cell => cell.sides.all(side => {
-    geometry.distance(side.first(), side.last()) - @wall_width >= pencil - touching
-  }))
+  @cells.all(cell => cell.narrowest_gap() - @wall_width >= pencil - touching)
 }
 
 // About how many square millimeters the cells cover.

@@ -160,6 +160,22 @@ fn expect_pencil_fits(seen: Drawing) {
   expect Obstacles.of(seen.walls).first_within((pencil + seen.wall_width) / 2.0, strokes) is none
 }
 
+// Each end of a gap is a pencil's width from the side that begins at its other end.
+fn expect_gaps_wide(seen: Drawing) {
+  for gap in seen.gaps.flat_map(gaps => gaps) {
+    (first, last) = (gap.lines[0].from, gap.lines[gap.lines.size - 1].to)
+    for side in seen.rooms[gap.room] {
+      if side.from == last {
+        expect side.distance_to(first) > pencil + seen.wall_width - rounding
+      }
+
+      if side.to == first {
+        expect side.distance_to(last) > pencil + seen.wall_width - rounding
+      }
+    }
+  }
+}
+
 // The arrow and the star hide no wall, nor each other, and lie between the captions.
 fn expect_signs_clear(seen: Drawing, paper: Paper) {
   signs = seen.arrow + seen.star
@@ -216,6 +232,7 @@ fn expect_sound_pages(made: Puzzle, wanted: Grade, paper: Paper) {
   expect_doors_avoid_holes(seen)
   expect_signs_at_marks(made.outline, seen)
   expect_pencil_fits(seen)
+  expect_gaps_wide(seen)
   expect_signs_clear(seen, paper)
   expect_no_shortcut(seen)
   expect_arrow_points_in(seen)
@@ -340,6 +357,33 @@ test "bold walls stay inside the outline, out of its holes and clear of the sign
   made = puzzle_in("{shapes.house}; {windows}; {marks}", each(Shape.all), :easy, 10, 1.9)
   expect Drawing.read(puzzle_page(made, layout)).wall_width == 1.9
   expect_sound_pages(made, :easy, layout.paper)
+}
+
+// The house with the boldest wall that's allowed, in cells from 6 to 9 mm and of every shape.
+fn boldest_house() -> Puzzle {
+  (shape, cell_size) = (each(Shape.all), CellSize(each(6..=9)))
+
+  // The search begins a little above the limit, since each try takes a while.
+  share = match shape {
+    :square => 1.0
+    :hex => 0.67
+    :ring => 0.705
+  }
+
+  for hundredths in reverse 20..=300 {
+    wall = Wall(F64(hundredths) / 100.0)
+    if F64(cell_size) * share - wall < pencil { continue }
+    return puzzle_in(shapes.house, shape, :medium, cell_size, wall) catch :thick_walls(_) {
+      continue
+    }
+  }
+
+  panic("the thinnest wall is allowed")
+}
+
+test "the boldest walls leave room for a pencil" {
+  set_time_limit(120s)
+  expect_gaps_wide(Drawing.read(puzzle_page(boldest_house(), layout)))
 }
 
 test "a thin wall changes nothing on either page but the walls' width" {

@@ -21,10 +21,10 @@ test "the seed decides the maze" {
 }
 
 // A square's side is the cell size, and a hexagon's is two thirds of it. The house's rings have
-// sides as short as seven tenths.
+// gaps as narrow as 0.6988 of it.
 test "a wall may leave a pencil exactly its 2.8 mm, and no less" {
   (shape, cell_size, most) =
-    each((Shape.square, 5, 2.2), (Shape.hex, 5, 0.53), (Shape.hex, 6, 1.2), (Shape.ring, 7, 2.1))
+    each((Shape.square, 5, 2.2), (Shape.hex, 5, 0.53), (Shape.hex, 6, 1.2), (Shape.ring, 7, 2.09))
 
   request = Request { shape, grade: :hard, seed: 1, cell_size: CellSize(cell_size) }
   expect make(at_full_size(house), Request { ..request, wall: most + 0.004 }).board.wall_width

@@ -26,6 +26,20 @@ pub data Cell { place: Place, center: Point, sides: List<Side> }
 
 pub fn Cell.polygon(self) -> List<Point> { @sides.flat_map(side => copy side.points[1..]) }
 
+// The least distance from a corner to a side that doesn't meet it. A ring's cell tapers, so this
+// can be less than its shortest side.
+pub fn Cell.narrowest_gap(self) -> F64 {
+  var least = F64.infinity()
+  for corner in @sides.map(side => side.first()) {
+    for side in @sides {
+      if corner == side.first() or corner == side.last() { continue }
+      for piece in geometry.segments(side.points) { least = min(least, piece.distance_to(corner)) }
+    }
+  }
+
+  least
+}
+
 // Returns the cells whose centers are in `area`, of a tiling that has a cell centered on `origin`.
 // Cells of each shape cover about `size` by `size`.
 pub fn cells(shape: Shape, size: F64, origin: Point, area: Bounds) -> List<Cell> {

@@ -30,6 +30,19 @@ test "a cell's sides are long enough, and go clockwise round its center with no 
   }
 }
 
+test "a cell's narrowest gap is its shortest side, unless it tapers" {
+  expect sample(:square).all(cell => (cell.narrowest_gap() - 5.0).abs() < 1e-9)
+  expect sample(:hex).all(cell => (cell.narrowest_gap() - 10.0 / 3.0).abs() < 1e-9)
+
+  // The second ring's middle corners are 13.5 mm out, and 15 degrees round from its straight sides.
+  for cell in sample(:ring) {
+    expect cell.narrowest_gap() >= 3.333
+    if cell.place.0 == 2 {
+      expect (cell.narrowest_gap() - 13.5 * (pi / 12.0).sin()).abs() < 1e-9
+    }
+  }
+}
+
 test "each shape has about as many cells as squares would" {
   expect 600 <= sample(each(Shape.all)).size <= 780
 }
