@@ -34,9 +34,10 @@ pub fn puzzle_page(puzzle: Puzzle, layout: Layout) -> Text {
 
 // The key is half as wide and half as tall as the puzzle, so four fit on a page.
 pub fn key_page(puzzle: Puzzle, layout: Layout) -> Text {
-  width = number(F64(puzzle.board.cell_size) * 0.3)
+  bends = bends_of(puzzle)
+  width = number(route_width(puzzle, bends))
   route: Html = """
-    <path id="route" d="{route_path(puzzle)}" fill="none" stroke="#e03131" stroke-width="{width}"/>
+    <path id="route" d="{route_path(puzzle, bends)}" fill="none" stroke="#e03131" stroke-width="{width}"/>
 
     """
   page(layout.paper, 0.5, [
@@ -123,23 +124,51 @@ fn star(door: Door) -> Text {
   }))
 }
 
-// The route passes through the middle of each opening, and bends toward each cell's center.
-fn route_path(puzzle: Puzzle) -> Text {
+// The route's way through one cell. It runs between the middles of two openings, and bends toward
+// the cell's center.
+data Bend { cell: Size, from: Point, to: Point }
+
+fn bends_of(puzzle: Puzzle) -> List<Bend> {
   route = puzzle.maze.route_to(puzzle.maze.exit)
-  var path = open_path([puzzle.doors.entrance.outside(0.0), puzzle.doors.entrance.side.middle()])
-  for step, index in route {
-    cell = puzzle.board.cells[index]
+  var bends = List<Bend>(), from = puzzle.doors.entrance.side.middle()
+  for step, cell in route {
     opening = if route.get(step + 1) is some(next) {
-      cell.sides.first_where(side => puzzle.board.beyond(side) == next)
+      puzzle.board.cells[cell].sides.first_where(side => puzzle.board.beyond(side) == next)
         else panic("a passage goes through a shared side")
     } else {
       puzzle.doors.exit.side
     }
 
-    path.add("Q{pair(cell.center)} {pair(opening.middle())}")
+    bends.push(Bend { cell, from, to: opening.middle() })
+    from = opening.middle()
   }
 
-  path + "L{pair(puzzle.doors.exit.outside(1.0))}"
+  bends
+}
+
+fn route_path(puzzle: Puzzle, bends: [Bend]) -> Text {
+  open_path([puzzle.doors.entrance.outside(0.0), puzzle.doors.entrance.side.middle()])
+    + bends.map(bend => "Q{pair(puzzle.board.cells[bend.cell].center)} {pair(bend.to)}").join("")
+    + "L{pair(puzzle.doors.exit.outside(1.0))}"
+}
+
+// The route's line keeps this many millimeters from the walls.
+const route_clearance = 0.1
+
+// The line narrows if it would touch a bold wall. It comes nearest to them at the cells' corners.
+fn route_width(puzzle: Puzzle, bends: [Bend]) -> F64 {
+  var nearest = F64.infinity()
+  for bend in bends {
+    cell = puzzle.board.cells[bend.cell]
+    for step in 0..=32 {
+      along = F64(step) / 32.0
+      at = bend.from.mix(cell.center, along).mix(cell.center.mix(bend.to, along), along)
+      for side in cell.sides { nearest = min(nearest, geometry.distance(at, side.first())) }
+    }
+  }
+
+  room = 2.0 * (nearest - route_clearance) - puzzle.board.wall_width
+  min(F64(puzzle.board.cell_size) * 0.3, room)
 }
 
 fn edge_path(edges: [Segment]) -> Text { closed_path(edges.map(edge => edge.from)) }

@@ -381,9 +381,20 @@ fn boldest_house() -> Puzzle {
   panic("the thinnest wall is allowed")
 }
 
-test "the boldest walls leave room for a pencil" {
+test "the boldest walls leave room for a pencil, and for the key's line" {
   set_time_limit(120s)
-  expect_gaps_wide(Drawing.read(puzzle_page(boldest_house(), layout)))
+  made = boldest_house()
+  seen = Drawing.read(puzzle_page(made, layout))
+  expect_gaps_wide(seen)
+
+  key = KeyLine.read(key_page(made, layout))
+  expect_key_marks_route(key, seen)
+  expect key.width >= 1.0
+}
+
+test "the key's line keeps its usual width between bold walls, if it fits" {
+  made = puzzle_in(shapes.house, each(Shape.square, Shape.hex), :medium, 9, 3.0)
+  expect KeyLine.read(key_page(made, layout)).width == 2.7
 }
 
 test "a thin wall changes nothing on either page but the walls' width" {
