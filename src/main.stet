@@ -2,7 +2,7 @@
 import cli
 import io
 import system
-import ./board { CellSize }
+import ./board { CellSize, Wall }
 import ./grade { Age, Grade }
 import ./outline { Outline, OutlineError }
 import ./pages { Layout, Paper }
@@ -20,6 +20,7 @@ data Options {
   title: Text = "Find the way",  // the heading of the page
   paper: Paper = :a4,            // the size of the page
   cell_size: CellSize?,          // in millimeters, if the age shouldn't decide it
+  wall: Wall?,                   // the walls' thickness in millimeters, from 0.2 to 3
 }
 
 Options is cli.Cli {
@@ -29,7 +30,8 @@ Options is cli.Cli {
   cells as "--cells",
   title as "--title TEXT",
   paper as "--paper",
-  cell_size as "--cell-size MM"
+  cell_size as "--cell-size MM",
+  wall as "--wall MM"
 }
 
 type Failure = no_maze(Text) | bad_input(Text) | not_saved(Text)
@@ -113,6 +115,7 @@ fn run(options: Options) {
     grade: Grade.for_age(options.age),
     seed: options.seed,
     cell_size: options.cell_size,
+    wall: options.wall,
   }
 
   made = puzzle.make(placed, request) catch e { fail Failure.no_maze(report.refusal(e, request)) }

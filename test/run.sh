@@ -36,6 +36,11 @@ printf '0 0\n170 0\n170 222\n0 222\n' > page.txt
 expect_exit 0 "$PROGRAM" page.txt --age 12 --out pages/full
 expect_text out 'Maze: 1452 square cells of 5 mm'
 
+# The same, with the boldest wall that those cells allow.
+expect_exit 0 "$PROGRAM" page.txt --age 12 --wall 2.2 --out pages/bold
+expect_text out 'Maze: 1419 square cells of 5 mm'
+expect_text pages/bold/puzzle.svg 'stroke-width="2.2"'
+
 # An outline that was traced from a scan, with 100,000 points.
 awk 'BEGIN {
   for (i = 0; i < 100000; i++) {
@@ -61,3 +66,4 @@ expect_text err 'no such file or folder'
 
 expect_exit 0 "$PROGRAM" --help
 expect_text out usage
+expect_text out '--wall MM'
