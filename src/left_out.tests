@@ -1,6 +1,6 @@
 import math { tau }
 import random
-import ./board { CellSize }
+import ./board { CellSize, Wall }
 import ./ruler { Line, Obstacles }
 import ./shapes { Sketch, at_full_size }
 import ./tiling { Shape }
@@ -70,6 +70,13 @@ test "a strip is reported, though only hairline slits part it from the body" {
 test "a room beyond a narrow neck is reported, with the neck" {
   points = "0 0; 60 0; 60 28; 80 28; 80 10; 120 10; 120 50; 80 50; 80 32; 60 32; 60 60; 0 60"
   expect lines_left_out(points, each(Shape.all)) == [(3, 10)]
+}
+
+test "an ear that's too narrow only for bold walls is reported with them" {
+  outline = at_full_size("0 0; 34 0; 34 -40; 44 -40; 44 0; 78 0; 78 78; 0 78")
+  expect find(outline, board.fit(outline, :square, 8)) == []
+  parts = find(outline, board.fit(outline, :square, 8, 3.0))
+  expect parts.map(part => (part.from_line, part.to_line)) == [(2, 5)]
 }
 
 test "a part says how long it is, and where" {
@@ -215,9 +222,14 @@ fn crossings_of(edges: [Segment]) -> List<Point> {
   found
 }
 
-fn expect_unused_is_reported(drawn: Outline, shape: Shape, cell_size: CellSize) {
+fn expect_unused_is_reported(
+  drawn: Outline,
+  shape: Shape,
+  cell_size: CellSize,
+  wall: Wall? = none,
+) {
   placed = traced(drawn)
-  fitted = board.fit(placed, shape, cell_size)
+  fitted = board.fit(placed, shape, cell_size, wall)
   size = F64(cell_size)
   all_borders = borders(placed).map(border => ruler.around(border.map(edge => edge.from)))
   edges = all_borders.flat_map(border => border)
@@ -275,6 +287,16 @@ test "a large unused part of any outline is reported" (
   set_time_limit(120s)
   frame = Bounds { low: geometry.point(20.0, 45.0), high: geometry.point(190.0, 267.0) }
   expect_unused_is_reported(sketch.outline(frame), shape, size)
+}
+
+test "a large unused part of any outline is reported, with the boldest walls" (
+  sketch: Sketch,
+  shape: Shape,
+  size: UsualSize,
+) {
+  set_time_limit(120s)
+  frame = Bounds { low: geometry.point(20.0, 45.0), high: geometry.point(190.0, 267.0) }
+  expect_unused_is_reported(sketch.outline(frame), shape, size, 3.0)
 }
 
 test "an unused part is reported, though a short stretch of a hole beside it isn't" {

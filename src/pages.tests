@@ -397,6 +397,39 @@ test "the key's line keeps its usual width between bold walls, if it fits" {
   expect KeyLine.read(key_page(made, layout)).width == 2.7
 }
 
+type Hundredths = Int where 20 <= it <= 300
+
+test "any outline has sound pages with any wall" (
+  sketch: Sketch,
+  shape: Shape,
+  wanted: Grade,
+  seed: Int,
+  hundredths: Hundredths,
+) {
+  set_time_limit(120s)
+  wall = Wall(F64(hundredths) / 100.0)
+
+  // The cells are small for the age, or just large enough for the wall. The test's pencil moves in
+  // straight strokes, so it needs a little to spare in a ring. The boldest houses have none.
+  (share, spare) = match shape {
+    :square => (1.0, rounding)
+    :hex => (2.0 / 3.0, rounding)
+    :ring => (0.677, 0.1)
+  }
+
+  needed = ((pencil + wall + spare) / share).ceil().to_int() else panic("it's under 10")
+  cell_size = CellSize(max(needed, [14, 9, 6, 5, 5][Int(wanted)]))
+  placed =
+    Outline.place(outline.parse(sketch.with_marks(layout.paper.frame())), layout.paper.frame())
+  made = puzzle.make(placed, Request { shape, grade: wanted, seed, cell_size, wall }) catch reason {
+    expect reason is not :thick_walls(_)
+    return
+  }
+
+  expect Drawing.read(puzzle_page(made, layout)).wall_width == wall
+  expect_sound_pages(made, wanted, layout.paper)
+}
+
 test "a thin wall changes nothing on either page but the walls' width" {
   (file, shape) = ("{shapes.house}; {windows}", each(Shape.all))
   (asked, drawn) = each((0.2, "0.2"), (0.754, "0.75"), (0.756, "0.76"), (0.996, "1"), (1.0, "1"))
