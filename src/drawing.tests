@@ -106,15 +106,16 @@ fn gaps_of(rooms: [List<Line>], walls: [Line]) -> List<List<Gap>> {
 fn unbroken(sides: [Line]) -> List<Line> { sides.last_items(1) + sides[..sides.size - 1] }
 
 // The one gap in the outer wall that has this sign straight in front of it. A door into a hole can
-// face the other door's sign too, but only across the maze.
+// face the other door's sign too, but only across the maze or its own sign.
 pub fn Drawing.door_at(self, sign: [Line]) -> Gap {
   doors = @gaps.flat_map(gaps => gaps.filter(gap => gap.beyond is none))
   expect doors.size == 2
+  in_the_way = @rooms + [@arrow, @star].filter(other => other != sign)
   facing = doors.filter(door => {
     door.outward().dot((ruler.centroid(sign) - door.middle()).normalize_or_zero()) > 0.9999
-      and not @rooms.any(room => {
+      and not in_the_way.any(polygon => {
         way = Line { from: door.middle() + door.outward().scale(0.1), to: ruler.centroid(sign) }
-        room.any(side => side.gap_to(way) == 0.0)
+        polygon.any(side => side.gap_to(way) == 0.0)
       })
   })
 

@@ -340,6 +340,14 @@ fn expect_sound_if_made(file: Str, shape: Shape, wanted: Grade, seed: Int) {
   expect_sound_pages(made, wanted, layout.paper)
 }
 
+test "two doors may face each other in a line, each with its sign in its own hole" {
+  file = Sketch { kind: :blob, seed: 279829131 }.with_marks(layout.paper.frame())
+  placed = Outline.place(outline.parse(file), layout.paper.frame())
+  made = puzzle.make(placed, Request { shape: :hex, grade: :medium, seed: 0, cell_size: 6 })
+  expect made.doors.entrance.outward.dot(made.doors.exit.outward) == -1.0
+  expect_sound_pages(made, :medium, layout.paper)
+}
+
 test "any outline with holes has sound pages" (
   sketch: Sketch,
   shape: Shape,
