@@ -26,10 +26,17 @@ pub type Board {
   claim every place, number in @numbers { number < @cells.size and @cells[number].place == place }
   claim every cell in @cells { @numbers.has(cell.place) }
 
+// Whether the walls are the editor's, to the nearest hundredth, or else a tenth of the cell size.
+pub spec fn Board.has_walls(self, wanted: Wall?) -> Bool {
+  asked = wanted else return identical(@wall_width, F64(@cell_size) / 10.0)
+  identical(@wall_width, asked.round_to(2))
+}
+
 // Tries several positions of the tiling, and keeps the one that connects the most cells. The board
 // is empty if no cell fits. If the finish is in a hole, rings have just one position: around it.
 pub fn fit(outline: Outline, shape: Shape, cell_size: CellSize, wall: Wall? = none) -> Board {
   claim result.cell_size == cell_size
+  claim result.has_walls(wall)
 
   wall_width = wall.map(asked => asked.round_to(2)) else usual_wall(cell_size)
   empty = Board { cell_size, wall_width, cells: [], numbers: Map() }

@@ -92,13 +92,14 @@ fn run(options: Options) {
   claim before save_pages(folder, _, _) { refuse_to_overwrite(options.outline, folder) returned _ }
   claim never uses files except [io.read_text, io.is_same_file, save_pages]
 
-  // Both pages show the puzzle that was made for the chosen age, cells and seed.
+  // Both pages show the puzzle that was made for the chosen age, cells, walls and seed.
   claim before save_pages(_, page, key) {
     any puzzle.make(_, request) returned made {
       request.grade == Grade.for_age(options.age)
         and request.shape == options.cells
         and request.seed == options.seed
         and request.cell_size == options.cell_size
+        and identical(request.wall, options.wall)
         and pages.puzzle_page(made) returned page
         and pages.key_page(made) returned key
     }

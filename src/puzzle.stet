@@ -67,6 +67,14 @@ pub fn make(outline: Outline, request: Request) -> Puzzle {
   claim if succeeds { result.measures().suits(request.grade) }
   claim if succeeds { identical(result.outline, outline) }
   claim if succeeds and request.cell_size is some(size) { result.board.cell_size == size }
+  claim if succeeds { result.board.has_walls(request.wall) }
+
+  // However bold the walls are, they leave a pencil 2.8 mm in every cell.
+  claim if succeeds {
+    every cell in result.board.cells {
+      cell.narrowest_gap() - result.board.wall_width >= 2.8 - 1e-9
+    }
+  }
 
   // No cell, even past the exit, is farther from the route than the age's deepest dead end may be.
   claim if succeeds { result.maze.keeps_near_route(request.grade.deepest.high) }
