@@ -23,7 +23,7 @@
 - The figures for each age are those in README.md's table.
 - When no maze suits the age, nothing is saved, and the refusal says what the best try measured.
 - Only whole cells are used, and only their largest connected group. The rest of the outline is drawn as a tinted silhouette.
-- A maze that covers under half of what the age's smallest cells would is a last resort, for when no other cell size gives a suitable one that covers half. There's no least number of cells.
+- A maze that covers under half of what the age's smallest cells would is a last resort, for when no other cell size gives a suitable one that covers half. Those cells are the measure even if they're too small for the walls. There's no least number of cells.
 - "Too narrow" means too narrow for the cells in use, which can be 20 mm, though a pencil needs less.
 - A pencil needs 2.8 mm between the walls of the tightest passage. Cells are at least 5 mm, which leaves that much between the usual walls, a tenth of the cell size.
 - A cell size is passed over if the walls would leave less than 2.8 mm anywhere across any cell, whichever of its sides are open. Walls are never thinned to fit.
@@ -46,7 +46,7 @@
 - In a hole, the arrow or star needs a round space 11 mm across, straight ahead of the door and at least 1 mm in. It takes the first such place. The door may be wider than the hole.
 - Rings around the finish's hole never shift to fit more cells.
 - A hole's middle is the center of the box around it, though for a crescent that lies outside the hole.
-- If any cell size has doors for the marks, a refusal is about the age, and not about a mark. If the walls are too thick for every size that has doors, it's about the walls.
+- If any cell size has doors for the marks, a refusal isn't about a mark. It's about the walls if they're too thick for every such size, and otherwise about the age.
 - A refusal names the mark that failed at the earliest cell size tried, and the start if both did, even if only the other fails at every size.
 - If holes block every way outside for a door that has no mark, the refusal is "too narrow everywhere".
 - The arrow and the star stay 5 mm from the paper's edge.

@@ -13,7 +13,22 @@ Build it with `stet build`, and then:
 
 That saves tmp/cat/puzzle.svg and tmp/cat/key.svg, in place of any that were there. Another `--seed` gives another maze. `--paper letter` changes the page from A4, and `--cell-size MM` overrides the age's cell size. Smaller cells reach into narrower parts. A title shrinks to fit the page, but its width is an estimate, so a long one in very wide letters can overflow.
 
-It exits with 1 if the outline can't hold a maze for that age or has no door for a mark, with 2 for a bad outline or option, and with 3 if the pages couldn't be saved. If the pages were saved but the report couldn't be printed, it exits with 101, or with 141 for a closed pipe.
+It exits with 1 if the outline can't hold a maze for that age, has no door for a mark or would leave no room for a pencil between the walls, with 2 for a bad outline or option, and with 3 if the pages couldn't be saved. If the pages were saved but the report couldn't be printed, it exits with 101, or with 141 for a closed pipe.
+
+## Walls
+Walls are a tenth of the cell size, unless `--wall MM` gives their thickness. It takes 0.2 to 3, and is drawn to the nearest hundredth. The key is at half size, walls included. The edges of the outline and its holes, the arrow and the star keep their own line widths.
+
+A pencil needs 2.8 mm between the walls, so a cell size that's too small for them is passed over. If none is left, the run is refused, and you can ask for a thinner wall or a larger `--cell-size`. These are the boldest walls that fit:
+
+| Cell size | Square | Hex | Ring (a few boards take more) |
+|-|-|-|-|
+| 5 mm | 2.2 | 0.53 | 0.58 to 0.69 |
+| 6 mm | 3 | 1.2 | 1.26 to 1.39 |
+| 7 mm | 3 | 1.86 | 1.94 to 2.09 |
+| 8 mm | 3 | 2.53 | 2.61 to 2.79 |
+| 9 mm and up | 3 | 3 | 3 |
+
+A wall that's bolder than usual may give another maze, since it also needs more room from the edges and the signs. A slim outline may then have none for the age. The key's line narrows if it would touch a wall.
 
 ## Outlines
 An outline is a text file with one point on each line, as `x y` or `x,y`, in order round the shape. As in SVG, y runs down. Any units will do, since it's scaled to fill the page. A `#` begins a comment. There are five in outlines/.
@@ -62,9 +77,10 @@ A passage that leads on from the exit's cell tempts nobody, so it adds nothing t
 - A puzzle's entrance is at the start and its exit at the finish. Each is a door for its mark's hole, or else an outside door whose opening and whose arrow or star are within 30 mm. A door with no mark is an outside door. Reading the marks, finding which hole one is in, measuring a distance, that a door really leads where it says, and drawing the arrow at the entrance and the star at the exit are only tested.
 - The measures are those of the finished maze: every wrong turn is found, with its fork, its exact depth and whether it counts twice. The forks, the deepest dead end and the temptation come from all the wrong turns before the exit's cell, and from nothing else. The steps past the exit are exact too. The straight-line distances that decide whether a turn counts twice are only tested.
 - No cell of a saved maze, even past the exit, is farther from the route than the deepest dead end allowed for its age.
+- A puzzle's walls have the thickness that was asked for, rounded to a hundredth, or else a tenth of the cell size. That the pages draw them so is only tested.
 - A maze gets the highest grade that its temptation reaches, so more temptation never gets a younger grade.
 - A maze passes as suitable exactly when its measures are in its grade's ranges, and its steps past the exit are within the limit. So it has at least two forks, and for ages 4-5 at most six, with no dead end deeper than six. That the code's ranges are those in the table above is tested.
-- No file is written unless a maze was made for the chosen age, cells and seed, and both pages are drawn from that one puzzle.
+- No file is written unless a maze was made for the chosen age, cells, walls and seed, and both pages are drawn from that one puzzle.
 - A lock is taken, and the old key removed, before the puzzle is saved, and the new key is saved only after that. The proof is about the order of those calls. What a crash leaves on the disk, and that the lock keeps other runs out, are only tested.
 - Making and drawing the maze use neither the clock nor the machine's random numbers.
 
@@ -73,16 +89,18 @@ The proofs are about calls that return. They don't rule out a panic, or show tha
 **Checked on every run**
 - Whatever the carver proposes has to be a tree of the board's cells. The first two proofs rest on this check.
 - The finished maze is measured again, and refused if it doesn't suit the age. The proofs about a saved maze's age rest on this check.
+- Every cell leaves a pencil 2.8 mm between the walls, or its cell size is passed over. It's proved that no puzzle skips this check. Measuring a cell's narrowest gap is only tested.
 
 **Only tested**
-- The pages, for every age and shape of cell, and on generated outlines. A test reads the SVG, and walks the maze from the arrow to the star. It expects:
+- The pages, for every age and shape of cell, and on generated outlines with any wall. A test reads the SVG, and walks the maze from the arrow to the star. It expects:
   - one route, every cell reached, and the forks, depth and temptation that were reported, counting only as far as the star
-  - the editor's own outline, with every wall inside it, and 2.8 mm for a pencil in every passage
+  - the editor's own outline, with every wall inside it and no bold one over an edge's line, and 2.8 mm for a pencil in every passage
   - a key whose line follows that route, and touches no wall
   - an arrow that points in, and a star, both clear of the walls
   - a way in that never touches the way out
   - the editor's own holes, with no cell or wall in one or around one, and no door's path touching any but its own
   - the arrow at the start and the star at the finish: within 30 mm, or wholly inside the same hole
+- That a bad `--wall` is refused, that a tenth of the cell size gives the same pages as no `--wall`, and that a thinner wall changes nothing else.
 - That bad holes and marks are refused, that the nearest door is chosen, and that rings go around the finish's hole.
 - That narrow parts are reported. On generated outlines, the report has to name the outline around every area of two cells or more that's over three and a half cells' walk from a cell's center, and all outline that's over three cells from every center. The same goes for the edges of holes, but for stretches of about a cell's length or less. Smaller parts, and that nothing is reported needlessly, are tested only on outlines made by hand.
 - That the search finds a suitable maze, as it does for the five sample outlines at every age and in every shape of cell, and that it avoids a passage past the exit. It can give up on an outline that has one, as it now and then does for ages 4-5 when both marks are in one corner.
