@@ -107,14 +107,22 @@ fn covers(sides: [Line], edge: [Line]) -> Bool {
     or ruler.is_inside(sides, edge[0].from)
 }
 
-// A sign touches no hole's edge, and its strip touches no hole but the one that the sign is in.
+// The arrow with its tip, which is its first corner, drawn back by half of an edge's line.
+fn blunted(arrow: [Line]) -> List<Line> {
+  tip = arrow[0].from + (ruler.centroid(arrow) - arrow[0].from).normalize_or_zero().scale(0.3)
+  ruler.around([tip] + arrow[1..].map(side => side.from))
+}
+
+// A sign touches no hole's edge, and its strip touches no hole but the one that the sign is in. In
+// its own hole, the arrow's tip may reach the edge's line.
 fn expect_doors_avoid_holes(seen: Drawing) {
   for index, sign in [seen.arrow, seen.star] {
     for hole in seen.holes {
-      expect not covers(sign, hole)
       if ruler.is_inside(hole, sign[0].from) {
+        expect not covers(if index == 0 { blunted(sign) } else { copy sign }, hole)
         expect not covers(seen.strips[index], seen.outline)
       } else {
+        expect not covers(sign, hole)
         expect not covers(seen.strips[index], hole)
       }
     }
@@ -346,6 +354,13 @@ test "two doors may face each other in a line, each with its sign in its own hol
   made = puzzle.make(placed, Request { shape: :hex, grade: :medium, seed: 0, cell_size: 6 })
   expect made.doors.entrance.outward.dot(made.doors.exit.outward) == -1.0
   expect_sound_pages(made, :medium, layout.paper)
+}
+
+test "the arrow's tip may come close to the edge of its own hole" {
+  file = Sketch { kind: :blob, seed: 5352 }.with_marks(layout.paper.frame())
+  placed = Outline.place(outline.parse(file), layout.paper.frame())
+  made = puzzle.make(placed, Request { shape: :hex, grade: :easy, seed: 0, cell_size: 9 })
+  expect_sound_pages(made, :easy, layout.paper)
 }
 
 test "any outline with holes has sound pages" (
