@@ -72,24 +72,25 @@ A passage that leads on from the exit's cell tempts nobody, so it adds nothing t
 
 ## How sure it is
 **Proved**
-- In every maze, with or without holes, each cell can be reached, and exactly one route joins the entrance to the exit. The solver returns that route.
-- A puzzle's maze has just the cells of its board, and passages only between cells that the board calls neighbors. Its entrance and exit are the cells of its two doors, and each door is an outer side of its own cell. That neighbors really touch, and the drawing of it all, are only tested.
-- A puzzle's entrance is at the start and its exit at the finish. Each is a door for its mark's hole, or else an outside door whose opening and whose arrow or star are within 30 mm. A door with no mark is an outside door. Reading the marks, finding which hole one is in, measuring a distance, that a door really leads where it says, and drawing the arrow at the entrance and the star at the exit are only tested.
-- The measures are those of the finished maze: every wrong turn is found, with its fork, its exact depth and whether it counts twice. The forks, the deepest dead end and the temptation come from all the wrong turns before the exit's cell, and from nothing else. The steps past the exit are exact too. The straight-line distances that decide whether a turn counts twice are only tested.
-- No cell of a saved maze, even past the exit, is farther from the route than the deepest dead end allowed for its age.
-- A puzzle's walls have the thickness that was asked for, rounded to a hundredth, or else a tenth of the cell size. That the pages draw them so is only tested.
+
+These proofs are about the maze that the program works out. Reading the outline, laying out the cells, measuring distances, drawing the pages and printing the report are only tested. Nor do the proofs show that a run finds a maze, or never crashes.
+
+- Every cell can be reached, and exactly one route joins the entrance to the exit, with or without holes. The program finds that route for the key.
+- The maze uses all of the cells that were laid out, and its passages only join neighbors. Its entrance and its exit are doors in its edge, in different cells.
+- The entrance is at the start, and the exit at the finish. A mark in a hole gets a door into that hole. Any other mark gets an outside door, with its opening and its arrow or star within 30 mm. An end with no mark gets an outside door. Finding which hole a mark is in, choosing the nearest door, and that a door's path leads where it should are only tested.
+- The forks, the deepest dead end and the temptation are exact for the finished maze. They count every wrong turn before the exit's cell, and nothing else. The steps past the exit are exact too.
 - A maze gets the highest grade that its temptation reaches, so more temptation never gets a younger grade.
-- A maze passes as suitable exactly when its measures are in its grade's ranges, and its steps past the exit are within the limit. So it has at least two forks, and for ages 4-5 at most six, with no dead end deeper than six. That the code's ranges are those in the table above is tested.
-- No file is written unless a maze was made for the chosen age, cells, walls and seed, and both pages are drawn from that one puzzle.
-- A lock is taken, and the old key removed, before the puzzle is saved, and the new key is saved only after that. The proof is about the order of those calls. What a crash leaves on the disk, and that the lock keeps other runs out, are only tested.
+- A maze suits an age exactly when it meets the rules under Grades. So it has at least two forks, and for ages 4-5 at most six, with no dead end deeper than six. That the program has the table's other figures is only tested.
+- No cell of a saved maze, even past the exit, is more steps from the route than the deepest dead end allowed for its age.
+- The walls are as thick as `--wall` asks, to the nearest hundredth, or else a tenth of the cell size.
+- Nothing is saved unless a maze was made for the chosen age, wall and cell size, and both pages are drawn from that one maze. That it follows `--cells` and `--seed` is only tested.
+- Saving goes in this order: take a lock, remove the old key, save the puzzle, save the new key. What a crash leaves on the disk, and that the lock keeps other runs out, are only tested.
 - Making and drawing the maze use neither the clock nor the machine's random numbers.
 
-The proofs are about calls that return. They don't rule out a panic, or show that the search succeeds.
-
 **Checked on every run**
-- Whatever the carver proposes has to be a tree of the board's cells. The first two proofs rest on this check.
+- Every maze that the search tries has to join all of the cells through their neighbors, with no loop. The first two proofs rest on this check.
 - The finished maze is measured again, and refused if it doesn't suit the age. The proofs about a saved maze's age rest on this check.
-- Every cell leaves a pencil 2.8 mm between the walls, or its cell size is passed over. It's proved that no puzzle skips this check. Measuring a cell's narrowest gap is only tested.
+- Every cell leaves a pencil 2.8 mm between the walls, or its cell size is passed over. It's proved that no saved maze skips this check.
 
 **Only tested**
 - The pages, for every age and shape of cell, and on generated outlines with any wall. A test reads the SVG, and walks the maze from the arrow to the star. It expects:
