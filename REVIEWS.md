@@ -31,3 +31,36 @@ README.md or NOTES.md allows each of these, but they could hurt. "The square" is
 - Odd and extreme values of `--wall`, `--cell-size` and `--seed`, titles with markup and control characters, and a mark at 1e308.
 - An outline from a pipe, through a link, cut short in mid-line, or in a page's own place. Pages and folders that are links, a report that can't be written, and six runs at once into one folder, 20 times.
 - Outlines traced in pixels. A million points took 8 to 20 s, or 38 s to refuse a mark, and 100,000 holes took 13 s, with four such runs at once.
+
+## 2027-01-07, second review, at a274c23
+This looked where the review above didn't. One small bug found, and the bug above is still there. As before, `;` stands for a line break.
+
+### Bug: refusing a mark in a finely traced hole takes minutes
+- **Input:** a square with the finish in a C-shaped moat that's 8 mm wide and has a million points, run with `--age 4 --cells hex`:
+
+      awk 'BEGIN { print "0 0\n170 0\n170 170\n0 170\nfinish 39 85\nhole"; n = 500000
+        for (i = 0; i < 2 * n; i++) { r = i < n ? 50 : 42; a = 0.5 + 5.28 * (i < n ? i : 2 * n - i) / n
+          printf "%.5f %.5f\n", 85 + r * cos(a), 85 + r * sin(a) } }' > moat.txt
+
+- **Right answer:** "no room for a door at the finish on line 5", within seconds. README.md says that an outline of a million points takes about 20. Without its `finish` line, this file gets a maze in 18 s.
+- **What it did:** gave that refusal after 257 s, with nothing else running, and printed nothing meanwhile.
+- **Also seen:** a face with the finish in a thin smile of a million points took 89 s to refuse. It takes a very fine tracing to hurt: the moat takes 13 s in 100,000 points, and 0.2 s in 1,000.
+
+### For the owner to decide
+1. **The arrow can be at the finish, and the star at the start, with no warning.** Add `start 112 149; finish 101 154` to outlines/cat.txt, and run it with `--age 12 --cells ring`. The arrow is 7 mm from the finish and 18 from the start. The star is 7 mm from the start and 21 from the finish. Exchanging the two marks gives the same pages, byte for byte.
+   - Rule 11 says "never swapped". But both signs are within its 30 mm, and your ticket gives the start first pick of the doors, so I haven't called this a bug. Should the two doors be exchanged when that brings each sign nearer its own mark?
+   - With marks 10 to 35 mm apart, each sign was nearer the other's mark on 40 of 15,014 pages. With both marks in one hole, it was 68 of 2,997. I didn't see it with marks over 19 mm apart.
+2. **A door's path can cut a piece off the picture.** outlines/cat.txt with `start 114 98`, at `--age 8 --cells ring`, has a white band through the tail, whose tip floats free. The arrow is beyond the tail, some 40 mm from its door. The rules keep a path off holes, but not off other parts of the outline.
+3. **A refusal blames the mark when a neck is at fault.** Take two rooms joined by a 6 mm neck, with a mark in each: `0 0; 75 0; 75 47; 90 47; 90 0; 170 0; 170 100; 90 100; 90 53; 75 53; 75 100; 0 100; start 0 20; finish 170 80`. At `--age 6`, it says only "no door within 30 mm of the finish". Nothing says that the finish's whole room was left out, so the editor would move the mark, and not widen the neck.
+4. **A page can be too large to open.** Every point of the outline is drawn, so a circle of a million points gives a 13 MB page. The SVG library librsvg refuses it with an XML parse error at 10 MB, in its default settings. With 100,000 points, it opens.
+5. **With very large cells, the key's line hides the signs.** On `0 0; 170 0; 170 170; 0 170` with `--age 4 --cell-size 40`, it covers the arrow's head and half of the star.
+6. **An accent in a comment can refuse a whole outline.** A file with `# Kätzchen` that's saved as Windows-1252 gets "it isn't UTF-8 text", and so does any file in UTF-16. README.md doesn't mention the encoding.
+
+### Tried, and found sound
+- 19 everyday shapes with no marks, such as a heart, a tree and an hourglass, at every age, in every cell shape, with three seeds. All 855 got a maze.
+- 29,000 runs with marks on such shapes' edges, or both in one hole. Apart from the bay bug, the refusals that I read were for marks close together, at a sharp tip or notch, or on a part without cells, or for a slim shape.
+- 8,000 runs with holes, marks and cell sizes up to 33 mm matched the build from before `--wall`, byte for byte, refusals too.
+- The temptation in rings, which the review above left out. A separate reader of the SVG agreed on all 1,845 pages: exactly on 1,685, and within the page's rounding on the rest.
+- Tabs, comments that say "hole" or "start", two shapes in one file, a pentagram, points sorted into scan order, sizes down to 5e-324, and a key given as the outline.
+- Saving over pages that have hard links, and into a folder whose pages link to another folder's, which is refused. The other folder's pair stayed whole both times.
+- A snowflake of 786,000 points took 12 s. A circle of a million, with 0.1 mm of noise, took 68 s, with four runs at once.
