@@ -43,3 +43,40 @@ awk 'BEGIN {
 }' > moat.txt
 expect_quick_refusals moat.txt '--age 4 --cells hex' \
   'finish 39 85' "$no_room" 'finish 85 60' "$no_door"
+
+# Prints a wavy loop of a million points, given its radius, its waves' height and its noise.
+loop() {
+  awk -v size="$1" -v wave="$2" -v noise="$3" 'BEGIN {
+    for (i = 0; i < 1000000; i++) {
+      angle = i * 6.2831853 / 1000000
+      radius = size + wave * sin(7 * angle) + noise * (i * 7919 % 101) / 101
+      printf "%.5f %.5f\n", radius * cos(angle), radius * sin(angle)
+    }
+  }'
+}
+
+# The same holds wherever the points are, for every shape of cell. The youngest have the most cell
+# sizes to try, and the oldest the most cells.
+loop 75 10 0 > wavy.txt
+expect_quick_refusals wavy.txt '--age 4 --cells ring' 'finish 0 0' "$no_door"
+expect_quick_refusals wavy.txt '--age 12' 'finish 900 0' "$no_door"
+
+loop 85 0 0.1 > noisy.txt
+expect_quick_refusals noisy.txt '--age 4' 'finish 0 0' "$no_door"
+
+{ printf -- '-85 -85\n85 -85\n85 85\n-85 85\nhole\n'; loop 4 1 0; } > keyhole.txt
+expect_quick_refusals keyhole.txt '--age 4 --cells ring' \
+  'finish 0 0' "$no_room" 'finish 20 0' "$no_door"
+
+# 100,000 specks, in no order.
+awk 'BEGIN {
+  print "0 0\n170 0\n170 170\n0 170"
+  for (k = 0; k < 100000; k++) {
+    i = k * 7919 % 100000
+    x = 40 + i % 317 * 0.28
+    y = 40 + int(i / 317) * 0.28
+    printf "hole\n%.2f %.2f\n%.2f %.2f\n%.2f %.2f\n", x, y, x + 0.1, y, x, y + 0.1
+  }
+}' > specks.txt
+expect_quick_refusals specks.txt '--age 4 --cells hex' \
+  'finish 40.02 40.02' "$no_room" 'finish 85 39' "$no_door"
