@@ -107,7 +107,8 @@ These proofs are about the maze that the program works out. Reading the outline,
 - That the search finds a suitable maze, as it does for the five sample outlines at every age and in every shape of cell, and that it avoids a passage past the exit. It can give up on an outline that has one, as it now and then does for ages 4-5 when both marks are in one corner.
 - That for ages 4 to 7, the maze is at least half as large as one in the age's smallest cells.
 - That a refusal names the forks, depth and temptation that the age needs, and the steps past the exit just when there are too many.
+- That with a million points or 100,000 holes, refusing a mark takes at most three times as long as a maze without it.
 - That a page isn't saved over the outline.
 - That a seed repeats, and that a key is never left beside another puzzle, after a failing disk or two runs at once.
 
-A run usually takes under a second. An outline of a million points takes about 20, and so does one with 100,000 holes.
+A run usually takes under a second. A tracing of a million points takes 1 to 3 seconds, and an outline with 100,000 holes about 4, whether it gets a maze or a mark is refused. Edges that add up to kilometers on the page, as in a dense scribble, can take minutes.

@@ -90,11 +90,7 @@ fn roomiest_point(outline: Outline) -> Point {
     for column in -15..=15 {
       at = center + point(F64(column), F64(row)).times(step)
       if not outline.contains(at) { continue }
-      var room = F64.infinity()
-      for edge in outline.edges { room = min(room, edge.distance_to(at)) }
-      for hole in outline.holes {
-        for edge in hole.edges { room = min(room, edge.distance_to(at)) }
-      }
+      room = outline.tree.nearest(at).line.distance_to(at)
 
       // Along a corridor of even width, the middle of the picture wins.
       score = room - geometry.distance(at, center) / 100.0

@@ -1,8 +1,9 @@
 // Chooses the entrance and the exit.
 import graph
 import ./board { Board, usual_wall }
+import ./edge_tree { Edge }
 import ./geometry { Bounds, Point, Segment }
-import ./outline { End, Hole, Mark, Outline, edge_width, touching }
+import ./outline { End, Mark, Outline, edge_width, touching }
 import ./tiling { Side }
 
 // An open side of a cell, with a straight path from it to the outside of the outline, or to a hole.
@@ -44,16 +45,15 @@ pub fn Door.strip(self) -> List<Point> {
 // The strip is drawn with a line this wide round it, so that no seam shows.
 pub const seam_width = 0.1
 
-// Whether the strip or the sign would cover any of these edges, as they're drawn.
-fn Door.covers(self, edges: [Segment]) -> Bool {
+// Whether the strip or the sign would cover any edge that `counts` passes, as it's drawn.
+fn Door.covers(self, outline: Outline, counts: fn(Edge) -> Bool) -> Bool {
   gap = (edge_width + seam_width) / 2.0
   corners = @strip()
   sides = geometry.segments(corners + [corners[0]])
   sign = @sign()
   area = Bounds.of(corners + [sign]).grown(sign_radius)
-  edges.any(edge => {
-    edge.bounds().overlaps(area)
-      and (edge.reaches(sides, gap) or edge.distance_to(sign) < sign_radius)
+  outline.tree.within(area).any(edge => {
+    counts(edge) and (edge.line.reaches(sides, gap) or edge.line.distance_to(sign) < sign_radius)
   })
 }
 
@@ -122,8 +122,7 @@ pub fn choose(board: Board, outline: Outline) -> Doors {
   // A board that couldn't have two doors anywhere is no fault of the marks or the holes.
   if not outside.any(one => outside.any(other => one.can_lead_to(other))) { fail NoDoors.no_room }
 
-  hole_edges = outline.holes.flat_map(hole => hole.edges)
-  usable = outside.filter(door => not door.covers(hole_edges))
+  usable = outside.filter(door => not door.covers(outline, edge => edge.hole is not none))
   entrances = options_for(:start, outline.start, board, outline, usable, [])
 
   // The exit makes way for an entrance that the start has settled.
@@ -249,7 +248,7 @@ fn doors_to_outside(board: Board, outline: Outline) -> List<Door> {
 
     var path_length = 0.0
     for ray in rays {
-      path_length = max(path_length, last_crossing(outline.edges, ray))
+      path_length = max(path_length, last_crossing(outline, none, ray))
     }
 
     to_margin = distance_out_of(outline.bounds.grown(overhang), side.middle(), outward)
@@ -266,19 +265,16 @@ fn doors_to_outside(board: Board, outline: Outline) -> List<Door> {
 fn doors_to_hole(board: Board, outline: Outline, number: Size) -> List<Door> {
   claim every door in result { door.is_on(board) and door.hole == number }
 
-  hole = outline.holes[number]
-  other_holes = outline.holes[..number] + outline.holes[number + 1..]
-  other_edges = outline.edges + other_holes.flat_map(other => other.edges)
   rim = rim_of(board)
   var found = List<Door>()
   for (cell, side) in rim {
     outward = outward_from(side)
-    sign_offset = room_for_sign(outline, hole, side.middle(), outward) else continue
+    sign_offset = room_for_sign(outline, number, side.middle(), outward) else continue
 
     // A side of the path may meet the hole later than its middle, or miss a small hole altogether.
     var path_length = sign_offset
     for ray in rays_from(side, sign_offset + sign_center) {
-      path_length = max(path_length, last_crossing(hole.edges, ray))
+      path_length = max(path_length, last_crossing(outline, number, ray))
     }
 
     // This path has an end, where a cell's corner could reach in between the rays.
@@ -287,7 +283,7 @@ fn doors_to_hole(board: Board, outline: Outline, number: Size) -> List<Door> {
     if rim.any(((_, wall)) => wall != side and lines.any(line => blocks(wall, line))) { continue }
 
     door = Door { cell, side, hole: number, outward, path_length, sign_offset }
-    if not door.covers(other_edges) { found.push(door) }
+    if not door.covers(outline, edge => edge.hole != number) { found.push(door) }
   }
 
   found
@@ -295,16 +291,15 @@ fn doors_to_hole(board: Board, outline: Outline, number: Size) -> List<Door> {
 
 // The least `sign_offset`, in steps of half a millimeter from the hole's edge, that puts a sign
 // wholly inside the hole.
-fn room_for_sign(outline: Outline, hole: Hole, from: Point, outward: Point) -> F64? {
+fn room_for_sign(outline: Outline, hole: Size, from: Point, outward: Point) -> F64? {
   ray = Segment { from, to: from + outward.scale(outline.bounds.size().length()) }
-  crossings = hole.edges.filter_map(edge => ray.crossing(edge)).map(at => at * ray.length())
-  var offset = try crossings.min()
-  last = try crossings.max()
+  distances = crossings(outline, hole, ray)
+  var offset = try distances.min()
+  last = try distances.max()
   while offset + sign_center < last {
     center = from + outward.scale(offset + sign_center)
-    area = Bounds.of([center]).grown(sign_radius)
-    is_clear = not outline.any_edge_in(area, edge => edge.distance_to(center) < sign_radius)
-    if is_clear and hole.contains(center) { return offset }
+    is_clear = not outline.tree.any_within(sign_radius, center)
+    if is_clear and outline.tree.surrounds(center, edge => edge.hole == hole) { return offset }
     offset += 0.5
   }
 
@@ -319,14 +314,14 @@ fn is_near(wall: Side, at: Point, distance: F64) -> Bool {
   geometry.segments(wall.points).any(piece => piece.distance_to(at) < distance)
 }
 
-// How far along the ray it last crosses one of the edges.
-fn last_crossing(edges: [Segment], ray: Segment) -> F64 {
-  var last = 0.0
-  for edge in edges {
-    if ray.crossing(edge) is some(at) { last = max(last, at) }
-  }
+// How far along the ray it crosses each edge of a hole, or with no hole, of the outline.
+fn crossings(outline: Outline, hole: Size?, ray: Segment) -> List<F64> {
+  edges = outline.tree.along(ray, 0.0).filter(edge => edge.hole == hole)
+  edges.filter_map(edge => ray.crossing(edge.line)).map(at => at * ray.length())
+}
 
-  last * ray.length()
+fn last_crossing(outline: Outline, hole: Size?, ray: Segment) -> F64 {
+  crossings(outline, hole, ray).max() else 0.0
 }
 
 // How far it is from a point in `area` to its edge, by steps of `direction`.

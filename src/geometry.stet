@@ -25,6 +25,11 @@ pub fn Bounds.size(self) -> Point { @high - @low }
 
 pub fn Bounds.center(self) -> Point { @low.mix(@high, 0.5) }
 
+// How far the corners are from the center.
+pub fn Bounds.radius(self) -> F64 { @size().length() / 2.0 }
+
+pub fn Bounds.distance_to(self, at: Point) -> F64 { distance(at.max(@low).min(@high), at) }
+
 pub fn Bounds.grown(self, margin: F64) -> Bounds {
   Bounds { low: @low - point(margin, margin), high: @high + point(margin, margin) }
 }

@@ -114,8 +114,7 @@ fn is_wide(outline: Outline, sample: Sample, width: F64) -> Bool {
 fn is_clear(outline: Outline, sample: Sample, move: Point) -> Bool {
   if sample.own_side is some(inward) and inward.dot(move) <= 0.0 { return false }
   line = Segment { from: sample.at + move.normalize_or_zero().scale(jitter), to: sample.at + move }
-  not outline.any_edge_in(line.bounds(), edge => line.crossing(edge) is not none)
-    and outline.contains(line.to)
+  not outline.tree.any_crosses(line) and outline.contains(line.to)
 }
 
 // Groups the indexes of the set flags, which are in a circle. A gap of up to a cell's length, such

@@ -1,4 +1,5 @@
 // Reads an outline with its holes and marks, places it on the page, and answers what's inside it.
+import ./edge_tree { Edge, EdgeTree }
 import ./geometry { Bounds, Point, Segment, point }
 
 // A point as the editor wrote it, in her own units.
@@ -102,12 +103,9 @@ pub type Outline {
   pub readonly holes: List<Hole>,
   pub readonly start: Mark? = none,
   pub readonly finish: Mark? = none,
-  // The edges that touch each horizontal strip, including the holes', so that a traced outline's
-  // many edges aren't all tested for every cell.
-  strips: List<List<Segment>>,
+  // The polygon's edges and the holes'.
+  pub readonly tree: EdgeTree,
 }
-
-const strip_count = 64
 
 // The edges of the outline and its holes are drawn this many millimeters wide.
 pub const edge_width = 0.6
@@ -122,16 +120,25 @@ pub fn Outline.place(design: Design, frame: Bounds) -> Outline {
 
   scaling = Scaling.of(design.corners, frame)
   points = design.corners.map(corner => scaling.apply(corner.at))
+  edges = geometry.segments(points + [points[0]])
+  bounds = Bounds.of(points)
+
+  // The first bad hole is the one to name, so those after one that's too short aren't needed.
+  short = design.holes.find_where(cutout => cutout.corners.size < 3)
+  holes = design.holes[..short else design.holes.size].map(cutout => Hole.of(cutout, scaling))
   var placed = Outline {
-    edges: geometry.segments(points + [points[0]]),
+    tree: tree_of(edges, holes, bounds),
+    edges,
     lines: design.corners.map(corner => corner.line),
-    bounds: Bounds.of(points),
-    holes: [],
-    strips: List.filled(strip_count, List<Segment>()),
+    bounds,
+    holes,
   }
 
-  placed.add_to_strips(copy placed.edges)
-  for cutout in design.holes { placed.cut_out(cutout, scaling) }
+  for number, cutout in design.holes {
+    if number == short { fail OutlineError.too_few_hole_points(cutout.line) }
+    if not placed.has_room_for(number) { fail OutlineError.misplaced_hole(cutout.line) }
+  }
+
   placed.start = design.start.map(corner => placed.mark_at(corner, scaling))
   placed.finish = design.finish.map(corner => placed.mark_at(corner, scaling))
 
@@ -156,34 +163,36 @@ fn Scaling.apply(self, at: Point) -> Point {
   @origin + (at.scale(0.5) - @low).map(offset => offset / @longest * @scale)
 }
 
-fn Outline.cut_out(edit self, cutout: Cutout, scaling: Scaling) {
-  if cutout.corners.size < 3 { fail OutlineError.too_few_hole_points(cutout.line) }
-
+fn Hole.of(cutout: Cutout, scaling: Scaling) -> Hole {
   points = cutout.corners.map(corner => scaling.apply(corner.at))
-  hole = Hole {
+  Hole {
     edges: geometry.segments(points + [points[0]]),
     lines: cutout.corners.map(corner => corner.line),
     bounds: Bounds.of(points),
   }
-
-  if not @has_room_for(hole) { fail OutlineError.misplaced_hole(cutout.line) }
-  @add_to_strips(hole.edges)
-  @holes.push(hole)
 }
 
-// Whether a hole is inside the outline, and clear of the holes so far.
-fn Outline.has_room_for(self, hole: Hole) -> Bool {
+fn tree_of(edges: [Segment], holes: [Hole], bounds: Bounds) -> EdgeTree {
+  var tagged = edges.map(line => Edge { line, hole: none })
+  for number, hole in holes {
+    for line in hole.edges { tagged.push(Edge { line, hole: number }) }
+  }
+
+  EdgeTree.of(tagged, bounds)
+}
+
+// Whether a hole is inside the outline, and clear of the holes before it.
+fn Outline.has_room_for(self, number: Size) -> Bool {
+  hole = @holes[number]
   if not (@bounds.has(hole.bounds.low) and @bounds.has(hole.bounds.high)) { return false }
 
-  area = hole.bounds.grown(touching)
-  near = @strips[@strip_at(area.low.y)..@strip_at(area.high.y) + 1].flat_map(
-    strip => strip.filter(edge => edge.bounds().overlaps(area))
-  )
-  if geometry.any_within(touching, hole.edges, near) { return false }
+  near = @tree.within(hole.bounds.grown(touching)).filter(edge => edge.is_before(number))
+  if geometry.any_within(touching, hole.edges, near.map(edge => edge.line)) { return false }
 
   // No edges meet, so one corner tells where the whole of a hole is.
-  @contains(hole.edges[0].from)
-    and not @holes.any(other => area.overlaps(other.bounds) and hole.contains(other.edges[0].from))
+  others = Set.of(near.filter_map(edge => edge.hole))
+  @tree.surrounds(hole.edges[0].from, edge => edge.is_before(number))
+    and not others.any(other => hole.contains(@holes[other].edges[0].from))
 }
 
 fn Outline.mark_at(self, corner: Corner, scaling: Scaling) -> Mark {
@@ -195,32 +204,8 @@ fn Outline.mark_at(self, corner: Corner, scaling: Scaling) -> Mark {
   Mark { at, line: corner.line, hole }
 }
 
-fn Outline.add_to_strips(edit self, edges: [Segment]) {
-  for edge in edges {
-    for strip in @strip_at(edge.bounds().low.y)..=@strip_at(edge.bounds().high.y) {
-      @strips[strip].push(edge)
-    }
-  }
-}
-
-// The first and last strips take in everything above and below the outline.
-fn Outline.strip_at(self, y: F64) -> Int {
-  ((y - @bounds.low.y) / @bounds.size().y * F64(strip_count)).to_int_clamped(0, strip_count - 1)
-}
-
 // A point in a hole isn't contained.
-pub fn Outline.contains(self, at: Point) -> Bool {
-  geometry.is_inside(@strips[@strip_at(at.y)], at)
-}
-
-// Whether `test` passes any of the edges that reach into `area`, the outline's or a hole's.
-pub fn Outline.any_edge_in(self, area: Bounds, test: fn(Segment) -> Bool) -> Bool {
-  for strip in @strip_at(area.low.y)..=@strip_at(area.high.y) {
-    if @strips[strip].any(edge => edge.bounds().overlaps(area) and test(edge)) { return true }
-  }
-
-  false
-}
+pub fn Outline.contains(self, at: Point) -> Bool { @tree.surrounds(at, _ => true) }
 
 // Whether a polygon is wholly inside, and at least `margin` from the edge and from every hole.
 pub fn Outline.encloses(self, polygon: [Point], margin: F64) -> Bool {
@@ -230,5 +215,5 @@ pub fn Outline.encloses(self, polygon: [Point], margin: F64) -> Bool {
 
   // A small hole can be in the polygon without coming near a side.
   sides = geometry.segments(polygon + [polygon[0]])
-  not @any_edge_in(Bounds.of(polygon).grown(margin), edge => edge.reaches(sides, margin))
+  not @tree.any_reaches(sides, margin)
 }

@@ -28,13 +28,11 @@ test "a drawing in any units fills the frame, and keeps its proportions" {
   expect placed.bounds == Bounds { low: point(10.0, 70.0), high: point(110.0, 170.0) }
 }
 
-test "the strips agree with a look at every edge" (drawn: Scribble, x: Coordinate, y: Coordinate) {
+test "the tree agrees with a look at every edge" (drawn: Scribble, x: Coordinate, y: Coordinate) {
   placed = drawn.outline()
   at = point(F64(x), F64(y))
   expect placed.contains(at) == (placed.edges.count(edge => edge.is_right_of(at)) % 2 == 1)
-  area = Bounds.of([at]).grown(4.0)
-  expect placed.any_edge_in(area, edge => edge.distance_to(at) < 4.0)
-    == placed.edges.any(edge => edge.distance_to(at) < 4.0)
+  expect placed.tree.any_within(4.0, at) == placed.edges.any(edge => edge.distance_to(at) < 4.0)
 }
 
 test "a polygon isn't enclosed if it's outside, too near the edge, or split by a slit" {
