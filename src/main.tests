@@ -219,10 +219,12 @@ test "even a hole that would fit inside one cell cuts a corridor" with scenarios
 }
 
 // Runs on an outline whose lines are separated by semicolons.
-fn run_on(lines: Str) -> CommandResult {
+fn run_with(options: Str, lines: Str) -> CommandResult {
   write_file("shape", lines.replace(";", "\n"))
-  run_command("shape --age 8 -o out")
+  run_command("shape {options} -o out")
 }
+
+fn run_on(lines: Str) -> CommandResult { run_with("--age 8", lines) }
 
 test "narrow parts beside holes are reported after the outline's, in file order" with scenarios {
   with_tool(() => {
@@ -309,6 +311,38 @@ test "an outline that's too narrow everywhere is refused for that, and not for i
   with_tool(() => {
     expect run_on("0 0; 100 0; 100 1; 0 1; start 0 0; finish 900 900")
       == refused(1, "the outline is too narrow everywhere for cells this wide")
+  })
+}
+
+test "both doors may open into a bay" with scenarios {
+  with_tool(() => {
+    result = run_on_corridor(
+      "0 0; 18 0; 18 62; 152 62; 152 0; 170 0; 170 80; 119 80; 119 100; 101 100; 101 80; 69 80;"
+        + "69 100; 51 100; 51 80; 0 80; start 30 42; finish 140 32"
+    )
+    expect result == CommandResult {
+      stdout: """
+        Maze: 32 square cells of 10 mm, seed 1, with 23 on the route
+        Grade: ages 4-5 (3 forks, dead ends up to 3 deep, temptation 10)
+
+        """,
+    }
+  })
+}
+
+test "a mark beyond a second part of the picture gets no door through it" with scenarios {
+  with_tool(() => {
+    lines = "0 24; 44 24; 44 0; 62 0; 62 24; 92 24; 92 0; 110 0; 110 24; 170 24; 170 42; 3 42;"
+      + "3 50; 150 50; 150 54; 0 54; start 75 56; finish 170 33"
+    expect run_with("--age 4 --cell-size 12", lines)
+      == refused(1, "no door within 30 mm of the start on line 17")
+  })
+}
+
+test "a mark in a bay that's too narrow for its sign is refused" with scenarios {
+  with_tool(() => {
+    expect run_on("0 0; 82 0; 82 150; 88 150; 88 0; 170 0; 170 200; 0 200; start 82 75")
+      == refused(1, "no door within 30 mm of the start on line 9")
   })
 }
 

@@ -296,6 +296,26 @@ test "the star isn't squeezed into a narrow bay, where it would cover a wall" {
   expect_sound_pages(puzzle_in(curl, :ring, :expert), :expert, layout.paper)
 }
 
+test "a start beside the bay of a letter U has its arrow in the bay" {
+  letter = "0 0; 50 0; 50 150; 120 150; 120 0; 170 0; 170 200; 0 200"
+  made = puzzle_in("{letter}; start 50 {each(60, 20)}", :square, :medium)
+  expect_sound_pages(made, :medium, layout.paper)
+  start = made.outline.start else panic("it's marked")
+  aside = made.doors.entrance.sign() - start.at
+  expect (aside.x - 6.5).abs() < 1e-9 and aside.y.abs() <= 4.0
+}
+
+const cat: [u8] = embed "../outlines/cat.txt"
+
+test "a start on the cat's tail has its arrow before the tail, which stays whole" {
+  made = puzzle_in("{cat.utf8_lossy()}; start 114 98", :ring, :medium)
+  expect_sound_pages(made, :medium, layout.paper)
+
+  // The tail is drawn by lines 15 to 27 of the file.
+  seen = Drawing.read(puzzle_page(made, layout))
+  expect not covers(seen.strips[0], seen.outline[14..25])
+}
+
 test "the star of a wide, slanting door isn't pushed to the edge of the paper" {
   made = puzzle_in("5 0; 170 7; 163 196; 0 196", :ring, :first, 25)
   expect_sound_pages(made, :first, layout.paper)
