@@ -173,6 +173,54 @@ test "a mark anywhere gets the nearest of the box's doors, if that's within 30 m
   }
 }
 
+// Where the sign stands for a door in this side, if it plainly has room: just one edge of the
+// outline, and no wall, is near the way there.
+fn plain_sign(outline: Outline, fitted: Board, side: Side) -> Point? {
+  along = side.last() - side.first()
+  ahead = geometry.point(along.y, -along.x).normalize_or_zero()
+  edges = ruler.around(outline.edges.map(edge => edge.from))
+  way = Line { from: side.middle(), to: side.middle() + ahead.scale(60.0) }
+  met = edges.filter(edge => edge.gap_to(way) == 0.0).map(edge => {
+    (edge, (edge.from - way.from).cross(edge.to - edge.from) / ahead.cross(edge.to - edge.from))
+  })
+
+  (shore, out) = try met.min_by(((_, away)) => away)
+  centers = List.filled_by(120, step => way.from + ahead.scale(out + 6.5 + 0.5 * F64(step)))
+  sign = try centers.first_where(center => shore.distance_to(center) >= 5.5)
+  path = Line { from: way.from + ahead.scale(0.1), to: sign }
+  room = max(along.length() / 2.0, 5.5) + 2.0
+  if edges.any(edge => edge != shore and edge.gap_to(path) < room) { return none }
+
+  lanes = [-0.495, 0.0, 0.495].map(share => {
+    Line { from: path.from + along.scale(share), to: path.to + along.scale(share) + ahead }
+  })
+
+  walls = fitted.cells.flat_map(cell => cell.sides.filter(other => other != side))
+  pieces = walls.flat_map(wall => ruler.around(wall.points)[..wall.points.size - 1].map(it => it))
+  if Obstacles.of(pieces).first_within(1e-9, lanes) is none { sign } else { none }
+}
+
+test "a mark's door is as near as any that plainly has room, whatever lies beyond its sign" (
+  sketch: Sketch,
+  shape: Shape,
+) {
+  set_time_limit(120s)
+  frame = geometry.Bounds { low: geometry.point(20.0, 45.0), high: geometry.point(190.0, 267.0) }
+  outline = at_full_size(sketch.with_mark_on_edge(frame, :start))
+  mark = outline.start else panic("it's marked")
+  fitted = board.fit(outline, shape, 8)
+  chosen = choose(fitted, outline).entrance.distance_from(mark) catch reason {
+    if reason is :no_room { return }
+    30.0
+  }
+
+  for (_, side) in rim_of(fitted)
+      .filter(((_, side)) => (side.middle() - mark.at).length() < chosen) {
+    sign = plain_sign(outline, fitted, side) else continue
+    expect max((side.middle() - mark.at).length(), (sign - mark.at).length()) > chosen - 1e-6
+  }
+}
+
 test "the start fails before the finish, wherever its line is" {
   expect choose_in_box("finish 52 32; start 52 32") fails :none_at(:start, Mark { line: 6, .. })
 }

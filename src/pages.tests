@@ -2,7 +2,7 @@
 import ./board { CellSize, Wall }
 import ./drawing { Drawing, KeyLine }
 import ./grade { Grade, Measures }
-import ./outline { Outline }
+import ./outline { End, Outline }
 import ./puzzle { Request }
 import ./ruler { Line, Obstacles }
 import ./shapes { Sketch }
@@ -148,6 +148,48 @@ fn expect_signs_at_marks(placed: Outline, seen: Drawing) {
   }
 }
 
+// Whether a line comes back into the tint, once it has been on white for over a millimeter. A spot
+// that rounding could tip is neither.
+fn returns_to_tint(seen: Drawing, line: Line) -> Bool {
+  edges = seen.outline + seen.holes.flat_map(hole => hole)
+  steps = (line.length() / 0.1).to_int_clamped(1, 9999)
+  var white = 0.0
+  for step in 0..=steps {
+    at = line.from.mix(line.to, F64(step) / F64(steps))
+    is_sure = edges.all(edge => edge.distance_to(at) > rounding)
+    if is_sure and not ruler.is_inside(edges, at) {
+      white += line.length() / F64(steps)
+    } else if white < 1.2 {
+      white = 0.0
+    } else if is_sure {
+      return true
+    }
+  }
+
+  false
+}
+
+// A marked door's strip cuts no second part of the picture, at its middle or anywhere across it.
+// Nor is there one on the way to its sign, which stands on white.
+fn expect_marked_doors_spare_picture(placed: Outline, seen: Drawing) {
+  edges = seen.outline + seen.holes.flat_map(hole => hole)
+  for index, wanted in [placed.start, placed.finish] {
+    if wanted is none { continue }
+    sign = if index == 0 { blunted(seen.arrow) } else { copy seen.star }
+    expect not ruler.is_inside(edges, sign[0].from) and not covers(sign, edges)
+
+    door = seen.door_at(if index == 0 { seen.arrow } else { seen.star })
+    expect not returns_to_tint(seen, Line { from: door.middle(), to: ruler.centroid(sign) })
+
+    // A strip ends with its side that's away from the door, and the one that leads back.
+    [far, back] = seen.strips[index].last_items(2) else panic("a strip has four sides or more")
+    for step in 0..=14 {
+      end = far.from.mix(far.to, F64(step) / 14.0)
+      expect not returns_to_tint(seen, Line { from: end + back.to - back.from, to: end })
+    }
+  }
+}
+
 // NOTES.md promises this much between the walls of the tightest passage, in millimeters.
 const pencil = 2.8
 
@@ -239,6 +281,7 @@ fn expect_sound_pages(made: Puzzle, wanted: Grade, paper: Paper) {
   expect_walls_off_edges(seen)
   expect_doors_avoid_holes(seen)
   expect_signs_at_marks(made.outline, seen)
+  expect_marked_doors_spare_picture(made.outline, seen)
   expect_pencil_fits(seen)
   expect_gaps_wide(seen)
   expect_signs_clear(seen, paper)
@@ -359,6 +402,24 @@ test "any outline with holes and marks has sound pages" (
 ) {
   set_time_limit(120s)
   expect_sound_if_made(sketch.with_marks(layout.paper.frame()), shape, wanted, seed)
+}
+
+test "any outline with a mark on its edge has sound pages" (
+  sketch: Sketch,
+  end: End,
+  shape: Shape,
+  wanted: Grade,
+) {
+  set_time_limit(120s)
+  expect_sound_if_made(sketch.with_mark_on_edge(layout.paper.frame(), end), shape, wanted, 1)
+}
+
+test "a path into a hole cuts no part of the picture that reaches into that hole" {
+  // The hole is a thin arm, a tongue of the picture, and then a room. The cells are all on the
+  // left.
+  hook = "hole; 100 4; 103 4; 103 160; 107 160; 107 4; 166 4; 166 166; 100 166"
+  file = "0 0; 170 0; 170 170; 0 170; {hook}; finish 130 60"
+  expect puzzle_in(file, :square, :medium) fails :no_door(:finish, _)
 }
 
 fn expect_sound_if_made(file: Str, shape: Shape, wanted: Grade, seed: Int) {

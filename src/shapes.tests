@@ -2,7 +2,7 @@
 import math { tau }
 import random { Rng }
 import ./geometry { Bounds, Point, point }
-import ./outline { Outline }
+import ./outline { End, Outline }
 
 // Places the points, which are separated by semicolons, so that their units are millimeters.
 pub fn at_full_size(points: Str) -> Outline {
@@ -93,6 +93,15 @@ pub fn Sketch.with_marks(self, frame: Bounds) -> Text {
   }
 
   text
+}
+
+// The sketch's file, in millimeters on the page, with a mark anywhere along its edge. Many of those
+// are beside a bay or a slit.
+pub fn Sketch.with_mark_on_edge(self, frame: Bounds, end: End) -> Text {
+  var rng = random.new(Int(@seed) + 3)
+  edges = @outline(frame).edges
+  at = edges[rng.below(edges.size)].at(rng.float())
+  lines_of(edges.map(edge => edge.from)) + "{end.name} {at.x} {at.y}\n"
 }
 
 fn somewhere_in(area: Bounds, edit rng: Rng) -> Point {
