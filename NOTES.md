@@ -1,8 +1,7 @@
 # Notes
 
 ## Open questions
-- Is it right to refuse a `--wall` that leaves no room for a pencil? The ticket allows up to 3 mm at any cell size, but 3 mm walls all but close a 5 mm hex cell. For now rule 3 wins: such a cell size is passed over, and if none of the age's is left, the run exits with 1. So ages 12+ can have hex walls of 1.2 mm at most, unless `--cell-size` is given.
-- Should the two editions always have the same maze? For now a bold wall can give another, where it needs larger cells, or more room from an edge or a sign. The small print keeps its form, so it may not tell the two apart.
+- May a marked door's path run through the root of a tail? It never leaves the picture there, so it cuts no second part, and for now it may. But a root that's narrower than the door is cut through, and the tail comes loose.
 
 ## Rules that must always hold
 1. Exactly one route joins the entrance to the exit, with holes too, and the key marks that route.
@@ -18,6 +17,7 @@
 11. The arrow is at my start and the star at my finish, never swapped: within 30 mm, or in the same hole.
 12. On a page saved with `--wall`, every wall has the thickness that I asked for.
 13. Without `--wall`, I get exactly the pages and the report that I got before there was such an option.
+14. A marked door's path never cuts a second part of my picture, and its arrow or star stands on white.
 
 ## Other rules
 - The figures for each age are those in README.md's table.
@@ -26,7 +26,8 @@
 - A maze that covers under half of what the age's smallest cells would is a last resort, for when no other cell size gives a suitable one that covers half. Those cells are the measure even if they're too small for the walls. There's no least number of cells.
 - "Too narrow" means too narrow for the cells in use, which can be 20 mm, though a pencil needs less.
 - A pencil needs 2.8 mm between the walls of the tightest passage. Cells are at least 5 mm, which leaves that much between the usual walls, a tenth of the cell size.
-- A cell size is passed over if the walls would leave less than 2.8 mm anywhere across any cell, whichever of its sides are open. Walls are never thinned to fit.
+- A cell size is passed over if the walls would leave less than 2.8 mm anywhere across any cell, whichever of its sides are open. Walls are never thinned to fit, and if no size is left, the run is refused.
+- Editions with different walls may have different mazes.
 - `--wall` has to be from 0.2 to 3 as it's written. It's then rounded to a hundredth, and the rounded wall is the one that has to fit.
 - Cells keep a tenth of their size from the edges of the outline and its holes, or more if a bolder wall would cover the edge's line.
 - At one cell size, a wall that's thinner than usual gives the same maze and report as the usual one.
@@ -43,7 +44,9 @@
 - The seed never moves a door. Doors have room for the arrow and the star clear of the walls, and their paths, arrow and star never meet.
 - A door that has no mark is far from the other, and close to the outline. With no marks at all, the entrance is the one nearer the top left.
 - A door's path, and its arrow or star, keep off the drawn edge of every hole but its own. A path into a hole never leaves the outline.
-- In a hole, the arrow or star needs a round space 11 mm across, straight ahead of the door and at least 1 mm in. It takes the first such place. The door may be wider than the hole.
+- A marked door's arrow or star needs a round white space 11 mm across, straight ahead of the door and at least 1 mm past the edge. It takes the first such place, in steps of half a millimeter, before the middle of the path would come back into the picture. The door may be wider than the hole or the bay.
+- Rule 14 holds for a path into a hole too, and across a path's whole width. The white strip stops short of a second part that's beside its middle. If the middle wouldn't be out of the picture by then, the door isn't usable. A gap is measured along the path.
+- A door that has no mark needs a way past the whole maze, and its path may cut through other parts of the picture.
 - Rings around the finish's hole never shift to fit more cells.
 - A hole's middle is the center of the box around it, though for a crescent that lies outside the hole.
 - If any cell size has doors for the marks, a refusal isn't about a mark. It's about the walls if they're too thick for every such size, and otherwise about the age.

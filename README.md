@@ -55,6 +55,8 @@ A door's path can't cross a hole. If holes block every way out for an end that h
 
 A mark in a hole, or on its edge, gets a door into that hole, which needs room for the arrow or the star: about 12 mm on the page, and more to be sure that a door lines up with it. Every other door leads outside, and is at most 30 mm from its mark, both at the middle of its opening and at the center of its arrow or star. The entrance is the usable door nearest the start, and the exit is the nearest to the finish that keeps apart from it. An end with no mark goes far from the other. If the finish is in a hole, rings are laid around that hole.
 
+A marked door may open into a bay, whatever lies across it. Its arrow or star takes the first round white space 11 mm across, straight ahead, so a bay also has to be about 12 mm wide. Once a marked door's path has left the picture, it never enters it again, though gaps under 1 mm don't count.
+
 A cell size that has no doors for the marks is passed over. If none is left, the refusal names the mark, as in "no door within 30 mm of the start on line 5". See outlines/fish-with-eye.txt and outlines/doughnut.txt.
 
 ## Grades
@@ -101,8 +103,9 @@ These proofs are about the maze that the program works out. Reading the outline,
   - a way in that never touches the way out
   - the editor's own holes, with no cell or wall in one or around one, and no door's path touching any but its own
   - the arrow at the start and the star at the finish: within 30 mm, or wholly inside the same hole
+  - a marked door's arrow or star on white, and its path through no second part of the picture
 - That a bad `--wall` is refused, that a tenth of the cell size gives the same pages as no `--wall`, and that a thinner wall changes nothing else.
-- That bad holes and marks are refused, that the nearest door is chosen, and that rings go around the finish's hole.
+- That bad holes and marks are refused, that the nearest door is chosen, beside a bay too, and that rings go around the finish's hole.
 - That narrow parts are reported. On generated outlines, the report has to name the outline around every area of two cells or more that's over three and a half cells' walk from a cell's center, and all outline that's over three cells from every center. The same goes for the edges of holes, but for stretches of about a cell's length or less. Smaller parts, and that nothing is reported needlessly, are tested only on outlines made by hand.
 - That the search finds a suitable maze, as it does for the five sample outlines at every age and in every shape of cell, and that it avoids a passage past the exit. It can give up on an outline that has one, as it now and then does for ages 4-5 when both marks are in one corner.
 - That for ages 4 to 7, the maze is at least half as large as one in the age's smallest cells.

@@ -17,7 +17,8 @@ pub data Door {
   // How far the path runs before it's clear of the outline, or in its hole.
   path_length: F64,
   // How far from the door the room for its sign begins. That's the end of the path, unless the path
-  // is so wide and slanting that its middle runs on into the page's margin, or into the hole.
+  // is so wide and slanting that it runs on beside the sign, or it stops short of a second part of
+  // the picture.
   sign_offset: F64,
 }
 
@@ -45,21 +46,27 @@ pub fn Door.strip(self) -> List<Point> {
 // The strip is drawn with a line this wide round it, so that no seam shows.
 pub const seam_width = 0.1
 
+// A strip that's this far from an edge doesn't cover its line.
+const edge_clearance = (edge_width + seam_width) / 2.0
+
 // Whether the strip or the sign would cover any edge that `counts` passes, as it's drawn.
 fn Door.covers(self, outline: Outline, counts: fn(Edge) -> Bool) -> Bool {
-  gap = (edge_width + seam_width) / 2.0
   corners = @strip()
   sides = geometry.segments(corners + [corners[0]])
   sign = @sign()
   area = Bounds.of(corners + [sign]).grown(sign_radius)
   outline.tree.within(area).any(edge => {
-    counts(edge) and (edge.line.reaches(sides, gap) or edge.line.distance_to(sign) < sign_radius)
+    counts(edge)
+      and (edge.line.reaches(sides, edge_clearance) or edge.line.distance_to(sign) < sign_radius)
   })
 }
 
+// How far it is to the end of the path, or to the room for the sign if that's farther.
+fn Door.length(self) -> F64 { max(@path_length, @sign_offset) }
+
 // The path and the sign are within `half_width` of this line.
 fn Door.center_line(self) -> Segment {
-  Segment { from: @side.middle(), to: @side.middle() + @outward.scale(@path_length + sign_center) }
+  Segment { from: @side.middle(), to: @side.middle() + @outward.scale(@length() + sign_center) }
 }
 
 fn Door.half_width(self) -> F64 {
@@ -148,7 +155,7 @@ fn options_for(
   }
 
   mark = wanted else return copy usable
-  options = if mark.hole is some(hole) { doors_to_hole(board, outline, hole) } else { copy usable }
+  options = doors_for(mark, board, outline)
   apart = options.filter(door => settled.all(other => other.can_lead_to(door)))
   [nearest(apart, mark) else fail NoDoors.none_at(end, mark)]
 }
@@ -233,7 +240,8 @@ fn rays_from(side: Side, length: F64) -> List<Segment> {
   [0.01, 0.5, 0.99].map(at => Segment { from: opening.at(at), to: opening.at(at) + far })
 }
 
-// The outer sides from which nothing of the maze blocks the way out, or would be under the sign.
+// The doors for an end with no mark: the outer sides from which nothing of the maze blocks the way
+// past the whole picture, or would be under the sign.
 fn doors_to_outside(board: Board, outline: Outline) -> List<Door> {
   claim every door in result { door.is_on(board) and door.hole is none }
 
@@ -261,49 +269,89 @@ fn doors_to_outside(board: Board, outline: Outline) -> List<Door> {
   found
 }
 
-// The outer sides that face room for a sign in a hole, with no wall or other edge in the way.
-fn doors_to_hole(board: Board, outline: Outline, number: Size) -> List<Door> {
-  claim every door in result { door.is_on(board) and door.hole == number }
+// The outer sides that face room for a sign in the mark's hole, or else outside, with no wall,
+// other hole or second part of the picture in the way.
+fn doors_for(mark: Mark, board: Board, outline: Outline) -> List<Door> {
+  claim every door in result { door.is_on(board) }
 
+  hole = mark.hole
   rim = rim_of(board)
   var found = List<Door>()
   for (cell, side) in rim {
-    outward = outward_from(side)
-    sign_offset = room_for_sign(outline, number, side.middle(), outward) else continue
+    if hole is none and geometry.distance(side.middle(), mark.at) > reach + touching { continue }
 
-    // A side of the path may meet the hole later than its middle, or miss a small hole altogether.
+    outward = outward_from(side)
+    gap = first_gap(outline, hole, side.middle(), outward) else continue
+    sign_offset = room_for_sign(outline, side.middle(), outward, gap) else continue
+
+    // A side of the path may leave the picture later than its middle, or miss a small hole
+    // altogether.
     var path_length = sign_offset
     for ray in rays_from(side, sign_offset + sign_center) {
-      path_length = max(path_length, last_crossing(outline, number, ray))
+      path_length = max(path_length, last_crossing(outline, hole, ray))
     }
 
+    // The strip, which is 1 mm longer than the path, has to get out before it meets a second part.
+    path_length = min(path_length, to_second_part(outline, hole, side) - edge_clearance - 1.0)
+    if path_length < gap.from { continue }
+
     // This path has an end, where a cell's corner could reach in between the rays.
-    rays = rays_from(side, path_length + 1.0)
+    door = Door { cell, side, hole, outward, path_length, sign_offset }
+    rays = rays_from(side, door.length() + 1.0)
     lines = rays + [Segment { from: rays[0].to, to: rays[2].to }]
     if rim.any(((_, wall)) => wall != side and lines.any(line => blocks(wall, line))) { continue }
-
-    door = Door { cell, side, hole: number, outward, path_length, sign_offset }
-    if not door.covers(outline, edge => edge.hole != number) { found.push(door) }
+    if not door.covers(outline, edge => edge.hole != hole) { found.push(door) }
   }
 
   found
 }
 
-// The least `sign_offset`, in steps of half a millimeter from the hole's edge, that puts a sign
-// wholly inside the hole.
-fn room_for_sign(outline: Outline, hole: Size, from: Point, outward: Point) -> F64? {
+// A white stretch of a line that begins in the picture, by its distances along that line. It has no
+// end, and `to` is infinite, if the line never comes back.
+data Gap { from: F64, to: F64 }
+
+// A line hasn't left the picture if it's back in less than this many millimeters.
+const least_gap = 1.0
+
+// Where a line first leaves the picture for a hole, or with no hole, for the outside.
+fn first_gap(outline: Outline, hole: Size?, from: Point, outward: Point) -> Gap? {
   ray = Segment { from, to: from + outward.scale(outline.bounds.size().length()) }
-  distances = crossings(outline, hole, ray)
-  var offset = try distances.min()
-  last = try distances.max()
-  while offset + sign_center < last {
+  edges = outline.tree.along(ray, 0.0).filter(edge => edge.hole == hole)
+  distances = edges.filter_map(edge => edge.line.distance_along(from, outward)).sorted_by(it => it)
+  distances.chunks(2)
+    .map(ends => Gap { from: ends[0], to: ends.get(1) else F64.infinity() })
+    .first_where(gap => gap.to - gap.from >= least_gap - touching)
+}
+
+// The least `sign_offset`, in steps of half a millimeter from the start of a gap, that puts a sign
+// in that gap and clear of every edge.
+fn room_for_sign(outline: Outline, from: Point, outward: Point, gap: Gap) -> F64? {
+  var offset = gap.from
+  while offset + sign_center < gap.to {
     center = from + outward.scale(offset + sign_center)
-    is_clear = not outline.tree.any_within(sign_radius, center)
-    if is_clear and outline.tree.surrounds(center, edge => edge.hole == hole) { return offset }
+    if not outline.tree.any_within(sign_radius, center) { return offset }
     offset += 0.5
   }
 
   none
+}
+
+// Lines along a path are at most this many millimeters apart, which is less than an edge's width.
+const lane_width = 0.25
+
+// How far a path from this side can run before any line along it comes back into the picture.
+fn to_second_part(outline: Outline, hole: Size?, side: Side) -> F64 {
+  opening = Segment { from: side.first(), to: side.last() }
+  lanes = (opening.length() / lane_width).ceil().to_int() else panic("a door is on the page")
+  var least = F64.infinity()
+  for lane in 0..=lanes {
+    from = opening.at(F64(lane) / F64(lanes))
+    if first_gap(outline, hole, from, outward_from(side)) is some(gap) {
+      least = min(least, gap.to)
+    }
+  }
+
+  least
 }
 
 fn blocks(wall: Side, ray: Segment) -> Bool {
@@ -314,14 +362,14 @@ fn is_near(wall: Side, at: Point, distance: F64) -> Bool {
   geometry.segments(wall.points).any(piece => piece.distance_to(at) < distance)
 }
 
-// How far along the ray it crosses each edge of a hole, or with no hole, of the outline.
-fn crossings(outline: Outline, hole: Size?, ray: Segment) -> List<F64> {
-  edges = outline.tree.along(ray, 0.0).filter(edge => edge.hole == hole)
-  edges.filter_map(edge => ray.crossing(edge.line)).map(at => at * ray.length())
-}
-
+// How far along the ray it last crosses the edge of a hole, or with no hole, of the outline.
 fn last_crossing(outline: Outline, hole: Size?, ray: Segment) -> F64 {
-  crossings(outline, hole, ray).max() else 0.0
+  var last = 0.0
+  for edge in outline.tree.along(ray, 0.0) {
+    if edge.hole == hole and ray.crossing(edge.line) is some(at) { last = max(last, at) }
+  }
+
+  last * ray.length()
 }
 
 // How far it is from a point in `area` to its edge, by steps of `direction`.

@@ -173,6 +173,43 @@ test "a mark anywhere gets the nearest of the box's doors, if that's within 30 m
   }
 }
 
+// The box with a bay from the top, which begins at x = 34 and is this wide.
+fn choose_beside_bay(width: F64) -> Doors {
+  far = 34.0 + width
+  outline = at_full_size("0 0; 34 0; 34 90; {far} 90; {far} 0; 104 0; 104 124; 0 124; start 34 47")
+  choose(board.fit(outline, :square, 10), outline)
+}
+
+test "a bay needs 12 mm for a sign, as a hole does" {
+  expect (choose_beside_bay(each(12.01, 40.0)).entrance.sign().x - 40.5).abs() < 1e-9
+  expect choose_beside_bay(each(1.0, 11.99)) fails :none_at(:start, _)
+}
+
+// The box's own cells, in an outline whose right side has these points in place of its edge.
+fn choose_through(points: Str) -> Doors {
+  box = at_full_size("0 0; 104 0; 104 64; 0 64")
+  outline = at_full_size("0 0; 104 0; {points}; 104 64; 0 64; start 110 27")
+  choose(board.fit(box, :square, 10), outline)
+}
+
+test "a path may cross a slit that's under 1 mm wide, and no other" {
+  far = each(104.0, 104.99)
+  slit = "104 63; {far} 63; {far} 0; 107 0; 107 64"
+  expect (choose_through(slit).entrance.sign().x - 113.5).abs() < 1e-9
+  expect choose_through("104 63; 105 63; 105 0; 107 0; 107 64") fails :none_at(:start, _)
+}
+
+test "a path doesn't cross a whisker, though it has no width" {
+  expect choose_through("104 63; 110 63; 110 0; 110 63") fails :none_at(:start, _)
+}
+
+test "a path stops short of a part that reaches in beside its middle" {
+  // A rod comes down into the upper half of the way, and the sign has to stand beyond it.
+  door = choose_through("111 0; 111 24; 110 24; 110 1; 104 1").entrance
+  expect door.opening() == (102.0, 27.0) and door.sign().x > 115.0
+  expect door.strip().all(corner => corner.x < 109.7)
+}
+
 // Where the sign stands for a door in this side, if it plainly has room: just one edge of the
 // outline, and no wall, is near the way there.
 fn plain_sign(outline: Outline, fitted: Board, side: Side) -> Point? {

@@ -89,6 +89,15 @@ pub fn Segment.is_right_of(self, start: Point) -> Bool {
     and @at((start.y - @from.y) / (@to.y - @from.y)).x > start.x
 }
 
+// How many millimeters a ray from `start` goes before it crosses this, if `direction` is a step of
+// one. Here too, an end that's on the ray counts as being to one side.
+pub fn Segment.distance_along(self, start: Point, direction: Point) -> F64? {
+  (first, last) = (direction.cross(@from - start), direction.cross(@to - start))
+  if (first > 0.0) == (last > 0.0) { return none }
+  ahead = direction.dot(@at(first / (first - last)) - start)
+  if ahead > 0.0 { ahead } else { none }
+}
+
 // Whether a point is inside the polygon that has these sides. A part that's enclosed twice isn't.
 pub fn is_inside(sides: [Segment], at: Point) -> Bool {
   sides.count(side => side.is_right_of(at)) % 2 == 1

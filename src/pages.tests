@@ -417,7 +417,7 @@ test "any outline with a mark on its edge has sound pages" (
 test "a path into a hole cuts no part of the picture that reaches into that hole" {
   // The hole is a thin arm, a tongue of the picture, and then a room. The cells are all on the
   // left.
-  hook = "hole; 100 4; 103 4; 103 160; 107 160; 107 4; 166 4; 166 166; 100 166"
+  hook = "hole; 100 4; 103 4; 103 164; 107 164; 107 4; 166 4; 166 166; 100 166"
   file = "0 0; 170 0; 170 170; 0 170; {hook}; finish 130 60"
   expect puzzle_in(file, :square, :medium) fails :no_door(:finish, _)
 }
@@ -438,10 +438,17 @@ test "two doors may face each other in a line, each with its sign in its own hol
 }
 
 test "the arrow's tip may come close to the edge of its own hole" {
-  file = Sketch { kind: :blob, seed: 5352 }.with_marks(layout.paper.frame())
-  placed = Outline.place(outline.parse(file), layout.paper.frame())
-  made = puzzle.make(placed, Request { shape: :hex, grade: :easy, seed: 0, cell_size: 9 })
+  // The way into the hole is along a crack, whose mouth is just beside the tip.
+  hole = "hole; 63 63; 107 63; 107 107; 63 107; 63 87.4; 60 87.4; 60 87; 63 87"
+  made = puzzle_in("0 0; 170 0; 170 170; 0 170; {hole}; start 60 87.2", :square, :easy, 10)
+  seen = Drawing.read(puzzle_page(made, layout))
+  expect covers(seen.arrow, seen.holes[0])
   expect_sound_pages(made, :easy, layout.paper)
+}
+
+test "a start in a twisted hole gets no door across the tint between its loops" {
+  file = Sketch { kind: :blob, seed: 5352 }.with_marks(layout.paper.frame())
+  expect puzzle_in(file, :hex, :easy, 9) fails :no_door(:start, _)
 }
 
 test "any outline with holes has sound pages" (
