@@ -346,6 +346,24 @@ test "a mark in a bay that's too narrow for its sign is refused" with scenarios 
   })
 }
 
+test "the doors are exchanged before carving, if each would be at the other's mark" with scenarios {
+  (marks, grade) = each(
+    ("start 67 42; finish 64 42", "dead ends up to 6 deep, temptation 8"),
+    ("start 64 42; finish 67 42", "dead ends up to 4 deep, temptation 6"),
+  )
+
+  with_tool(() => {
+    lines = "0 24; 66 24; 66 0; 84 0; 84 24; 170 24; 170 42; 0 42; {marks}"
+    expect run_with("--age 4 --cell-size 12", lines) == CommandResult {
+      stdout: """
+        Maze: 15 square cells of 12 mm, seed 1, with 3 on the route
+        Grade: ages 4-5 (2 forks, {grade})
+
+        """,
+    }
+  })
+}
+
 test "a second start or finish is refused" with scenarios {
   word = each("start", "finish")
   with_tool(() => {

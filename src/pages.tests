@@ -359,6 +359,18 @@ test "a start on the cat's tail has its arrow before the tail, which stays whole
   expect not covers(seen.strips[0], seen.outline[14..25])
 }
 
+test "marks that are close together on the cat each have their own sign" {
+  (one, other) = ("112 149", "101 154")
+  marks = each("start {one}; finish {other}", "start {other}; finish {one}")
+  made = puzzle_in("{cat.utf8_lossy()}; {marks}", :ring, :expert)
+  expect_sound_pages(made, :expert, layout.paper)
+
+  seen = Drawing.read(puzzle_page(made, layout))
+  start = made.outline.start else panic("it's marked")
+  expect (ruler.centroid(seen.arrow) - start.at).length()
+    < (ruler.centroid(seen.star) - start.at).length()
+}
+
 test "the star of a wide, slanting door isn't pushed to the edge of the paper" {
   made = puzzle_in("5 0; 170 7; 163 196; 0 196", :ring, :first, 25)
   expect_sound_pages(made, :first, layout.paper)
