@@ -114,6 +114,16 @@ pub spec fn Door.is_at(self, wanted: Mark?) -> Bool {
 
 pub data Doors { entrance: Door, exit: Door }
 
+// Whether the arrow is nearer the finish than the start, and the star nearer the start than the
+// finish, by more than rounding. That only counts if both marks are outside, or in one hole.
+pub spec fn Doors.are_swapped(self, outline: Outline) -> Bool {
+  (some(start), some(finish)) = (outline.start, outline.finish) else return false
+  (arrow, star) = (@entrance.sign(), @exit.sign())
+  start.hole == finish.hole
+    and geometry.distance(arrow, finish.at) < geometry.distance(arrow, start.at) - 1e-9
+    and geometry.distance(star, start.at) < geometry.distance(star, finish.at) - 1e-9
+}
+
 pub type NoDoors = no_room | none_at(End, Mark)
 
 // Picks the door that's nearest to each mark, and for an end with no mark, one that's far off.
@@ -123,6 +133,8 @@ pub fn choose(board: Board, outline: Outline) -> Doors {
   claim if succeeds {
     result.entrance.is_at(outline.start) and result.exit.is_at(outline.finish)
   }
+
+  claim if succeeds { not result.are_swapped(outline) }
 
   outside = doors_to_outside(board, outline)
 

@@ -138,6 +138,30 @@ test "the exit makes way for the entrance, if both marks are at one place" {
   expect choose_in_box("finish 48 0; start 48 0").openings() == [(47.0, 2.0), (67.0, 2.0)]
 }
 
+// Marks near the top of the box, or in its window.
+test "the signs are never each nearer the other's mark" (seed: u32, is_in_window: Bool) {
+  set_time_limit(120s)
+  var rng = random.new(seed)
+  for _ in 0..20 {
+    marks = List.filled_by(2, _ => {
+      geometry.point(
+        40.0 + 20.0 * rng.float(),
+        20.0 * rng.float() + if is_in_window { 22.0 } else { -10.0 },
+      )
+    })
+
+    doors = choose_in_box(
+      "{window}; start {marks[0].x} {marks[0].y}; finish {marks[1].x} {marks[1].y}"
+    ) catch :none_at(:finish, _) {
+      continue
+    }
+
+    expect marks.min_by(mark => (mark - doors.entrance.sign()).length()) == marks[0]
+      or marks.min_by(mark => (mark - doors.exit.sign()).length()) == marks[1]
+    expect_apart(doors)
+  }
+}
+
 test "a door may be 30 mm from its mark, and no more" {
   end = each(End.all)
 
