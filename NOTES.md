@@ -14,7 +14,7 @@
 8. The grade counts every wrong turn that a child meets before the exit's cell, and nothing else.
 9. No cell of a saved maze, even past the exit, is farther from the route than the deepest dead end allowed for its age.
 10. No cell or wall lies in a hole.
-11. The arrow is at my start and the star at my finish, never swapped: within 30 mm, or in the same hole.
+11. The arrow is at my start and the star at my finish, within 30 mm, or in the same hole. If both are outside or in one hole, they're never swapped, with each nearer the other's mark.
 12. On a page saved with `--wall`, every wall has the thickness that I asked for.
 13. Without `--wall`, I get exactly the pages and the report that I got before there was such an option.
 14. A marked door's path never cuts a second part of my picture, and its arrow or star stands on white.
@@ -42,6 +42,7 @@
 - A narrow part beside a hole is placed, as "at the top", within the whole picture.
 - The page is always upright, and the outline is never turned to fit it.
 - The seed never moves a door. Doors have room for the arrow and the star clear of the walls, and their paths, arrow and star never meet.
+- For an exchange of the doors, a sign's center is that of its round space, and nearer means by over a billionth of a millimeter.
 - A door that has no mark is far from the other, and close to the outline. With no marks at all, the entrance is the one nearer the top left.
 - A door's path, and its arrow or star, keep off the drawn edge of every hole but its own. A path into a hole never leaves the outline.
 - A marked door's arrow or star needs a round white space 11 mm across, straight ahead of the door and at least 1 mm past the edge. It takes the first such place, in steps of half a millimeter, before the middle of the path would come back into the picture. The door may be wider than the hole or the bay.

@@ -53,7 +53,7 @@ A door's path can't cross a hole. If holes block every way out for an end that h
     start 0 50
     finish 50 50
 
-A mark in a hole, or on its edge, gets a door into that hole, which needs room for the arrow or the star: about 12 mm on the page, and more to be sure that a door lines up with it. Every other door leads outside, and is at most 30 mm from its mark, both at the middle of its opening and at the center of its arrow or star. The entrance is the usable door nearest the start, and the exit is the nearest to the finish that keeps apart from it. An end with no mark goes far from the other. If the finish is in a hole, rings are laid around that hole.
+A mark in a hole, or on its edge, gets a door into that hole, which needs room for the arrow or the star: about 12 mm on the page, and more to be sure that a door lines up with it. Every other door leads outside, and is at most 30 mm from its mark, both at the middle of its opening and at the center of its arrow or star. The entrance is the usable door nearest the start, and the exit is the nearest to the finish that keeps apart from it. If both lead outside or into one hole, and the arrow and the star would each be nearer the other's mark, the doors are exchanged. If that would put one over 30 mm from its mark, the finish has no door. An end with no mark goes far from the other. If the finish is in a hole, rings are laid around that hole.
 
 A marked door may open into a bay, whatever lies across it. Its arrow or star takes the first round white space 11 mm across, straight ahead, so a bay also has to be about 12 mm wide. Once a marked door's path has left the picture, it never enters it again, though gaps under 1 mm don't count.
 
@@ -80,6 +80,7 @@ These proofs are about the maze that the program works out. Reading the outline,
 - Every cell can be reached, and exactly one route joins the entrance to the exit, with or without holes. The program finds that route for the key.
 - The maze uses all of the cells that were laid out, and its passages only join neighbors. Its entrance and its exit are doors in its edge, in different cells.
 - The entrance is at the start, and the exit at the finish. A mark in a hole gets a door into that hole. Any other mark gets an outside door, with its opening and its arrow or star within 30 mm. An end with no mark gets an outside door. Finding which hole a mark is in, choosing the nearest door, and that a door's path leads where it should are only tested.
+- If both marks are outside or in one hole, the arrow and the star are never each nearer the other's mark. That the doors are exchanged, and not just refused, is only tested.
 - The forks, the deepest dead end and the temptation are exact for the finished maze. They count every wrong turn before the exit's cell, and nothing else. The steps past the exit are exact too.
 - A maze gets the highest grade that its temptation reaches, so more temptation never gets a younger grade.
 - A maze suits an age exactly when it meets the rules under Grades. So it has at least two forks, and for ages 4-5 at most six, with no dead end deeper than six. That the program has the table's other figures is only tested.

@@ -86,6 +86,11 @@ fn Door.distance_from(self, mark: Mark) -> F64 {
   max(geometry.distance(@side.middle(), mark.at), geometry.distance(@sign(), mark.at))
 }
 
+// Whether the sign is nearer one mark than the other. A tie that rounding has tipped isn't nearer.
+fn Door.is_nearer(self, mark: Mark, other: Mark) -> Bool {
+  geometry.distance(@sign(), mark.at) < geometry.distance(@sign(), other.at) - touching
+}
+
 // How far an outside door may be from its mark, in millimeters.
 pub const reach = 30.0
 
@@ -116,8 +121,9 @@ pub data Doors { entrance: Door, exit: Door }
 
 // Whether the arrow is nearer the finish than the start, and the star nearer the start than the
 // finish, by more than rounding. That only counts if both marks are outside, or in one hole.
-pub spec fn Doors.are_swapped(self, outline: Outline) -> Bool {
-  (some(start), some(finish)) = (outline.start, outline.finish) else return false
+pub spec fn Doors.are_swapped(self, wanted_start: Mark?, wanted_finish: Mark?) -> Bool {
+  start = wanted_start else return false
+  finish = wanted_finish else return false
   (arrow, star) = (@entrance.sign(), @exit.sign())
   start.hole == finish.hole
     and geometry.distance(arrow, finish.at) < geometry.distance(arrow, start.at) - 1e-9
@@ -134,7 +140,7 @@ pub fn choose(board: Board, outline: Outline) -> Doors {
     result.entrance.is_at(outline.start) and result.exit.is_at(outline.finish)
   }
 
-  claim if succeeds { not result.are_swapped(outline) }
+  claim if succeeds { not result.are_swapped(outline.start, outline.finish) }
 
   outside = doors_to_outside(board, outline)
 
@@ -148,7 +154,31 @@ pub fn choose(board: Board, outline: Outline) -> Doors {
   settled: List<Door> = if outline.start is none { [] } else { entrances }
   exits = options_for(:finish, outline.finish, board, outline, usable, settled)
   is_unmarked = outline.start is none and outline.finish is none
-  farthest(board, entrances, exits, is_unmarked) else fail NoDoors.no_room
+  picked = farthest(board, entrances, exits, is_unmarked) else fail NoDoors.no_room
+  prove picked.entrance.is_at(outline.start) and picked.exit.is_at(outline.finish)
+
+  start = outline.start else return picked
+  finish = outline.finish else return picked
+  picked.unswapped(start, finish) else fail NoDoors.none_at(:finish, finish)
+}
+
+// Exchanges the doors if each sign is nearer the other's mark, as it can be since the start has
+// first pick. Returns none if a door would then be out of reach.
+fn Doors.unswapped(self, start: Mark, finish: Mark) -> Doors? {
+  claim if result is some(doors) { not doors.are_swapped(start, finish) }
+  claim if result is some(doors) and @entrance.is_at(start) and @exit.is_at(finish) {
+    doors.entrance.is_at(start) and doors.exit.is_at(finish)
+  }
+
+  is_swapped = start.hole == finish.hole
+    and @entrance.is_nearer(finish, start)
+    and @exit.is_nearer(start, finish)
+  if not is_swapped { return self }
+  if @exit.serves(start) and @entrance.serves(finish) {
+    Doors { entrance: @exit, exit: @entrance }
+  } else {
+    none
+  }
 }
 
 // With no mark, an end may have any of the `usable` doors to the outside. With one, it has just the

@@ -138,6 +138,23 @@ test "the exit makes way for the entrance, if both marks are at one place" {
   expect choose_in_box("finish 48 0; start 48 0").openings() == [(47.0, 2.0), (67.0, 2.0)]
 }
 
+test "the doors are exchanged if each sign is nearer the other's mark" {
+  expect choose_in_box("start 51 0; finish 48 0").openings() == [(67.0, 2.0), (47.0, 2.0)]
+
+  // Here only the arrow is nearer the other's mark.
+  expect choose_in_box("start 51 0; finish 46 0").openings() == [(47.0, 2.0), (27.0, 2.0)]
+}
+
+test "a tie doesn't exchange the doors" {
+  // The arrow is 2.5 mm from each mark, and the star is nearer the start.
+  expect choose_in_box("start 45 -8; finish 45.5 -4.5").openings() == [(47.0, 2.0), (27.0, 2.0)]
+  expect choose_in_box("start 45 -8; finish 45.5 -4.51").openings() == [(27.0, 2.0), (47.0, 2.0)]
+}
+
+test "the finish has no door, if an exchange would put one over 30 mm from its mark" {
+  expect choose_in_box("start 50 -25; finish 48 10") fails :none_at(:finish, _)
+}
+
 // Marks near the top of the box, or in its window.
 test "the signs are never each nearer the other's mark" (seed: u32, is_in_window: Bool) {
   set_time_limit(120s)

@@ -32,7 +32,7 @@ pub type Puzzle {
   claim @doors.entrance.is_on(@board) and @doors.exit.is_on(@board)
   // The way in is at the editor's start, and the way out at her finish.
   claim @doors.entrance.is_at(@outline.start) and @doors.exit.is_at(@outline.finish)
-  claim not @doors.are_swapped(@outline)
+  claim not @doors.are_swapped(@outline.start, @outline.finish)
   // Lures are judged by this board and this exit.
   claim @site.exit_distances == site_of(@board, @doors).exit_distances
 
