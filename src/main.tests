@@ -238,6 +238,59 @@ test "narrow parts beside holes are reported after the outline's, in file order"
   })
 }
 
+// Runs on the square with a hole of 2 by 2 at each x and y from 40 to 130, by tens, that `has`
+// passes.
+fn run_on_seeds(has: fn(Int, Int) -> Bool) -> CommandResult {
+  var lines = Text(square)
+  for x in 40..=130 by 10 {
+    for y in 40..=130 by 10 {
+      if has(x, y) {
+        lines.add("; hole; {x} {y}; {x + 2} {y}; {x + 2} {y + 2}; {x} {y + 2}")
+      }
+    }
+  }
+
+  run_with("--age 6", lines)
+}
+
+test "the space among many small holes is reported" with scenarios {
+  with_tool(() => {
+    expect run_on_seeds((_, _) => true) == CommandResult {
+      stdout: """
+        Maze: 156 square cells of 10 mm, seed 1, with 57 on the route
+        Grade: ages 6-7 (9 forks, dead ends up to 12 deep, temptation 69)
+        Left out as too narrow: the space among the holes
+
+        """,
+    }
+  })
+}
+
+test "the space that small holes fence in is reported" with scenarios {
+  with_tool(() => {
+    expect run_on_seeds((x, y) => x is 40 | 130 or y is 40 | 130) == CommandResult {
+      stdout: """
+        Maze: 156 square cells of 10 mm, seed 1, with 87 on the route
+        Grade: ages 6-7 (10 forks, dead ends up to 10 deep, temptation 65)
+        Left out as too narrow: the space among the holes
+
+        """,
+    }
+  })
+}
+
+test "small holes with cells between them aren't reported" with scenarios {
+  with_tool(() => {
+    expect run_on_seeds((x, y) => x is 40 | 130 and y is 40 | 130) == CommandResult {
+      stdout: """
+        Maze: 252 square cells of 10 mm, seed 1, with 99 on the route
+        Grade: ages 6-7 (11 forks, dead ends up to 12 deep, temptation 79)
+
+        """,
+    }
+  })
+}
+
 test "a bad hole is refused by its line" with scenarios {
   with_tool(() => {
     expect run_on("{square}; hole; 70 70; 100 70")
