@@ -104,6 +104,26 @@ pub fn Sketch.with_mark_on_edge(self, frame: Bounds, end: End) -> Text {
   lines_of(edges.map(edge => edge.from)) + "{end.name} {at.x} {at.y}\n"
 }
 
+// A square with a patch of up to a hundred small holes, like a strawberry's seeds. It may be
+// hollow, or reach the edge, and some holes are long enough to be named.
+pub fn seeded(seed: u32) -> Text {
+  var rng = random.new(seed), text = "0 0\n170 0\n170 170\n0 170\n"
+  (count, pitch) = (rng.between(3, 10), 7.0 + 4.0 * rng.float())
+  spare = 168.0 - F64(count) * pitch
+  origin = point(1.0, 1.0) + point(rng.float(), rng.float()).scale(spare)
+  (is_hollow, share_long) = (rng.chance(0.3), [0.0, 0.0, 0.5, 1.0][rng.below(4)])
+  for column in 0..count {
+    for row in 0..count {
+      if is_hollow and 0 < column < count - 1 and 0 < row < count - 1 { continue }
+      corner = origin + point(F64(column), F64(row)).scale(pitch)
+      side = if rng.chance(share_long) { 6.0 } else { 0.2 + 2.0 * rng.float() }
+      text.add("hole\n" + lines_of([corner, corner + point(side, 0.0), corner + point(0.0, side)]))
+    }
+  }
+
+  text
+}
+
 fn somewhere_in(area: Bounds, edit rng: Rng) -> Point {
   area.low + area.size().times(point(rng.float(), rng.float()))
 }
