@@ -33,6 +33,7 @@
 - At one cell size, a wall that's thinner than usual gives the same maze and report as the usual one.
 - The key's line is three tenths of the cell size, or narrower if it would come within 0.1 mm of a wall.
 - The ragged fringe around the cells isn't reported as left out, and nor is a part with less than a cell's length of outline. A stretch of outline shorter than a cell needn't be named, and nor need a hole that's less than that all round.
+- The space among the holes is measured in straight lines, and a patch of it that's under half a cell across may be missed.
 - A slit parts the shape however thin it is, so a narrow strip between two slits is reported.
 - Tracings aren't smoothed. One whose jags are deeper than they're wide may have them reported as narrow parts, even if they're only 0.3 mm deep. Rings may have a square corner reported too.
 - Where an outline or a hole crosses itself, a part that it encloses twice is outside it. In a hole, such a part is tinted, and may hold another hole.

@@ -36,6 +36,8 @@ An outline is a text file with one point on each line, as `x y` or `x,y`, in ord
 ### Holes
 A line that says `hole` begins a hole, such as an eye or a window. The points after it, up to the next `hole`, go round it in either direction. It needs at least three, and has to lie inside the outline, clear of other holes. A hole is white, and edged like the outline. Cells keep clear of it, and narrow parts beside it are reported after the outline's.
 
+Holes that are too small to name can still keep the cells out of a large area. If a tinted spot is over three cells from every cell's center, and its nearest edge belongs to a hole that no line names, the report ends with "Left out as too narrow: the space among the holes".
+
 A door's path can't cross a hole. If holes block every way out for an end that has no mark, the refusal says that the outline is "too narrow everywhere", however wide it is. Leave a gap between the holes, or move them in from the edge.
 
 ### The start and the finish
@@ -108,6 +110,7 @@ These proofs are about the maze that the program works out. Reading the outline,
 - That a bad `--wall` is refused, that a tenth of the cell size gives the same pages as no `--wall`, and that a thinner wall changes nothing else.
 - That bad holes and marks are refused, that the nearest door is chosen, beside a bay too, and that rings go around the finish's hole.
 - That narrow parts are reported. On generated outlines, the report has to name the outline around every area of two cells or more that's over three and a half cells' walk from a cell's center, and all outline that's over three cells from every center. The same goes for the edges of holes, but for stretches of about a cell's length or less. Smaller parts, and that nothing is reported needlessly, are tested only on outlines made by hand.
+- That the space among the holes is reported just when there is some, on generated patches of small holes.
 - That the search finds a suitable maze, as it does for the five sample outlines at every age and in every shape of cell, and that it avoids a passage past the exit. It can give up on an outline that has one, as it now and then does for ages 4-5 when both marks are in one corner.
 - That for ages 4 to 7, the maze is at least half as large as one in the age's smallest cells.
 - That a refusal names the forks, depth and temptation that the age needs, and the steps past the exit just when there are too many.

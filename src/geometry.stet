@@ -57,11 +57,13 @@ pub fn Segment.at(self, fraction: F64) -> Point { @from.mix(@to, fraction) }
 
 pub fn Segment.bounds(self) -> Bounds { Bounds { low: @from.min(@to), high: @from.max(@to) } }
 
-pub fn Segment.distance_to(self, target: Point) -> F64 {
+pub fn Segment.nearest_to(self, target: Point) -> Point {
   along = @to - @from
-  if along.length_squared() == 0.0 { return distance(@from, target) }
-  distance(@at(((target - @from).dot(along) / along.length_squared()).clamp(0.0, 1.0)), target)
+  if along.length_squared() == 0.0 { return @from }
+  @at(((target - @from).dot(along) / along.length_squared()).clamp(0.0, 1.0))
 }
+
+pub fn Segment.distance_to(self, target: Point) -> F64 { distance(@nearest_to(target), target) }
 
 // The fraction of the way along at which `other` crosses or touches this, unless they're parallel.
 pub fn Segment.crossing(self, other: Segment) -> F64? {

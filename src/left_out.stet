@@ -1,7 +1,7 @@
 // Finds the parts of the outline that the maze doesn't reach: those that are too narrow for a cell,
 // and those beyond a neck that is. Whole cells always leave a ragged fringe, which doesn't count.
 import ./board { Board }
-import ./geometry { Bounds, Point, Segment }
+import ./geometry { Bounds, Point, Segment, point }
 import ./outline { Outline }
 
 // Whether an edge is the outline's own or a hole's.
@@ -34,6 +34,45 @@ type Sample {
 pub fn find(outline: Outline, board: Board) -> List<Part> {
   parts_along(outline, board, :outline, outline.edges, outline.lines)
     + outline.holes.flat_map(hole => parts_along(outline, board, :hole, hole.edges, hole.lines))
+}
+
+// A spot is empty if it's over this many cell sizes from every cell's center.
+const empty_beyond = 3.0
+
+// Whether the tint has an empty spot whose nearest edge is that of a hole with none of the `parts`.
+// Holes that are each too small to name can keep the cells out of a large area between them.
+pub fn has_space_among_holes(outline: Outline, board: Board, parts: [Part]) -> Bool {
+  named = Set.of(parts.map(part => part.from_line))
+  is_unnamed = outline.holes.map(hole => not hole.lines.any(line => named.has(line)))
+  if not is_unnamed.has(true) { return false }
+
+  size = F64(board.cell_size)
+  (far, step) = (empty_beyond * size, size / F64(samples_per_cell))
+  centers = board.cells.map(cell => cell.center)
+  for y in steps(outline.bounds.low.y, outline.bounds.high.y, step) {
+    near_row = centers.filter(center => (center.y - y).abs() <= far)
+    for x in steps(outline.bounds.low.x, outline.bounds.high.x, step) {
+      at = point(x, y)
+      if not is_beyond(far, near_row, at) { continue }
+      edge = outline.tree.nearest(at)
+      if edge.hole is not some(hole) or not is_unnamed[hole] { continue }
+
+      // The grid could fall in step with the holes, so a spot in one stands for the tint at its
+      // edge.
+      if outline.contains(at) or is_beyond(far, centers, edge.line.nearest_to(at)) { return true }
+    }
+  }
+
+  false
+}
+
+fn steps(from: F64, to: F64, step: F64) -> List<F64> {
+  count = ((to - from) / step).ceil().to_int() else panic("the picture is on the page")
+  List.filled_by(count, i => from + F64(i) * step)
+}
+
+fn is_beyond(far: F64, centers: [Point], at: Point) -> Bool {
+  centers.all(center => geometry.distance(center, at) > far)
 }
 
 fn parts_along(

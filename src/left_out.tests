@@ -111,6 +111,37 @@ test "a strip between two hairline cracks from a hole is reported, whichever way
   expect lines_left_out("{sheet}; hole; {backward}", :square) == [(10, 13)]
 }
 
+// Whether there's space among these holes in the sheet, in square cells of 8 mm.
+fn has_space_among(holes: [Text]) -> Bool {
+  outline = at_full_size("{sheet}; {holes.map(hole => "hole; {hole}").join(";")}")
+  fitted = board.fit(outline, :square, 8)
+  has_space_among_holes(outline, fitted, find(outline, fitted))
+}
+
+fn square_hole(x: F64, y: F64, side: F64) -> Text {
+  "{x} {y}; {x + side} {y}; {x + side} {y + side}; {x} {y + side}"
+}
+
+test "the white of a large hole isn't space among the holes" {
+  expect not has_space_among([square_hole(20.0, 20.0, 80.0)])
+}
+
+test "an island in a named hole is space among the holes only if it has a hole of its own" {
+  moat = "20 20; 100 20; 100 100; 20 100; 20 61; 24 61; 24 96; 96 96; 96 24; 24 24; 24 59; 20 59"
+  expect not has_space_among([moat])
+  expect has_space_among([moat, square_hole(60.0, 60.0, 1.0)])
+}
+
+test "a mesh is reported, though every spot of the grid is in one of its holes" {
+  pitch = 8.0 / 6.0
+  corner = (18.0 - 0.5) * pitch + 0.1
+  holes = List.filled_by(50 * 50, i => {
+    square_hole(corner + F64(i % 50) * pitch, corner + F64(i / 50) * pitch, pitch - 0.2)
+  })
+
+  expect has_space_among(holes)
+}
+
 // The rest finds what's unused in another way: by pouring water from the cells over a grid of
 // spots, and seeing which spots inside the outline stay dry.
 type Spot = (Int, Int)

@@ -17,12 +17,17 @@ pub fn lines(puzzle: Puzzle, request: Request) -> List<Text> {
     "Maze: {puzzle.maze.size()} {label(puzzle, request)}, with {route.size} on the route",
     "Grade: ages {measures.grade().ages} ({describe(measures)})",
   ]
-  for part in left_out.find(puzzle.outline, puzzle.board) {
+  parts = left_out.find(puzzle.outline, puzzle.board)
+  for part in parts {
     printed.push(
       "Left out as too narrow: {part.length.to_fixed(0)} mm of the {part.border.name} "
         + "at the {region(part.middle, puzzle.outline.bounds)}, "
         + "from line {part.from_line} to line {part.to_line}"
     )
+  }
+
+  if left_out.has_space_among_holes(puzzle.outline, puzzle.board, parts) {
+    printed.push("Left out as too narrow: the space among the holes")
   }
 
   printed
