@@ -511,6 +511,33 @@ test "a tenth of the cell size gives the same pages as no --wall" with scenarios
   })
 }
 
+// The last caption of a page that was saved.
+fn small_print(path: Str) -> Text {
+  page = read_file(path) else panic("it was saved")
+  last = page.split_text("<text").last() else panic("a page has captions")
+  (last.cut('>').1 else panic("the tag is closed")).cut('<').0
+}
+
+test "the small print ends with the walls' thickness, and the report doesn't" with scenarios {
+  (wall, ending) = each(
+    ("2", ", walls 2 mm"),
+    ("1.0", ", walls 1 mm"),
+    ("1.50", ", walls 1.5 mm"),
+    ("0.806", ", walls 0.81 mm"),
+    ("0.804", ""),
+    ("0.8", ""),
+  )
+
+  with_tool(() => {
+    write_file("cat", cat)
+    result = run_command("cat --age 8 --wall {wall} -o out")
+    expect result.exit_code == 0 and not result.stdout.contains("walls")
+    for name in ["puzzle", "key"] {
+      expect small_print("out/{name}.svg") == "Ages 8-9 · square cells of 8 mm, seed 1{ending}"
+    }
+  })
+}
+
 test "a wall that's out of range or isn't a number is refused" with scenarios {
   out_of_range = ["0.19", "3.01", "0.199", "3.001", "0", "-1", "1e30"]
   with_tool(() => {
