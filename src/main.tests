@@ -538,6 +538,35 @@ test "the small print ends with the walls' thickness, and the report doesn't" wi
   })
 }
 
+// The options that some small print gives, as in "Ages 8-9 · hex cells of 8 mm, seed 1, walls 2
+// mm".
+fn options_in(print: Str) -> Text {
+  words = print.replace(",", "").replace("-", " -").replace("+", " +")
+  [_, age, _, _, shape, _, _, size, _, _, seed, ..] = words.words().list() else panic("it's whole")
+  wall = print.cut_text("walls ").1.map(rest => " --wall {rest.cut(' ').0}") else ""
+  "--age {age} --cells {shape} --cell-size {size} --seed {seed}{wall}"
+}
+
+type Thousandths = Int where 200 <= it <= 3000
+
+test "the small print alone makes the same pages again, so no other maze has it" (
+  wanted: Grade,
+  shape: Shape,
+  seed: u8,
+  wall: Thousandths?,
+) with scenarios {
+  set_time_limit(120s)
+  chosen = wall.map(thousandths => " --wall {F64(thousandths) / 1000.0}") else ""
+  options = "--age {4 + 2 * Int(wanted)} --cells {shape.name} --seed {seed}{chosen}"
+  with_tool(() => {
+    write_file("cat", cat)
+    if run_command("cat {options} -o a").exit_code == 1 { return }
+    expect run_command("cat {options_in(small_print("a/key.svg"))} -o b").exit_code == 0
+    expect read_file("a/puzzle.svg") == read_file("b/puzzle.svg")
+    expect read_file("a/key.svg") == read_file("b/key.svg")
+  })
+}
+
 test "a wall that's out of range or isn't a number is refused" with scenarios {
   out_of_range = ["0.19", "3.01", "0.199", "3.001", "0", "-1", "1e30"]
   with_tool(() => {
