@@ -30,6 +30,8 @@ A pencil needs 2.8 mm between the walls, so a cell size that's too small for the
 
 A wall that's bolder than usual may give another maze, since it also needs more room from the edges and the signs. A slim outline may then have none for the age. The key's line narrows if it would touch a wall.
 
+Unless the walls, as drawn, are a tenth of the cell size, the small print on both pages ends with their thickness, as in "Ages 8-9 · square cells of 8 mm, seed 1, walls 2 mm". So it tells the keys of two editions apart.
+
 ## Outlines
 An outline is a text file with one point on each line, as `x y` or `x,y`, in order round the shape. As in SVG, y runs down. Any units will do, since it's scaled to fill the page. A `#` begins a comment. There are five in outlines/.
 
@@ -107,7 +109,8 @@ These proofs are about the maze that the program works out. Reading the outline,
   - the editor's own holes, with no cell or wall in one or around one, and no door's path touching any but its own
   - the arrow at the start and the star at the finish: within 30 mm, or wholly inside the same hole
   - a marked door's arrow or star on white, and its path through no second part of the picture
-- That a bad `--wall` is refused, that a tenth of the cell size gives the same pages as no `--wall`, and that a thinner wall changes nothing else.
+- That a bad `--wall` is refused, that a tenth of the cell size gives the same pages as no `--wall`, and that a thinner wall changes nothing else but the small print.
+- That the options in the small print make the same pages again, given the same outline, title and paper.
 - That bad holes and marks are refused, that the nearest door is chosen, beside a bay too, and that rings go around the finish's hole.
 - That narrow parts are reported. On generated outlines, the report has to name the outline around every area of two cells or more that's over three and a half cells' walk from a cell's center, and all outline that's over three cells from every center. The same goes for the edges of holes, but for stretches of about a cell's length or less. Smaller parts, and that nothing is reported needlessly, are tested only on outlines made by hand.
 - That the space among the holes is reported just when there is some, on generated patches of small holes.

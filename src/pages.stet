@@ -2,6 +2,7 @@
 import markup
 import math { tau }
 import unicode
+import ./board { usual_wall }
 import ./doors { Door, seam_width }
 import ./geometry { Bounds, Point, Segment, point }
 import ./outline { edge_width }
@@ -48,8 +49,16 @@ pub fn key_page(puzzle: Puzzle, layout: Layout) -> Text {
   ])
 }
 
+// Other walls than the usual ones can give another maze, so the small print names them.
 fn footer(puzzle: Puzzle, layout: Layout) -> Text {
-  "Ages {puzzle.measures().grade().ages} · {layout.label}"
+  drawn = number(puzzle.board.wall_width)
+  walls = if drawn == number(usual_wall(puzzle.board.cell_size)) {
+    ""
+  } else {
+    ", walls {drawn} mm"
+  }
+
+  "Ages {puzzle.measures().grade().ages} · {layout.label}{walls}"
 }
 
 fn page(paper: Paper, scale: F64, parts: [Html]) -> Text {

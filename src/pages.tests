@@ -553,14 +553,19 @@ test "any outline has sound pages with any wall" (
   expect_sound_pages(made, wanted, layout.paper)
 }
 
-test "a thin wall changes nothing on either page but the walls' width" {
+test "a thin wall changes nothing on either page but the walls' width and the small print" {
   (file, shape) = ("{shapes.house}; {windows}", each(Shape.all))
   (asked, drawn) = each((0.2, "0.2"), (0.754, "0.75"), (0.756, "0.76"), (0.996, "1"), (1.0, "1"))
   usual = puzzle_in(file, shape, :easy, 10)
   thin = puzzle_in(file, shape, :easy, 10, Wall(asked))
   (before, after) = (`"#16303a" stroke-width="1"`, "\"#16303a\" stroke-width=\"{drawn}\"")
-  expect puzzle_page(thin, layout) == puzzle_page(usual, layout).replace(before, after)
-  expect key_page(thin, layout) == key_page(usual, layout).replace(before, after)
+  named = Layout {
+    ..layout,
+    label: if drawn == "1" { "a label" } else { "a label, walls {drawn} mm" },
+  }
+
+  expect puzzle_page(thin, layout) == puzzle_page(usual, named).replace(before, after)
+  expect key_page(thin, layout) == key_page(usual, named).replace(before, after)
 }
 
 // The tests above read only the paths' points and widths. This one sees a transform, a change of
