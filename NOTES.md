@@ -16,7 +16,7 @@
 10. No cell or wall lies in a hole.
 11. The arrow is at my start and the star at my finish, within 30 mm, or in the same hole. If both are outside or in one hole, they're never swapped, with each nearer the other's mark.
 12. On a page saved with `--wall`, every wall has the thickness that I asked for.
-13. Without `--wall`, I get exactly the pages and the report that I got before there was such an option.
+13. With no marks and no `--wall`, I get exactly the pages that I always have.
 14. A marked door's path never cuts a second part of my picture, and its arrow or star stands on white.
 
 ## Other rules

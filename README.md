@@ -119,6 +119,7 @@ These proofs are about the maze that the program works out. Reading the outline,
 - That a refusal names the forks, depth and temptation that the age needs, and the steps past the exit just when there are too many.
 - That with a million points or 100,000 holes, refusing a mark takes at most three times as long as a maze without it.
 - That a page isn't saved over the outline.
+- That with no marks and no `--wall`, four of the samples get the same pages as ever.
 - That a seed repeats, and that a key is never left beside another puzzle, after a failing disk or two runs at once.
 
-A run usually takes under a second. A tracing of a million points takes 1 to 3 seconds, and an outline with 100,000 holes about 4, whether it gets a maze or a mark is refused. Edges that add up to kilometers on the page, as in a dense scribble, can take minutes.
+A run usually takes under a second. A tracing of a million points or an outline with 100,000 holes takes 1 to 5 seconds, whether it gets a maze or a mark is refused. Edges that add up to kilometers on the page, as in a dense scribble, can take minutes.

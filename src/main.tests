@@ -1,4 +1,6 @@
 // These tests run the real main on a simulated machine.
+import codec
+import sha256
 import sim
 import server/scenarios {
   CommandResult, check_concurrent, read_file, read_file_bytes, run_command, start_command,
@@ -71,6 +73,33 @@ test "the cat in README.md has all three of its narrow parts reported" with scen
 
         """,
     }
+  })
+}
+
+// The editor's book has these pages, so they mustn't change. Each sum is of one sample's puzzles
+// and keys, in every shape of cell and at every age.
+test "with no marks and no --wall, the pages are the same as ever" with scenarios {
+  set_time_limit(120s)
+  (sample, sum) = each(
+    (cat, "2b4f55605069c11f"),
+    (fish, "20cc8f913f8e948b"),
+    (rocket, "ae5e51cf1bbde963"),
+    (doughnut, "7f2dc316f3761751"),
+  )
+
+  with_tool(() => {
+    write_file("sample", sample.replace("start", "# start").replace("finish", "# finish"))
+    var saved = ""
+    for shape in Shape.all {
+      for age in 4..=12 by 2 {
+        expect run_command("sample --age {age} --cells {shape.name} -o out").exit_code == 0
+        for name in ["puzzle", "key"] {
+          saved.add(read_file("out/{name}.svg") else panic("it was saved"))
+        }
+      }
+    }
+
+    expect codec.hex(sha256.sha256(saved)).starts_with(sum)
   })
 }
 
