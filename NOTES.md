@@ -14,7 +14,7 @@
 8. The grade counts every wrong turn that a child meets before the exit's cell, and nothing else.
 9. No cell of a saved maze, even past the exit, is farther from the route than the deepest dead end allowed for its age.
 10. No cell or wall lies in a hole.
-11. The arrow is at my start and the star at my finish, within 30 mm, or in the same hole. If both are outside or in one hole, they're never swapped, with each nearer the other's mark.
+11. The arrow is at my start and the star at my finish, never swapped: within 30 mm, or in the same hole. If both are outside or in one hole, they're never each nearer the other's mark.
 12. On a page saved with `--wall`, every wall has the thickness that I asked for.
 13. With no marks and no `--wall`, I get exactly the pages that I always have.
 14. A marked door's path never cuts a second part of my picture, and its arrow or star stands on white.
