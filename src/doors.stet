@@ -314,7 +314,7 @@ fn doors_to_outside(board: Board, outline: Outline) -> List<Door> {
 // The outer sides that face room for a sign in the mark's hole, or else outside, with no wall,
 // other hole or second part of the picture in the way.
 fn doors_for(mark: Mark, board: Board, outline: Outline) -> List<Door> {
-  claim every door in result { door.is_on(board) }
+  claim every door in result { door.is_on(board) and door.hole == mark.hole }
 
   hole = mark.hole
   rim = rim_of(board)
