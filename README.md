@@ -76,6 +76,11 @@ A *wrong turn* is a passage that leaves the route anywhere before the exit's cel
 
 A passage that leads on from the exit's cell tempts nobody, so it adds nothing to the forks, the deepest dead end or the temptation. The search avoids leaving one. If one is left, the steps from the exit's cell to its farthest end may be at most the top of the age's range for dead ends. When the best try in a refusal is over that limit, the refusal says so: "It ran on for 7 steps past the exit, and the most is 6."
 
+## Limits
+- An outline has to be UTF-8 text.
+- Every point is drawn, so a million points make pages of about 13 MB each.
+- A marked door's path may run through the root of a thin tail, and cut it loose. Moving the mark is the remedy.
+
 ## How sure it is
 **Proved**
 
