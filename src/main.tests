@@ -267,6 +267,20 @@ test "narrow parts beside holes are reported after the outline's, in file order"
   })
 }
 
+test "a thin tongue in a hole is reported as the hole's" with scenarios {
+  with_tool(() => {
+    hole = "hole; 40 40; 83 40; 83 100; 87 100; 87 40; 130 40; 130 130; 40 130"
+    expect run_on("{square}; {hole}") == CommandResult {
+      stdout: """
+        Maze: 256 square cells of 8 mm, seed 1, with 97 on the route
+        Grade: ages 8-9 (18 forks, dead ends up to 18 deep, temptation 112)
+        Left out as too narrow: 124 mm of the hole at the middle, from line 7 to line 10
+
+        """,
+    }
+  })
+}
+
 // Runs on the square with a hole of 2 by 2 at each x and y from 40 to 130, by tens, that `has`
 // passes.
 fn run_on_seeds(has: fn(Int, Int) -> Bool) -> CommandResult {
@@ -326,11 +340,29 @@ test "a bad hole is refused by its line" with scenarios {
       == refused(2, "shape: line 5: a hole needs at least three points")
     expect run_on("{square}; hole; 70 70; 100 70; 85 100; hole; 40 40; 130 40; 130 130; 40 130")
       == refused(2, "shape: line 9: a hole must lie inside the outline, clear of other holes")
+    expect run_on("{square}; hole; 70 70; 100 70; hole; 200 10; 210 10; 210 20")
+      == refused(2, "shape: line 5: a hole needs at least three points")
   })
 }
 
 const towers = "0 60; 80 60; 80 20; 110 20; 110 60; 160 60; 160 20; 190 20; 190 60; 240 60; 240 20;"
   + "270 20; 270 60; 340 60; 340 90; 0 90"
+
+test "a report counts the comments of a Windows file among its lines" with scenarios {
+  lines = "# three towers;{towers.replace("; ", ";").replace(" ", ",")};"
+    + "start 0,75 # the gate;finish 340,75;"
+  with_tool(() => {
+    result = run_with("--age 5 --cell-size 10 --paper letter", lines.replace(";", "\r;"))
+    expect result == CommandResult {
+      stdout: """
+        Maze: 21 square cells of 10 mm, seed 1, with 17 on the route
+        Grade: ages 4-5 (2 forks, dead ends up to 2 deep, temptation 4)
+        Left out as too narrow: 28 mm of the outline at the top right, from line 11 to line 14
+
+        """,
+    }
+  })
+}
 
 test "the route runs from the start to the finish" with scenarios {
   with_tool(() => {
@@ -443,6 +475,14 @@ test "the doors are exchanged before carving, if each would be at the other's ma
 
         """,
     }
+  })
+}
+
+test "the finish is refused if an exchange would put a door out of reach" with scenarios {
+  with_tool(() => {
+    lines = "0 24; 66 24; 66 0; 84 0; 84 24; 170 24; 170 42; 0 42; start 116 62; finish 112 41"
+    expect run_with("--age 4 --cell-size 12", lines)
+      == refused(1, "no door within 30 mm of the finish on line 10")
   })
 }
 
@@ -624,6 +664,28 @@ test "a wall that leaves no room for a pencil is refused" with scenarios {
   })
 }
 
+test "walls that are too thick are blamed only if there's room for the doors" with scenarios {
+  options = "--age 12 --cells hex --wall 1.5"
+  with_tool(() => {
+    expect run_with(options, "{square}; start 0 85") == refused(
+      1,
+      "walls of 1.5 mm leave no room for a pencil between them. "
+        + "Try a thinner --wall, or a larger --cell-size",
+    )
+    expect run_with(options, "{square}; start 85 85")
+      == refused(1, "no door within 30 mm of the start on line 5")
+    expect run_with(options, "0 0; 170 0; 170 4; 0 4; start 900 900")
+      == refused(1, "the outline is too narrow everywhere for cells this wide")
+  })
+}
+
+test "an outline has to be UTF-8 text, even in its comments" with scenarios {
+  with_tool(() => {
+    write_file("kitten", concat(["# K", [0xe4], "tzchen\n", cat]))
+    expect run_command("kitten --age 8 -o out") == refused(2, "kitten: it isn't UTF-8 text")
+  })
+}
+
 test "bad input is refused" with scenarios {
   with_tool(() => {
     write_file("typo", "0 0\n1 O\n")
@@ -639,11 +701,12 @@ test "bad input is refused" with scenarios {
 
 test "the outline isn't overwritten by a page" with scenarios {
   name = each("key.svg", "puzzle.svg")
+  file: [u8] = each(cat, "0 0\n170 0\n170 170\n0 170\n".bytes)
   with_tool(() => {
-    write_file(name, cat)
+    write_file(name, file)
     expect run_command("{name} --age 8 -o .")
       == refused(2, "{name}: a page would be saved over the outline")
-    expect read_file_bytes(name) is some(kept) and kept == cat
+    expect read_file_bytes(name) is some(kept) and kept == file
   })
 }
 
