@@ -1,121 +1,10 @@
 // Chooses the entrance and the exit.
 import graph
 import ./board { Board, usual_wall }
-import ./edge_tree { Edge }
+import ./door { Door, edge_clearance, is_on_rim, reach, sign_center, sign_radius, strip_overrun }
 import ./geometry { Bounds, Point, Segment }
-import ./outline { End, Mark, Outline, edge_width, touching }
+import ./outline { End, Mark, Outline, touching }
 import ./tiling { Side }
-
-// An open side of a cell, with a straight path from it to the outside of the outline, or to a hole.
-pub data Door {
-  cell: Size,
-  side: Side,
-  // The index of the hole that it opens into.
-  hole: Size? = none,
-  // A step of 1 mm away from the cell.
-  outward: Point,
-  // How far the path runs before it's clear of the outline, or in its hole.
-  path_length: F64,
-  // How far from the door the room for its sign begins. That's the end of the path, unless the path
-  // is so wide and slanting that it runs on beside the sign, or it stops short of a second part of
-  // the picture.
-  sign_offset: F64,
-}
-
-// The point in line with the door that's this far into the room for its sign.
-pub fn Door.outside(self, distance: F64) -> Point {
-  @side.middle() + @outward.scale(@sign_offset + distance)
-}
-
-// The sign, which is the arrow or the star, is drawn within `sign_radius` of this point.
-pub fn Door.sign(self) -> Point { @outside(sign_center) }
-
-const sign_center = 6.5
-const sign_radius = 5.5
-
-// The room for a sign begins at most this far outside the outline's bounds, and is 12 mm long. A
-// page has 15 mm to spare.
-const overhang = 3.0
-
-// The corners of the white strip from a door across the silhouette, and just past its edge.
-pub fn Door.strip(self) -> List<Point> {
-  across = @outward.scale(@path_length + 1.0)
-  @side.points + [@side.last() + across, @side.first() + across]
-}
-
-// The strip is drawn with a line this wide round it, so that no seam shows.
-pub const seam_width = 0.1
-
-// A strip that's this far from an edge doesn't cover its line.
-const edge_clearance = (edge_width + seam_width) / 2.0
-
-// Whether the strip or the sign would cover any edge that `counts` passes, as it's drawn.
-fn Door.covers(self, outline: Outline, counts: fn(Edge) -> Bool) -> Bool {
-  corners = @strip()
-  sides = geometry.segments(corners + [corners[0]])
-  sign = @sign()
-  area = Bounds.of(corners + [sign]).grown(sign_radius)
-  outline.tree.within(area).any(edge => {
-    counts(edge)
-      and (edge.line.reaches(sides, edge_clearance) or edge.line.distance_to(sign) < sign_radius)
-  })
-}
-
-// How far it is to the end of the path, or to the room for the sign if that's farther.
-fn Door.length(self) -> F64 { max(@path_length, @sign_offset) }
-
-// The path and the sign are within `half_width` of this line.
-fn Door.center_line(self) -> Segment {
-  Segment { from: @side.middle(), to: @side.middle() + @outward.scale(@length() + sign_center) }
-}
-
-fn Door.half_width(self) -> F64 {
-  max(geometry.distance(@side.middle(), @side.first()), sign_radius)
-}
-
-// Whether the two doors' paths and signs are at least a millimeter apart. If they met, a child
-// could get from the arrow to the star without going into the maze.
-fn Door.is_apart_from(self, other: Door) -> Bool {
-  not @center_line().is_within(@half_width() + other.half_width() + 1.0, other.center_line())
-}
-
-fn Door.can_lead_to(self, exit: Door) -> Bool { @cell != exit.cell and @is_apart_from(exit) }
-
-// A door is only as near as the farther of its opening and its sign.
-fn Door.distance_from(self, mark: Mark) -> F64 {
-  max(geometry.distance(@side.middle(), mark.at), geometry.distance(@sign(), mark.at))
-}
-
-// Whether the sign is nearer one mark than the other. A tie that rounding has tipped isn't nearer.
-fn Door.is_nearer(self, mark: Mark, other: Mark) -> Bool {
-  geometry.distance(@sign(), mark.at) < geometry.distance(@sign(), other.at) - touching
-}
-
-// How far an outside door may be from its mark, in millimeters.
-pub const reach = 30.0
-
-fn Door.serves(self, mark: Mark) -> Bool {
-  @hole == mark.hole and (@hole is not none or @distance_from(mark) <= reach + touching)
-}
-
-// Whether the door is a side of its own cell, with no cell beyond it.
-pub spec fn Door.is_on(self, board: Board) -> Bool { is_on_rim(board, @cell, @side) }
-
-spec fn is_on_rim(board: Board, cell: Size, side: Side) -> Bool {
-  cell < board.cells.size
-    and (any own in board.cells[cell].sides { identical(own, side) })
-    and board.beyond(side) is none
-}
-
-// Whether the door is where the editor asked: in her mark's hole, or else outside, with both its
-// opening and its sign within 30 mm of the mark. With no mark, it leads outside.
-pub spec fn Door.is_at(self, wanted: Mark?) -> Bool {
-  mark = wanted else return @hole is none
-  if mark.hole is some(hole) { return @hole == hole }
-  @hole is none
-    and geometry.distance(@side.middle(), mark.at) <= 30.0 + 1e-9
-    and geometry.distance(@sign(), mark.at) <= 30.0 + 1e-9
-}
 
 pub data Doors { entrance: Door, exit: Door }
 
@@ -229,7 +118,7 @@ fn farthest(board: Board, entrances: [Door], exits: [Door], from_top_left: Bool)
       if from_top_left and reading_order(exit) < reading_order(entrance) { continue }
       walk = walks.cost(exit.cell) else panic("a board is connected")
       score = F64(walk) * F64(board.cell_size)
-        + geometry.distance(entrance.outside(0.0), exit.outside(0.0))
+        + geometry.distance(entrance.in_sign_room(0.0), exit.in_sign_room(0.0))
         - path_penalty * (entrance.path_length + exit.path_length)
       if score > best_score and entrance.can_lead_to(exit) {
         best = Doors { entrance, exit }
@@ -282,6 +171,10 @@ fn rays_from(side: Side, length: F64) -> List<Segment> {
   [0.01, 0.5, 0.99].map(at => Segment { from: opening.at(at), to: opening.at(at) + far })
 }
 
+// The room for a sign begins at most this far outside the outline's bounds, and is 12 mm long. A
+// page has 15 mm to spare.
+const overhang = 3.0
+
 // The doors for an end with no mark: the outer sides from which nothing of the maze blocks the way
 // past the whole picture, or would be under the sign.
 fn doors_to_outside(board: Board, outline: Outline) -> List<Door> {
@@ -333,13 +226,14 @@ fn doors_for(mark: Mark, board: Board, outline: Outline) -> List<Door> {
       path_length = max(path_length, last_crossing(outline, hole, ray))
     }
 
-    // The strip, which is 1 mm longer than the path, has to get out before it meets a second part.
-    path_length = min(path_length, to_second_part(outline, hole, side) - edge_clearance - 1.0)
+    // The whole strip has to get out before it meets a second part.
+    path_length =
+      min(path_length, to_second_part(outline, hole, side) - edge_clearance - strip_overrun)
     if path_length < gap.from { continue }
 
     // This path has an end, where a cell's corner could reach in between the rays.
     door = Door { cell, side, hole, outward, path_length, sign_offset }
-    rays = rays_from(side, door.length() + 1.0)
+    rays = rays_from(side, door.length() + strip_overrun)
     lines = rays + [Segment { from: rays[0].to, to: rays[2].to }]
     if rim.any(((_, wall)) => wall != side and lines.any(line => blocks(wall, line))) { continue }
     if not door.covers(outline, edge => edge.hole != hole) { found.push(door) }

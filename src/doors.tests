@@ -14,8 +14,8 @@ test "a rectangle is entered at the top left, and left at the bottom right" {
 test "a horseshoe has a door at each end, though they're close together" {
   outline = at_full_size("0 0; 30 0; 30 90; 45 90; 45 0; 75 0; 75 120; 0 120")
   doors = choose(board.fit(outline, each(Shape.all), 6), outline)
-  expect doors.entrance.outside(0.0).x < 35.0 and doors.entrance.outside(0.0).y < 20.0
-  expect doors.exit.outside(0.0).x > 40.0 and doors.exit.outside(0.0).y < 20.0
+  expect doors.entrance.in_sign_room(0.0).x < 35.0 and doors.entrance.in_sign_room(0.0).y < 20.0
+  expect doors.exit.in_sign_room(0.0).x > 40.0 and doors.exit.in_sign_room(0.0).y < 20.0
 }
 
 test "a door's path doesn't cross a hole, however small" {
@@ -47,7 +47,7 @@ test "a door's path leads out of the outline, and through no cell" (drawn: Scrib
   for door in [doors.entrance, doors.exit] {
     expect fitted.cells[door.cell].sides.has(door.side)
     for millimeters in 1..60 {
-      expect not outline.contains(door.outside(F64(millimeters)))
+      expect not outline.contains(door.in_sign_room(F64(millimeters)))
       at = door.side.middle() + door.outward.scale(F64(millimeters))
       for cell in fitted.cells {
         pieces = cell.sides.flat_map(side => geometry.segments(side.points))
@@ -63,9 +63,9 @@ fn way_through(door: Door) -> List<Line> {
   along = door.outward.scale(door.path_length + 1.0)
   aside = door.outward.perpendicular().scale(5.0)
   ruler.around([first, last, last + along, first + along]) + ruler.around([
-    door.outside(1.0),
+    door.in_sign_room(1.0),
     door.sign() + aside,
-    door.outside(11.5),
+    door.in_sign_room(11.5),
     door.sign() - aside,
   ])
 }
@@ -115,9 +115,11 @@ fn choose_in_box(lines: Str) -> Doors {
   choose(board.fit(outline, :square, 10), outline)
 }
 
-fn Door.opening(self) -> (F64, F64) { (@side.middle().x.round(), @side.middle().y.round()) }
+fn opening_of(door: Door) -> (F64, F64) {
+  (door.side.middle().x.round(), door.side.middle().y.round())
+}
 
-fn Doors.openings(self) -> [(F64, F64); 2] { [@entrance.opening(), @exit.opening()] }
+fn Doors.openings(self) -> [(F64, F64); 2] { [opening_of(@entrance), opening_of(@exit)] }
 
 test "each door is the nearest to its mark, even if the start is at the bottom right" {
   expect choose_in_box("start 110 46; finish 28 12").openings() == [(102.0, 47.0), (27.0, 2.0)]
@@ -247,7 +249,7 @@ test "a path doesn't cross a whisker, though it has no width" {
 test "a path stops short of a part that reaches in beside its middle" {
   // A rod comes down into the upper half of the way, and the sign has to stand beyond it.
   door = choose_through("111 0; 111 24; 110 24; 110 1; 104 1").entrance
-  expect door.opening() == (102.0, 27.0) and door.sign().x > 115.0
+  expect opening_of(door) == (102.0, 27.0) and door.sign().x > 115.0
   expect door.strip().all(corner => corner.x < 109.7)
 }
 

@@ -3,7 +3,7 @@ import markup
 import math { tau }
 import unicode
 import ./board { usual_wall }
-import ./doors { Door, seam_width }
+import ./door { Door, seam_width }
 import ./geometry { Bounds, Point, Segment, point }
 import ./outline { edge_width }
 import ./puzzle { Puzzle }
@@ -123,7 +123,7 @@ fn standing_walls(puzzle: Puzzle) -> List<Side> {
 fn arrow(door: Door) -> Text {
   sideways = door.outward.perpendicular()
   shape = [(1.0, 0.0), (6.0, 3.5), (6.0, 1.3), (11.0, 1.3), (11.0, -1.3), (6.0, -1.3), (6.0, -3.5)]
-  closed_path(shape.map(((back, aside)) => door.outside(back) + sideways.scale(aside)))
+  closed_path(shape.map(((back, aside)) => door.in_sign_room(back) + sideways.scale(aside)))
 }
 
 fn star(door: Door) -> Text {
@@ -156,9 +156,9 @@ fn bends_of(puzzle: Puzzle) -> List<Bend> {
 }
 
 fn route_path(puzzle: Puzzle, bends: [Bend]) -> Text {
-  open_path([puzzle.doors.entrance.outside(0.0), puzzle.doors.entrance.side.middle()])
+  open_path([puzzle.doors.entrance.in_sign_room(0.0), puzzle.doors.entrance.side.middle()])
     + bends.map(bend => "Q{pair(puzzle.board.cells[bend.cell].center)} {pair(bend.to)}").join("")
-    + "L{pair(puzzle.doors.exit.outside(1.0))}"
+    + "L{pair(puzzle.doors.exit.in_sign_room(1.0))}"
 }
 
 // The route's line keeps this many millimeters from the walls.

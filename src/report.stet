@@ -1,5 +1,5 @@
 // What the command tells the editor.
-import ./doors
+import ./door
 import ./geometry { Bounds, Point }
 import ./grade { Grade, Measures }
 import ./left_out
@@ -53,7 +53,7 @@ pub fn refusal(problem: NoPuzzle, request: Request) -> Text {
   match problem {
     :no_room => "the outline is too narrow everywhere for cells this wide"
     :no_door(end, mark) if mark.hole is none =>
-      "no door within {doors.reach} mm of the {end.name} on line {mark.line}"
+      "no door within {door.reach} mm of the {end.name} on line {mark.line}"
     :no_door(end, mark) => "no room for a door at the {end.name} on line {mark.line}"
     :thick_walls(width) => "walls of {width} mm leave no room for a pencil between them. "
       + "Try a thinner --wall, or a larger --cell-size"
