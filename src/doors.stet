@@ -1,10 +1,11 @@
 // Chooses the entrance and the exit.
 import graph
-import ./board { Board, usual_wall }
-import ./door { Door, edge_clearance, is_on_rim, reach, sign_center, sign_radius, strip_overrun }
-import ./geometry { Bounds, Point, Segment }
-import ./outline { End, Mark, Outline, touching }
-import ./tiling { Side }
+import ./board { Board }
+import ./door { Door }
+import ./geometry
+import ./marked_doors
+import ./outline { End, Mark, Outline }
+import ./unmarked_doors
 
 pub data Doors { entrance: Door, exit: Door }
 
@@ -31,7 +32,7 @@ pub fn choose(board: Board, outline: Outline) -> Doors {
 
   claim if succeeds { not result.are_swapped(outline.start, outline.finish) }
 
-  outside = doors_to_outside(board, outline)
+  outside = unmarked_doors.find(board, outline)
 
   // A board that couldn't have two doors anywhere is no fault of the marks or the holes.
   if not outside.any(one => outside.any(other => one.can_lead_to(other))) { fail NoDoors.no_room }
@@ -86,7 +87,7 @@ fn options_for(
   }
 
   mark = wanted else return copy usable
-  options = doors_for(mark, board, outline)
+  options = marked_doors.find(mark, board, outline)
   apart = options.filter(door => settled.all(other => other.can_lead_to(door)))
   [nearest(apart, mark) else fail NoDoors.none_at(end, mark)]
 }
@@ -143,173 +144,4 @@ fn network_of(board: Board) -> graph.Network {
   }
 
   graph.Network.from_edges(board.cells.size, steps) else panic("neighbors are on the board")
-}
-
-// The sides that have no cell beyond them, each with the number of its own cell.
-fn rim_of(board: Board) -> List<(Size, Side)> {
-  claim every outer in result { is_on_rim(board, outer.0, outer.1) }
-
-  var rim = List<(Size, Side)>()
-  for number, cell in board.cells {
-    for side in cell.sides {
-      if board.beyond(side) is none { rim.push((number, side)) }
-    }
-  }
-
-  rim
-}
-
-fn outward_from(side: Side) -> Point {
-  (side.first() - side.last()).perpendicular().normalize_or_zero()
-}
-
-// Three lines along a path from this side. The outer two are just inside the path's edges, so that
-// walls alongside it don't block it.
-fn rays_from(side: Side, length: F64) -> List<Segment> {
-  opening = Segment { from: side.first(), to: side.last() }
-  far = outward_from(side).scale(length)
-  [0.01, 0.5, 0.99].map(at => Segment { from: opening.at(at), to: opening.at(at) + far })
-}
-
-// The room for a sign begins at most this far outside the outline's bounds, and is 12 mm long. A
-// page has 15 mm to spare.
-const overhang = 3.0
-
-// The doors for an end with no mark: the outer sides from which nothing of the maze blocks the way
-// past the whole picture, or would be under the sign.
-fn doors_to_outside(board: Board, outline: Outline) -> List<Door> {
-  claim every door in result { door.is_on(board) and door.hole is none }
-
-  // A thin wall gets the usual room, so that it doesn't move a door.
-  room = sign_radius + max(board.wall_width, usual_wall(board.cell_size)) / 2.0
-  rim = rim_of(board)
-  var found = List<Door>()
-  for (cell, side) in rim {
-    outward = outward_from(side)
-    rays = rays_from(side, outline.bounds.size().length())
-    if rim.any(((_, wall)) => wall != side and rays.any(ray => blocks(wall, ray))) { continue }
-
-    var path_length = 0.0
-    for ray in rays {
-      path_length = max(path_length, last_crossing(outline, none, ray))
-    }
-
-    to_margin = distance_out_of(outline.bounds.grown(overhang), side.middle(), outward)
-    door = Door { cell, side, outward, path_length, sign_offset: min(path_length, to_margin) }
-    if not rim.any(((_, wall)) => wall != side and is_near(wall, door.sign(), room)) {
-      found.push(door)
-    }
-  }
-
-  found
-}
-
-// The outer sides that face room for a sign in the mark's hole, or else outside, with no wall,
-// other hole or second part of the picture in the way.
-fn doors_for(mark: Mark, board: Board, outline: Outline) -> List<Door> {
-  claim every door in result { door.is_on(board) and door.hole == mark.hole }
-
-  hole = mark.hole
-  rim = rim_of(board)
-  var found = List<Door>()
-  for (cell, side) in rim {
-    if hole is none and geometry.distance(side.middle(), mark.at) > reach + touching { continue }
-
-    outward = outward_from(side)
-    gap = first_gap(outline, hole, side.middle(), outward) else continue
-    sign_offset = room_for_sign(outline, side.middle(), outward, gap) else continue
-
-    // A side of the path may leave the picture later than its middle, or miss a small hole
-    // altogether.
-    var path_length = sign_offset
-    for ray in rays_from(side, sign_offset + sign_center) {
-      path_length = max(path_length, last_crossing(outline, hole, ray))
-    }
-
-    // The whole strip has to get out before it meets a second part.
-    path_length =
-      min(path_length, to_second_part(outline, hole, side) - edge_clearance - strip_overrun)
-    if path_length < gap.from { continue }
-
-    // This path has an end, where a cell's corner could reach in between the rays.
-    door = Door { cell, side, hole, outward, path_length, sign_offset }
-    rays = rays_from(side, door.length() + strip_overrun)
-    lines = rays + [Segment { from: rays[0].to, to: rays[2].to }]
-    if rim.any(((_, wall)) => wall != side and lines.any(line => blocks(wall, line))) { continue }
-    if not door.covers(outline, edge => edge.hole != hole) { found.push(door) }
-  }
-
-  found
-}
-
-// A white stretch of a line that begins in the picture, by its distances along that line. It has no
-// end, and `to` is infinite, if the line never comes back.
-data Gap { from: F64, to: F64 }
-
-// A line hasn't left the picture if it's back in less than this many millimeters.
-const least_gap = 1.0
-
-// Where a line first leaves the picture for a hole, or with no hole, for the outside.
-fn first_gap(outline: Outline, hole: Size?, from: Point, outward: Point) -> Gap? {
-  ray = Segment { from, to: from + outward.scale(outline.bounds.size().length()) }
-  edges = outline.tree.along(ray, 0.0).filter(edge => edge.hole == hole)
-  distances = edges.filter_map(edge => edge.line.distance_along(from, outward)).sorted_by(it => it)
-  distances.chunks(2)
-    .map(ends => Gap { from: ends[0], to: ends.get(1) else F64.infinity() })
-    .first_where(gap => gap.to - gap.from >= least_gap - touching)
-}
-
-// The least `sign_offset`, in steps of half a millimeter from the start of a gap, that puts a sign
-// in that gap and clear of every edge.
-fn room_for_sign(outline: Outline, from: Point, outward: Point, gap: Gap) -> F64? {
-  var offset = gap.from
-  while offset + sign_center < gap.to {
-    center = from + outward.scale(offset + sign_center)
-    if not outline.tree.any_within(sign_radius, center) { return offset }
-    offset += 0.5
-  }
-
-  none
-}
-
-// Lines along a path are at most this many millimeters apart, which is less than an edge's width.
-const lane_width = 0.25
-
-// How far a path from this side can run before any line along it comes back into the picture.
-fn to_second_part(outline: Outline, hole: Size?, side: Side) -> F64 {
-  opening = Segment { from: side.first(), to: side.last() }
-  lanes = (opening.length() / lane_width).ceil().to_int() else panic("a door is on the page")
-  var least = F64.infinity()
-  for lane in 0..=lanes {
-    from = opening.at(F64(lane) / F64(lanes))
-    if first_gap(outline, hole, from, outward_from(side)) is some(gap) {
-      least = min(least, gap.to)
-    }
-  }
-
-  least
-}
-
-fn blocks(wall: Side, ray: Segment) -> Bool {
-  geometry.segments(wall.points).any(piece => ray.crossing(piece) is not none)
-}
-
-fn is_near(wall: Side, at: Point, distance: F64) -> Bool {
-  geometry.segments(wall.points).any(piece => piece.distance_to(at) < distance)
-}
-
-// How far along the ray it last crosses the edge of a hole, or with no hole, of the outline.
-fn last_crossing(outline: Outline, hole: Size?, ray: Segment) -> F64 {
-  var last = 0.0
-  for edge in outline.tree.along(ray, 0.0) {
-    if edge.hole == hole and ray.crossing(edge.line) is some(at) { last = max(last, at) }
-  }
-
-  last * ray.length()
-}
-
-// How far it is from a point in `area` to its edge, by steps of `direction`.
-fn distance_out_of(area: Bounds, from: Point, direction: Point) -> F64 {
-  steps = (area.low - from).over(direction).max((area.high - from).over(direction))
-  min(steps.x, steps.y)
 }

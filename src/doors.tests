@@ -1,7 +1,9 @@
 import random
+import ./geometry { Point }
+import ./rim { rim_of }
 import ./ruler { Line, Obstacles }
 import ./shapes { Coordinate, Kind, Scribble, Sketch, at_full_size }
-import ./tiling { Shape }
+import ./tiling { Shape, Side }
 
 test "a rectangle is entered at the top left, and left at the bottom right" {
   outline = at_full_size("0 0; 54 0; 54 46; 0 46")
