@@ -37,19 +37,36 @@ pub fn choose(board: Board, outline: Outline) -> Doors {
   // A board that couldn't have two doors anywhere is no fault of the marks or the holes.
   if not outside.any(one => outside.any(other => one.can_lead_to(other))) { fail NoDoors.no_room }
 
+  // An end with no mark may have any of these.
   usable = outside.filter(door => not door.covers(outline, edge => edge.hole is not none))
-  entrances = options_for(:start, outline.start, board, outline, usable, [])
+  match (outline.start, outline.finish) {
+    (some(start), some(finish)) => at_both(start, finish, board, outline)
+    (some(start), none) => farthest(board, [door_at(:start, start, board, outline)], usable)
+    (none, some(finish)) => farthest(board, usable, [door_at(:finish, finish, board, outline)])
+    (none, none) => farthest(board, usable, usable, from_top_left: true)
+  }
+}
 
-  // The exit makes way for an entrance that the start has settled.
-  settled: List<Door> = if outline.start is none { [] } else { entrances }
-  exits = options_for(:finish, outline.finish, board, outline, usable, settled)
-  is_unmarked = outline.start is none and outline.finish is none
-  picked = farthest(board, entrances, exits, is_unmarked) else fail NoDoors.no_room
-  prove picked.entrance.is_at(outline.start) and picked.exit.is_at(outline.finish)
+// The nearest door to a mark. If the other end has its door already, this one keeps apart from it.
+fn door_at(end: End, mark: Mark, board: Board, outline: Outline, apart_from: Door? = none) -> Door {
+  claim if succeeds { result.is_on(board) and result.is_at(mark) }
+  claim if succeeds and apart_from is some(other) { other.cell != result.cell }
 
-  start = outline.start else return picked
-  finish = outline.finish else return picked
-  picked.unswapped(start, finish) else fail NoDoors.none_at(:finish, finish)
+  options = marked_doors.find(mark, board, outline)
+  apart = options.filter(door => apart_from is not some(other) or other.can_lead_to(door))
+  nearest(apart, mark) else fail NoDoors.none_at(end, mark)
+}
+
+// The start has first pick, and the exit makes way for the entrance.
+fn at_both(start: Mark, finish: Mark, board: Board, outline: Outline) -> Doors {
+  claim if succeeds { result.entrance.cell != result.exit.cell }
+  claim if succeeds { result.entrance.is_on(board) and result.exit.is_on(board) }
+  claim if succeeds { result.entrance.is_at(start) and result.exit.is_at(finish) }
+  claim if succeeds { not result.are_swapped(start, finish) }
+
+  entrance = door_at(:start, start, board, outline)
+  exit = door_at(:finish, finish, board, outline, apart_from: entrance)
+  Doors { entrance, exit }.unswapped(start, finish) else fail NoDoors.none_at(:finish, finish)
 }
 
 // Exchanges the doors if each sign is nearer the other's mark, as it can be since the start has
@@ -71,27 +88,6 @@ fn Doors.unswapped(self, start: Mark, finish: Mark) -> Doors? {
   }
 }
 
-// With no mark, an end may have any of the `usable` doors to the outside. With one, it has just the
-// nearest that keeps apart from those that are `settled`.
-fn options_for(
-  end: End,
-  wanted: Mark?,
-  board: Board,
-  outline: Outline,
-  usable: [Door],
-  settled: [Door],
-) -> List<Door> {
-  proved require every door in usable { door.is_on(board) and door.hole is none }
-  claim if succeeds {
-    every door in result { door.is_on(board) and door.is_at(wanted) }
-  }
-
-  mark = wanted else return copy usable
-  options = marked_doors.find(mark, board, outline)
-  apart = options.filter(door => settled.all(other => other.can_lead_to(door)))
-  [nearest(apart, mark) else fail NoDoors.none_at(end, mark)]
-}
-
 // Of doors that are equally near, the first wins.
 fn nearest(options: [Door], mark: Mark) -> Door? {
   claim if result is some(door) {
@@ -102,19 +98,18 @@ fn nearest(options: [Door], mark: Mark) -> Door? {
 }
 
 // Picks two doors that are a long walk apart and close to the outline. If `from_top_left` is set,
-// the entrance is the one nearer the top left. Returns none unless two of them keep apart.
-fn farthest(board: Board, entrances: [Door], exits: [Door], from_top_left: Bool) -> Doors? {
-  claim if result is some(doors) {
-    doors.entrance.cell != doors.exit.cell
-      and (any door in entrances { identical(door, doors.entrance) })
-      and (any door in exits { identical(door, doors.exit) })
+// the entrance is the one nearer the top left. It fails unless two of them keep apart.
+fn farthest(board: Board, entrances: [Door], exits: [Door], from_top_left: Bool = false) -> Doors {
+  claim if succeeds {
+    result.entrance.cell != result.exit.cell
+      and (any door in entrances { identical(door, result.entrance) })
+      and (any door in exits { identical(door, result.exit) })
   }
 
   network = network_of(board)
-  steps = List.filled(network.edge_count, u32(1))
   var best: Doors? = none, best_score = -F64.infinity()
   for entrance in entrances {
-    walks = network.shortest_paths([entrance.cell], steps)
+    walks = walks_from(entrance.cell, network)
     for exit in exits {
       if from_top_left and reading_order(exit) < reading_order(entrance) { continue }
       walk = walks.cost(exit.cell) else panic("a board is connected")
@@ -128,7 +123,7 @@ fn farthest(board: Board, entrances: [Door], exits: [Door], from_top_left: Bool)
     }
   }
 
-  best
+  best else fail NoDoors.no_room
 }
 
 // A door's path cuts through the picture, so each millimeter of it has to gain this many between
@@ -144,4 +139,11 @@ fn network_of(board: Board) -> graph.Network {
   }
 
   graph.Network.from_edges(board.cells.size, steps) else panic("neighbors are on the board")
+}
+
+// The shortest walks from one cell to all the others, in steps.
+fn walks_from(cell: Size, network: graph.Network) -> graph.ShortestPaths {
+  require cell < network.graph.node_count
+
+  network.shortest_paths([cell], List.filled(network.edge_count, u32(1)))
 }
