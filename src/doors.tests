@@ -287,8 +287,7 @@ test "a mark's door is as near as any that plainly has room, whatever lies beyon
   shape: Shape,
 ) {
   set_time_limit(120s)
-  frame = geometry.Bounds { low: geometry.point(20.0, 45.0), high: geometry.point(190.0, 267.0) }
-  outline = at_full_size(sketch.with_mark_on_edge(frame, :start))
+  outline = at_full_size(sketch.with_mark_on_edge(:start))
   mark = outline.start else panic("it's marked")
   fitted = board.fit(outline, shape, 8)
   chosen = choose(fitted, outline).entrance.distance_from(mark) catch reason {

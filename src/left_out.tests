@@ -2,7 +2,7 @@ import math { tau }
 import random
 import ./board { CellSize, Wall }
 import ./ruler { Line, Obstacles }
-import ./shapes { Sketch, at_full_size }
+import ./shapes { Sketch, a4_frame, at_full_size }
 import ./tiling { Shape }
 
 // The first and last lines of each part.
@@ -316,8 +316,7 @@ test "a large unused part of any outline is reported" (
   size: UsualSize,
 ) {
   set_time_limit(120s)
-  frame = Bounds { low: geometry.point(20.0, 45.0), high: geometry.point(190.0, 267.0) }
-  expect_unused_is_reported(sketch.outline(frame), shape, size)
+  expect_unused_is_reported(sketch.outline(a4_frame), shape, size)
 }
 
 test "a large unused part of any outline is reported, with the boldest walls" (
@@ -326,15 +325,13 @@ test "a large unused part of any outline is reported, with the boldest walls" (
   size: UsualSize,
 ) {
   set_time_limit(120s)
-  frame = Bounds { low: geometry.point(20.0, 45.0), high: geometry.point(190.0, 267.0) }
-  expect_unused_is_reported(sketch.outline(frame), shape, size, 3.0)
+  expect_unused_is_reported(sketch.outline(a4_frame), shape, size, 3.0)
 }
 
 test "an unused part is reported, though a short stretch of a hole beside it isn't" {
-  frame = Bounds { low: geometry.point(20.0, 45.0), high: geometry.point(190.0, 267.0) }
   (seed, shape, size) =
     each((3, Shape.ring, 7), (1727668264, Shape.square, 12), (44, Shape.square, 20))
-  file = Sketch { kind: :snake, seed: u32(seed) }.with_holes(frame)
+  file = Sketch { kind: :snake, seed: u32(seed) }.with_holes()
   expect_unused_is_reported(at_full_size(file), shape, size)
 }
 
@@ -344,6 +341,5 @@ test "a large unused part of any outline with holes is reported" (
   size: UsualSize,
 ) {
   set_time_limit(120s)
-  frame = Bounds { low: geometry.point(20.0, 45.0), high: geometry.point(190.0, 267.0) }
-  expect_unused_is_reported(at_full_size(sketch.with_holes(frame)), shape, size)
+  expect_unused_is_reported(at_full_size(sketch.with_holes()), shape, size)
 }

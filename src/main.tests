@@ -7,6 +7,8 @@ import server/scenarios {
   write_file,
 }
 import ./drawing { Drawing }
+import ./samples { cat, doughnut, fish, fish_with_eye, rocket }
+import ./shapes { file_of }
 
 fn with_tool(scene: fn()) {
   box = "0 0\n10 0\n10 3\n0 3\n"
@@ -42,12 +44,6 @@ test "a narrow part is reported" with scenarios {
       == ["Left out as too narrow: 138 mm of the outline at the top right, from line 3 to line 6"]
   })
 }
-
-const cat: [u8] = embed "../outlines/cat.txt"
-const fish: [u8] = embed "../outlines/fish.txt"
-const fish_with_eye: [u8] = embed "../outlines/fish-with-eye.txt"
-const doughnut: [u8] = embed "../outlines/doughnut.txt"
-const rocket: [u8] = embed "../outlines/rocket.txt"
 
 test "each sample outline gets a maze at every age, in every shape of cell" with scenarios {
   set_time_limit(120s)
@@ -142,10 +138,7 @@ test "a maze that isn't tempting enough is refused for that reason" with scenari
 
 // Runs on an outline that's one cell wide everywhere, so that it holds only one maze. Where it ends
 // in a thin bracket, that leaves no room for a door, and the exit comes before the last cell.
-fn run_on_corridor(points: Str) -> CommandResult {
-  write_file("corridor", points.replace(";", "\n"))
-  run_command("corridor --age 4 --cell-size 10 -o out")
-}
+fn run_on_corridor(points: Str) -> CommandResult { run_with("--age 4 --cell-size 10", points) }
 
 test "a passage past the exit can't make up for too few forks" with scenarios {
   with_tool(() => {
@@ -249,7 +242,7 @@ test "even a hole that would fit inside one cell cuts a corridor" with scenarios
 
 // Runs on an outline whose lines are separated by semicolons.
 fn run_with(options: Str, lines: Str) -> CommandResult {
-  write_file("shape", lines.replace(";", "\n"))
+  write_file("shape", file_of(lines))
   run_command("shape {options} -o out")
 }
 
@@ -496,8 +489,7 @@ test "a second start or finish is refused" with scenarios {
 
 // Checks the report of a run with `--wall`, and the thickness of the walls on both of its pages.
 fn expect_walls(lines: Str, options: Str, wall: Str, maze: Str, grade: Str) {
-  write_file("shape", lines.replace(";", "\n"))
-  expect run_command("shape {options} --wall {wall} -o out")
+  expect run_with("{options} --wall {wall}", lines)
     == CommandResult { stdout: "Maze: {maze}\nGrade: {grade}\n" }
   for name in ["puzzle", "key"] {
     page = read_file("out/{name}.svg") else panic("it was saved")

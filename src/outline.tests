@@ -1,5 +1,5 @@
 import ./ruler
-import ./shapes { Coordinate, Scribble, at_full_size }
+import ./shapes { Coordinate, Scribble, at_full_size, in_frame }
 
 const frame = Bounds { low: point(10.0, 20.0), high: point(110.0, 220.0) }
 
@@ -57,9 +57,7 @@ test "the points after each `hole` are that hole's" {
 }
 
 // The holes begin on line 5. Scaling this outline rounds its points.
-fn with_holes(holes: Str) -> Outline {
-  Outline.place(parse("0 0; 90 0; 90 90; 30 90; {holes}".replace(";", "\n")), frame)
-}
+fn with_holes(holes: Str) -> Outline { in_frame("0 0; 90 0; 90 90; 30 90; {holes}", frame) }
 
 test "a hole is scaled with the outline, and isn't part of the shape" {
   placed = with_holes(each("hole; 45 18; 72 18; 72 45", "hole; 72 45; 72 18; 45 18"))

@@ -5,7 +5,8 @@ import ./grade { Grade, Measures }
 import ./outline { End, Outline }
 import ./puzzle { Request }
 import ./ruler { Line, Obstacles }
-import ./shapes { Sketch }
+import ./samples { cat, doughnut, fish, fish_with_eye }
+import ./shapes { Sketch, house, on_a4, windows }
 import ./tiling { Shape }
 
 const layout = Layout { paper: :a4, title: "Home", label: "a label" }
@@ -17,11 +18,10 @@ fn puzzle_in(
   cell_size: CellSize? = none,
   wall: Wall? = none,
 ) -> Puzzle {
-  placed = Outline.place(outline.parse(points.replace(";", "\n")), layout.paper.frame())
-  puzzle.make(placed, Request { shape, grade, seed: 3, cell_size, wall })
+  puzzle.make(on_a4(points), Request { shape, grade, seed: 3, cell_size, wall })
 }
 
-fn house_puzzle(shape: Shape, grade: Grade) -> Puzzle { puzzle_in(shapes.house, shape, grade) }
+fn house_puzzle(shape: Shape, grade: Grade) -> Puzzle { puzzle_in(house, shape, grade) }
 
 // How far each room is from the door at the star, in whole millimeters. The page rounds its points,
 // which could tip a tie, so this takes exact ones from the puzzle once it has found them drawn.
@@ -271,7 +271,7 @@ fn expect_key_marks_route(key: KeyLine, seen: Drawing) {
   expect seen.star.any(side => side.distance_to(key.lines[key.lines.size - 1].to) < 3.5)
 }
 
-fn expect_sound_pages(made: Puzzle, wanted: Grade, paper: Paper) {
+fn expect_sound_pages(made: Puzzle, wanted: Grade, paper: Paper = :a4) {
   page = puzzle_page(made, Layout { ..layout, paper })
   key = key_page(made, Layout { ..layout, paper })
   seen = Drawing.read(page)
@@ -297,26 +297,20 @@ fn expect_sound_pages(made: Puzzle, wanted: Grade, paper: Paper) {
 
 test "a house's pages are sound, for every age and shape of cell" {
   wanted = each(Grade.all)
-  expect_sound_pages(house_puzzle(each(Shape.all), wanted), wanted, layout.paper)
+  expect_sound_pages(house_puzzle(each(Shape.all), wanted), wanted)
 }
-
-const fish: [u8] = embed "../outlines/fish.txt"
 
 test "the fish's rings run on past the star, and only what a child meets before it is graded" {
-  placed = Outline.place(outline.parse(fish.utf8_lossy()), layout.paper.frame())
-  made = puzzle.make(placed, Request { shape: :ring, grade: :first, seed: 1 })
+  made = puzzle.make(on_a4(fish.utf8_lossy()), Request { shape: :ring, grade: :first, seed: 1 })
   expect made.measures().past_exit > 0
-  expect_sound_pages(made, :first, layout.paper)
+  expect_sound_pages(made, :first)
 }
-
-const fish_with_eye: [u8] = embed "../outlines/fish-with-eye.txt"
-const doughnut: [u8] = embed "../outlines/doughnut.txt"
 
 // Checks a sample's pages at every age and in every shape of cell, and returns what they show.
 fn sound_sample(file: [u8]) -> Drawing {
   wanted = each(Grade.all)
   made = puzzle_in(file.utf8_lossy(), each(Shape.all), wanted)
-  expect_sound_pages(made, wanted, layout.paper)
+  expect_sound_pages(made, wanted)
   Drawing.read(puzzle_page(made, layout))
 }
 
@@ -336,23 +330,21 @@ test "the doughnut has its star in its hole" {
 test "the star isn't squeezed into a narrow bay, where it would cover a wall" {
   curl = "0 0; 65 0; 65 35; 35 35; 35 135; 135 135; 135 36; 134 36; 134 134; 36 134; 36 36; 90 36;"
     + "90 110; 91 110; 91 35; 73 35; 73 0; 170 0; 170 170; 0 170"
-  expect_sound_pages(puzzle_in(curl, :ring, :expert), :expert, layout.paper)
+  expect_sound_pages(puzzle_in(curl, :ring, :expert), :expert)
 }
 
 test "a start beside the bay of a letter U has its arrow in the bay" {
   letter = "0 0; 50 0; 50 150; 120 150; 120 0; 170 0; 170 200; 0 200"
   made = puzzle_in("{letter}; start 50 {each(60, 20)}", :square, :medium)
-  expect_sound_pages(made, :medium, layout.paper)
+  expect_sound_pages(made, :medium)
   start = made.outline.start else panic("it's marked")
   aside = made.doors.entrance.sign() - start.at
   expect (aside.x - 6.5).abs() < 1e-9 and aside.y.abs() <= 4.0
 }
 
-const cat: [u8] = embed "../outlines/cat.txt"
-
 test "a start on the cat's tail has its arrow before the tail, which stays whole" {
   made = puzzle_in("{cat.utf8_lossy()}; start 114 98", :ring, :medium)
-  expect_sound_pages(made, :medium, layout.paper)
+  expect_sound_pages(made, :medium)
 
   // The tail is drawn by lines 15 to 27 of the file.
   seen = Drawing.read(puzzle_page(made, layout))
@@ -363,7 +355,7 @@ test "marks that are close together on the cat each have their own sign" {
   (one, other) = ("112 149", "101 154")
   marks = each("start {one}; finish {other}", "start {other}; finish {one}")
   made = puzzle_in("{cat.utf8_lossy()}; {marks}", :ring, :expert)
-  expect_sound_pages(made, :expert, layout.paper)
+  expect_sound_pages(made, :expert)
 
   seen = Drawing.read(puzzle_page(made, layout))
   start = made.outline.start else panic("it's marked")
@@ -373,7 +365,7 @@ test "marks that are close together on the cat each have their own sign" {
 
 test "the star of a wide, slanting door isn't pushed to the edge of the paper" {
   made = puzzle_in("5 0; 170 7; 163 196; 0 196", :ring, :first, 25)
-  expect_sound_pages(made, :first, layout.paper)
+  expect_sound_pages(made, :first)
 }
 
 test "any outline's pages are sound" (
@@ -384,26 +376,21 @@ test "any outline's pages are sound" (
   seed: Int,
 ) {
   set_time_limit(120s)
-
-  // With one cell size, an outline that holds no maze is given up quickly.
-  request = Request { shape, grade: wanted, seed, cell_size: [14, 11, 8, 6, 5][Int(wanted)] }
-  made = puzzle.make(sketch.outline(paper.frame()), request) catch _ { return }
-  expect_sound_pages(made, wanted, paper)
+  expect_sound_if_made(sketch.outline(paper.frame()), shape, wanted, seed, paper)
 }
 
 test "a house with a window and a keyhole has sound pages" {
   holes = "hole; 35 70; 70 70; 70 100; 35 100; hole; 100 120; 101 121; 100 122"
-  made = puzzle_in("{shapes.house}; {holes}", each(Shape.all), :medium)
+  made = puzzle_in("{house}; {holes}", each(Shape.all), :medium)
   expect made.outline.holes.size == 2
-  expect_sound_pages(made, :medium, layout.paper)
+  expect_sound_pages(made, :medium)
 }
 
 test "a house's pages are sound, wherever its start and finish are" {
-  holes = "hole; 35 70; 70 70; 70 100; 35 100; hole; 90 105; 112 120; 88 135"
   (one, other) = each(("70 0", "50 85"), ("50 85", "95 120"), ("125 150", "0 60"))
   marks = each("start {one}; finish {other}", "start {other}; finish {one}", "finish {other}")
-  made = puzzle_in("{shapes.house}; {holes}; {marks}", each(Shape.all), :medium)
-  expect_sound_pages(made, :medium, layout.paper)
+  made = puzzle_in("{house}; {windows}; {marks}", each(Shape.all), :medium)
+  expect_sound_pages(made, :medium)
 }
 
 test "any outline with holes and marks has sound pages" (
@@ -413,7 +400,7 @@ test "any outline with holes and marks has sound pages" (
   seed: Int,
 ) {
   set_time_limit(120s)
-  expect_sound_if_made(sketch.with_marks(layout.paper.frame()), shape, wanted, seed)
+  expect_sound_if_made(on_a4(sketch.with_marks()), shape, wanted, seed)
 }
 
 test "any outline with a mark on its edge has sound pages" (
@@ -423,7 +410,7 @@ test "any outline with a mark on its edge has sound pages" (
   wanted: Grade,
 ) {
   set_time_limit(120s)
-  expect_sound_if_made(sketch.with_mark_on_edge(layout.paper.frame(), end), shape, wanted, 1)
+  expect_sound_if_made(on_a4(sketch.with_mark_on_edge(end)), shape, wanted, 1)
 }
 
 test "a path into a hole cuts no part of the picture that reaches into that hole" {
@@ -434,19 +421,24 @@ test "a path into a hole cuts no part of the picture that reaches into that hole
   expect puzzle_in(file, :square, :medium) fails :no_door(:finish, _)
 }
 
-fn expect_sound_if_made(file: Str, shape: Shape, wanted: Grade, seed: Int) {
-  placed = Outline.place(outline.parse(file), layout.paper.frame())
+fn expect_sound_if_made(
+  placed: Outline,
+  shape: Shape,
+  wanted: Grade,
+  seed: Int,
+  paper: Paper = :a4,
+) {
+  // With one cell size, an outline that holds no maze is given up quickly.
   request = Request { shape, grade: wanted, seed, cell_size: [14, 11, 8, 6, 5][Int(wanted)] }
   made = puzzle.make(placed, request) catch _ { return }
-  expect_sound_pages(made, wanted, layout.paper)
+  expect_sound_pages(made, wanted, paper)
 }
 
 test "two doors may face each other in a line, each with its sign in its own hole" {
-  file = Sketch { kind: :blob, seed: 279829131 }.with_marks(layout.paper.frame())
-  placed = Outline.place(outline.parse(file), layout.paper.frame())
-  made = puzzle.make(placed, Request { shape: :hex, grade: :medium, seed: 0, cell_size: 6 })
+  file = Sketch { kind: :blob, seed: 279829131 }.with_marks()
+  made = puzzle.make(on_a4(file), Request { shape: :hex, grade: :medium, seed: 0, cell_size: 6 })
   expect made.doors.entrance.outward.dot(made.doors.exit.outward) == -1.0
-  expect_sound_pages(made, :medium, layout.paper)
+  expect_sound_pages(made, :medium)
 }
 
 test "the arrow's tip may come close to the edge of its own hole" {
@@ -455,11 +447,11 @@ test "the arrow's tip may come close to the edge of its own hole" {
   made = puzzle_in("0 0; 170 0; 170 170; 0 170; {hole}; start 60 87.2", :square, :easy, 10)
   seen = Drawing.read(puzzle_page(made, layout))
   expect covers(seen.arrow, seen.holes[0])
-  expect_sound_pages(made, :easy, layout.paper)
+  expect_sound_pages(made, :easy)
 }
 
 test "a start in a twisted hole gets no door across the tint between its loops" {
-  file = Sketch { kind: :blob, seed: 5352 }.with_marks(layout.paper.frame())
+  file = Sketch { kind: :blob, seed: 5352 }.with_marks()
   expect puzzle_in(file, :hex, :easy, 9) fails :no_door(:start, _)
 }
 
@@ -470,16 +462,14 @@ test "any outline with holes has sound pages" (
   seed: Int,
 ) {
   set_time_limit(120s)
-  expect_sound_if_made(sketch.with_holes(layout.paper.frame()), shape, wanted, seed)
+  expect_sound_if_made(on_a4(sketch.with_holes()), shape, wanted, seed)
 }
-
-const windows = "hole; 35 70; 70 70; 70 100; 35 100; hole; 90 105; 112 120; 88 135"
 
 test "bold walls stay inside the outline, out of its holes and clear of the signs" {
   marks = each("", "start 70 0; finish 50 85")
-  made = puzzle_in("{shapes.house}; {windows}; {marks}", each(Shape.all), :easy, 10, 1.9)
+  made = puzzle_in("{house}; {windows}; {marks}", each(Shape.all), :easy, 10, 1.9)
   expect Drawing.read(puzzle_page(made, layout)).wall_width == 1.9
-  expect_sound_pages(made, :easy, layout.paper)
+  expect_sound_pages(made, :easy)
 }
 
 // The house with the boldest wall that's allowed, in cells from 6 to 9 mm and of every shape.
@@ -496,9 +486,7 @@ fn boldest_house() -> Puzzle {
   for hundredths in reverse 20..=300 {
     wall = Wall(F64(hundredths) / 100.0)
     if F64(cell_size) * share - wall < pencil { continue }
-    return puzzle_in(shapes.house, shape, :medium, cell_size, wall) catch :thick_walls(_) {
-      continue
-    }
+    return puzzle_in(house, shape, :medium, cell_size, wall) catch :thick_walls(_) { continue }
   }
 
   panic("the thinnest wall is allowed")
@@ -516,7 +504,7 @@ test "the boldest walls leave room for a pencil, and for the key's line" {
 }
 
 test "the key's line keeps its usual width between bold walls, if it fits" {
-  made = puzzle_in(shapes.house, each(Shape.square, Shape.hex), :medium, 9, 3.0)
+  made = puzzle_in(house, each(Shape.square, Shape.hex), :medium, 9, 3.0)
   expect KeyLine.read(key_page(made, layout)).width == 2.7
 }
 
@@ -542,19 +530,18 @@ test "any outline has sound pages with any wall" (
 
   needed = ((pencil + wall + spare) / share).ceil().to_int() else panic("it's under 10")
   cell_size = CellSize(max(needed, [14, 9, 6, 5, 5][Int(wanted)]))
-  placed =
-    Outline.place(outline.parse(sketch.with_marks(layout.paper.frame())), layout.paper.frame())
+  placed = on_a4(sketch.with_marks())
   made = puzzle.make(placed, Request { shape, grade: wanted, seed, cell_size, wall }) catch reason {
     expect reason is not :thick_walls(_)
     return
   }
 
   expect Drawing.read(puzzle_page(made, layout)).wall_width == wall
-  expect_sound_pages(made, wanted, layout.paper)
+  expect_sound_pages(made, wanted)
 }
 
 test "a thin wall changes nothing on either page but the walls' width and the small print" {
-  (file, shape) = ("{shapes.house}; {windows}", each(Shape.all))
+  (file, shape) = ("{house}; {windows}", each(Shape.all))
   (asked, drawn) = each((0.2, "0.2"), (0.754, "0.75"), (0.756, "0.76"), (0.996, "1"), (1.0, "1"))
   usual = puzzle_in(file, shape, :easy, 10)
   thin = puzzle_in(file, shape, :easy, 10, Wall(asked))

@@ -1,4 +1,4 @@
-import ./shapes { Sketch, at_full_size, house }
+import ./shapes { Sketch, a4_frame, at_full_size, house, on_a4 }
 
 test "a house holds a maze of every shape for every age" {
   request = Request { shape: each(Shape.all), grade: each(Grade.all), seed: 1 }
@@ -103,15 +103,10 @@ test "the walls are blamed only if they rule out every cell size that has the do
   expect make(at_full_size(spout), request) fails :thick_walls(_)
 }
 
-const frame = geometry.Bounds {
-  low: geometry.point(20.0, 45.0),
-  high: geometry.point(190.0, 267.0),
-}
-
 test "the maze goes all the way round a letter C that's over 30 mm thick" {
   points = "4 -100; 69 -72; 100 -8; 80 60; 20 98; -50 86; -95 31; -92 -40; -42 -91;"
     + "-18 -57; -53 -29; -58 15; -32 51; 12 59; 49 35; 59 -9; 37 -47; -5 -60"
-  letter = Outline.place(outline.parse(points.replace(";", "\n")), frame)
+  letter = on_a4(points)
   made = make(letter, Request { shape: :ring, grade: :first, seed: 8 })
   reach = geometry.Bounds.of(made.board.cells.map(cell => cell.center)).size()
   expect reach.x > 120.0 and reach.y > 120.0
@@ -141,5 +136,5 @@ test "most of what an age's cells can reach is used" (
 ) {
   set_time_limit(120s)
   (wanted, smallest) = if is_older { (Grade.easy, 7) } else { (Grade.first, 8) }
-  expect_outline_is_used(sketch.outline(frame), shape, wanted, smallest)
+  expect_outline_is_used(sketch.outline(a4_frame), shape, wanted, smallest)
 }

@@ -3,12 +3,29 @@ import math { tau }
 import random { Rng }
 import ./geometry { Bounds, Point, point }
 import ./outline { End, Outline }
+import ./pages { Paper }
 
-// Places the points, which are separated by semicolons, so that their units are millimeters.
-pub fn at_full_size(points: Str) -> Outline {
-  design = outline.parse(points.replace(";", "\n"))
+// Tests write an outline's file on one line, with a semicolon for each line break.
+pub fn file_of(lines: Str) -> Text { lines.replace(";", "\n") }
+
+pub fn in_frame(lines: Str, frame: Bounds) -> Outline {
+  Outline.place(outline.parse(file_of(lines)), frame)
+}
+
+pub const a4_frame = Paper.a4.frame()
+
+pub fn on_a4(lines: Str) -> Outline { in_frame(lines, a4_frame) }
+
+// Places an outline so that its units are millimeters.
+pub fn at_full_size(lines: Str) -> Outline {
+  design = outline.parse(file_of(lines))
   Outline.place(design, Bounds.of(design.corners.map(corner => corner.at)))
 }
+
+pub const house = "70 0; 140 60; 125 60; 125 150; 15 150; 15 60; 0 60"
+
+// Two holes that fit in the house.
+pub const windows = "hole; 35 70; 70 70; 70 100; 35 100; hole; 90 105; 112 120; 88 135"
 
 pub type Coordinate = Int where 0 <= it <= 100
 
@@ -21,8 +38,6 @@ pub fn Scribble.text(self) -> Text {
 
 pub fn Scribble.outline(self) -> Outline { at_full_size(@text()) }
 
-pub const house = "70 0; 140 60; 125 60; 125 150; 15 150; 15 60; 0 60"
-
 // Kinds of random outline. A blob has points and notches. A comb has teeth of any width, some with
 // a knob on a neck, and slits between them that may be thinner than a hair. A snake is folded up
 // on itself, so its ends may lie deep in a bay. A tangle crosses itself.
@@ -30,9 +45,7 @@ pub type Kind = blob | comb | snake | tangle
 
 pub data Sketch { kind: Kind, seed: u32 }
 
-pub fn Sketch.outline(self, frame: Bounds) -> Outline {
-  Outline.place(outline.parse(@text()), frame)
-}
+pub fn Sketch.outline(self, frame: Bounds) -> Outline { in_frame(@text(), frame) }
 
 fn Sketch.text(self) -> Text {
   var rng = random.new(@seed)
@@ -50,10 +63,10 @@ fn Sketch.text(self) -> Text {
 
 fn lines_of(points: [Point]) -> Text { points.map(at => "{at.x} {at.y}\n").join("") }
 
-// The sketch's file, in millimeters on the page, with up to five holes. They range from specks to
+// The sketch's file, in millimeters on A4, with up to five holes. They range from specks to
 // windows, and some cross themselves.
-pub fn Sketch.with_holes(self, frame: Bounds) -> Text {
-  plain = @outline(frame)
+pub fn Sketch.with_holes(self) -> Text {
+  plain = on_a4(@text())
   var rng = random.new(Int(@seed) + 1), text = lines_of(plain.edges.map(edge => edge.from))
   for _ in 0..60 {
     center = somewhere_in(plain.bounds, edit rng)
@@ -67,7 +80,7 @@ pub fn Sketch.with_holes(self, frame: Bounds) -> Text {
 
     hole = points.map(at => center + at.scale(radius))
     longer = text + "hole\n" + lines_of(if rng.chance(0.5) { hole } else { hole.reversed() })
-    placed = Outline.place(outline.parse(longer), frame) catch _ { continue }
+    placed = on_a4(longer) catch _ { continue }
     text = longer
     if placed.holes.size == 5 { break }
   }
@@ -76,9 +89,9 @@ pub fn Sketch.with_holes(self, frame: Bounds) -> Text {
 }
 
 // The same, with a start, a finish or both. Each is near a corner of a hole or of the outline.
-pub fn Sketch.with_marks(self, frame: Bounds) -> Text {
-  var rng = random.new(Int(@seed) + 2), text = @with_holes(frame)
-  placed = Outline.place(outline.parse(text), frame)
+pub fn Sketch.with_marks(self) -> Text {
+  var rng = random.new(Int(@seed) + 2), text = @with_holes()
+  placed = on_a4(text)
   left_off = rng.below(4)
   for index, word in ["start", "finish"] {
     if index == left_off { continue }
@@ -95,11 +108,11 @@ pub fn Sketch.with_marks(self, frame: Bounds) -> Text {
   text
 }
 
-// The sketch's file, in millimeters on the page, with a mark anywhere along its edge. Many of those
+// The sketch's file, in millimeters on A4, with a mark anywhere along its edge. Many of those
 // are beside a bay or a slit.
-pub fn Sketch.with_mark_on_edge(self, frame: Bounds, end: End) -> Text {
+pub fn Sketch.with_mark_on_edge(self, end: End) -> Text {
   var rng = random.new(Int(@seed) + 3)
-  edges = @outline(frame).edges
+  edges = on_a4(@text()).edges
   at = edges[rng.below(edges.size)].at(rng.float())
   lines_of(edges.map(edge => edge.from)) + "{end.name} {at.x} {at.y}\n"
 }
