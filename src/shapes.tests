@@ -22,6 +22,13 @@ pub fn at_full_size(lines: Str) -> Outline {
   Outline.place(design, Bounds.of(design.corners.map(corner => corner.at)))
 }
 
+pub const square = "0 0; 170 0; 170 170; 0 170"
+
+// A corridor with three side arms.
+pub const towers =
+  "0 60; 80 60; 80 20; 110 20; 110 60; 160 60; 160 20; 190 20; 190 60; 240 60; 240 20;"
+    + "270 20; 270 60; 340 60; 340 90; 0 90"
+
 pub const house = "70 0; 140 60; 125 60; 125 150; 15 150; 15 60; 0 60"
 
 // Two holes that fit in the house.
