@@ -1,15 +1,16 @@
-// These tests solve the maze from what's drawn in the SVG, without looking at the Maze.
+// Tests the pages of outlines, holes, marks and walls. soundness.tests says what sound pages are.
 import ./board { CellSize, Wall }
 import ./drawing { Drawing, KeyLine }
-import ./grade { Grade, Measures }
+import ./grade { Grade }
 import ./outline { End, Outline }
 import ./puzzle { Request }
-import ./ruler { Line, Obstacles }
+import ./ruler
 import ./samples { cat, doughnut, fish, fish_with_eye }
 import ./shapes { Sketch, house, on_a4, windows }
+import ./soundness {
+  covers, expect_gaps_wide, expect_key_marks_route, expect_sound_pages, layout, pencil, rounding,
+}
 import ./tiling { Shape }
-
-const layout = Layout { paper: :a4, title: "Home", label: "a label" }
 
 fn puzzle_in(
   points: Str,
@@ -22,404 +23,6 @@ fn puzzle_in(
 }
 
 fn house_puzzle(shape: Shape, grade: Grade) -> Puzzle { puzzle_in(house, shape, grade) }
-
-// How far each room is from the door at the star, in whole millimeters. The page rounds its points,
-// which could tip a tie, so this takes exact ones from the puzzle once it has found them drawn.
-fn distances_to_star(made: Puzzle, seen: Drawing) -> List<F64> {
-  exit = made.doors.exit.side.middle()
-  expect (seen.door_at(seen.star).middle() - exit).length() < 0.01
-  List.filled_by(seen.rooms.size, room => {
-    center = made.board.cells[room].center
-    expect (ruler.centroid(seen.rooms[room]) - center).length() < 0.03 * F64(made.board.cell_size)
-    (center - exit).length().round()
-  })
-}
-
-// Walks from the arrow to the star, and takes every wrong turn on the way. Then walks on past it.
-fn walk(seen: Drawing, distances: [F64]) -> Measures {
-  route = seen.solve()
-  var visited = Set.of(route)
-  var found = Measures { forks: 0, deepest: 0, temptation: 0, past_exit: 0 }
-  for step, room in route[..route.size - 1] {
-    turns = seen.ways(room).filter(next => not route.has(next))
-    if not turns.is_empty() { found.forks += 1 }
-    for next in turns {
-      depth = seen.explore(room, next, edit visited)
-      is_lure = distances[next] < distances[route[step + 1]]
-      found.deepest = max(found.deepest, depth)
-      found.temptation += if is_lure { 2 * depth } else { depth }
-    }
-  }
-
-  last = route[route.size - 1]
-  for next in seen.ways(last).filter(next => not route.has(next)) {
-    found.past_exit = max(found.past_exit, seen.explore(last, next, edit visited))
-  }
-
-  expect visited.size == seen.rooms.size
-  found
-}
-
-// The page rounds to a hundredth of a millimeter, so a distance that's read from it can be this far
-// out.
-const rounding = 0.015
-
-// The outline is the editor's own, and the whole thickness of every wall is inside it.
-fn expect_maze_inside(placed: Outline, seen: Drawing) {
-  expect seen.outline.size == placed.edges.size
-  for index, edge in placed.edges {
-    expect (seen.outline[index].from - edge.from).length() < rounding
-  }
-
-  expect seen.rooms.all(sides => ruler.is_inside(seen.outline, ruler.centroid(sides)))
-  sides = seen.rooms.flat_map(room => room)
-  expect Obstacles.of(seen.outline).first_within(seen.wall_width / 2.0, sides) is none
-}
-
-// The holes are the editor's own. No room is in one or around one, and the rooms keep a tenth of
-// their size from them.
-fn expect_holes_empty(placed: Outline, seen: Drawing, cell_size: CellSize) {
-  expect seen.holes.map(hole => hole.size) == placed.holes.map(hole => hole.edges.size)
-  sides = seen.rooms.flat_map(room => room)
-  for number, hole in seen.holes {
-    for index, edge in placed.holes[number].edges {
-      expect (hole[index].from - edge.from).length() < rounding
-    }
-
-    expect Obstacles.of(hole).first_within(F64(cell_size) / 10.0 - rounding, sides) is none
-    for room in seen.rooms {
-      expect not ruler.is_inside(hole, room[0].from) and not ruler.is_inside(room, hole[0].from)
-    }
-  }
-}
-
-// No wall covers the 0.6 mm line round the outline or a hole. The usual wall of the smallest cells
-// may, by 0.05 mm.
-fn expect_walls_off_edges(seen: Drawing) {
-  overlap = if seen.wall_width <= 0.5 { 0.05 } else { 0.0 }
-  edges = Obstacles.of(seen.outline + seen.holes.flat_map(hole => hole))
-  expect edges.first_within(seen.wall_width / 2.0 + 0.3 - overlap - rounding, seen.walls) is none
-}
-
-// Whether a polygon covers any of the 0.6 mm line round another.
-fn covers(sides: [Line], edge: [Line]) -> Bool {
-  Obstacles.of(edge).first_within(0.3 - rounding, sides) is not none
-    or ruler.is_inside(sides, edge[0].from)
-}
-
-// The arrow with its tip, which is its first corner, drawn back by half of an edge's line.
-fn blunted(arrow: [Line]) -> List<Line> {
-  tip = arrow[0].from + (ruler.centroid(arrow) - arrow[0].from).normalize_or_zero().scale(0.3)
-  ruler.around([tip] + arrow[1..].map(side => side.from))
-}
-
-// A sign touches no hole's edge, and its strip touches no hole but the one that the sign is in. In
-// its own hole, the arrow's tip may reach the edge's line.
-fn expect_doors_avoid_holes(seen: Drawing) {
-  for index, sign in [seen.arrow, seen.star] {
-    for hole in seen.holes {
-      if ruler.is_inside(hole, sign[0].from) {
-        expect not covers(if index == 0 { blunted(sign) } else { copy sign }, hole)
-        expect not covers(seen.strips[index], seen.outline)
-      } else {
-        expect not covers(sign, hole)
-        expect not covers(seen.strips[index], hole)
-      }
-    }
-  }
-}
-
-// The arrow is at the start, and the star at the finish. Which hole a mark is in is judged from the
-// page, unless it's so near the edge that rounding could tip it.
-fn expect_signs_at_marks(placed: Outline, seen: Drawing) {
-  for (sign, wanted) in [(seen.arrow, placed.start), (seen.star, placed.finish)] {
-    center = ruler.centroid(sign)
-    hole = seen.holes.find_where(hole => ruler.is_inside(hole, center))
-    expect hole == wanted?.hole
-    mark = wanted else continue
-    if seen.holes.all(edges => edges.all(edge => edge.distance_to(mark.at) > rounding)) {
-      expect hole == seen.holes.find_where(edges => ruler.is_inside(edges, mark.at))
-    }
-
-    if hole is none {
-      expect (center - mark.at).length() < 30.0 + rounding
-      expect (seen.door_at(sign).middle() - mark.at).length() < 30.0 + rounding
-    }
-  }
-}
-
-// Whether a line comes back into the tint, once it has been on white for over a millimeter. A spot
-// that rounding could tip is neither.
-fn returns_to_tint(seen: Drawing, line: Line) -> Bool {
-  edges = seen.outline + seen.holes.flat_map(hole => hole)
-  steps = (line.length() / 0.1).to_int_clamped(1, 9999)
-  var white = 0.0
-  for step in 0..=steps {
-    at = line.from.mix(line.to, F64(step) / F64(steps))
-    is_sure = edges.all(edge => edge.distance_to(at) > rounding)
-    if is_sure and not ruler.is_inside(edges, at) {
-      white += line.length() / F64(steps)
-    } else if white < 1.2 {
-      white = 0.0
-    } else if is_sure {
-      return true
-    }
-  }
-
-  false
-}
-
-// A marked door's strip cuts no second part of the picture, at its middle or anywhere across it.
-// Nor is there one on the way to its sign, which stands on white.
-fn expect_marked_doors_spare_picture(placed: Outline, seen: Drawing) {
-  edges = seen.outline + seen.holes.flat_map(hole => hole)
-  for index, wanted in [placed.start, placed.finish] {
-    if wanted is none { continue }
-    sign = if index == 0 { blunted(seen.arrow) } else { copy seen.star }
-    expect not ruler.is_inside(edges, sign[0].from) and not covers(sign, edges)
-
-    door = seen.door_at(if index == 0 { seen.arrow } else { seen.star })
-    expect not returns_to_tint(seen, Line { from: door.middle(), to: ruler.centroid(sign) })
-
-    // A strip ends with its side that's away from the door, and the one that leads back.
-    [far, back] = seen.strips[index].last_items(2) else panic("a strip has four sides or more")
-    for step in 0..=14 {
-      end = far.from.mix(far.to, F64(step) / 14.0)
-      expect not returns_to_tint(seen, Line { from: end + back.to - back.from, to: end })
-    }
-  }
-}
-
-// NOTES.md promises this much between the walls of the tightest passage, in millimeters.
-const pencil = 2.8
-
-// A pencil can go from the middle of each room through each of its gaps, and from each
-// door to its sign, without touching a wall.
-fn expect_pencil_fits(seen: Drawing) {
-  var strokes = seen.gaps.flat_map(gaps => gaps).flat_map(gap => {
-    // A ring's cells narrow toward the middle of the rings, so the pencil leans a little.
-    center = ruler.centroid(seen.rooms[gap.room])
-    before = (gap.middle() - gap.outward().scale(pencil / 2.0)).mix(center, 0.1)
-    [Line { from: center, to: before }, Line { from: before, to: gap.middle() }]
-  })
-
-  for sign in [seen.arrow, seen.star] {
-    strokes.push(Line { from: seen.door_at(sign).middle(), to: ruler.centroid(sign) })
-  }
-
-  expect Obstacles.of(seen.walls).first_within((pencil + seen.wall_width) / 2.0, strokes) is none
-}
-
-// Each end of a gap is a pencil's width from the side that begins at its other end.
-fn expect_gaps_wide(seen: Drawing) {
-  for gap in seen.gaps.flat_map(gaps => gaps) {
-    (first, last) = (gap.lines[0].from, gap.lines[gap.lines.size - 1].to)
-    for side in seen.rooms[gap.room] {
-      if side.from == last {
-        expect side.distance_to(first) > pencil + seen.wall_width - rounding
-      }
-
-      if side.to == first {
-        expect side.distance_to(last) > pencil + seen.wall_width - rounding
-      }
-    }
-  }
-}
-
-// The arrow and the star hide no wall, nor each other, and lie between the captions.
-fn expect_signs_clear(seen: Drawing, paper: Paper) {
-  signs = seen.arrow + seen.star
-  expect Obstacles.of(seen.walls).first_within(seen.wall_width / 2.0, signs) is none
-  expect Obstacles.of(seen.arrow).first_within(0.2, seen.star) is none
-  expect signs.all(side => 5.0 < side.from.x < paper.width - 5.0)
-  expect signs.all(side => 30.0 < side.from.y < paper.height - 15.0)
-}
-
-// The arrow and its strip don't touch the star and its strip, which would be a way round the maze.
-fn expect_no_shortcut(seen: Drawing) {
-  [way_in, way_out] = seen.strips else panic("each door has a strip")
-  expect Obstacles.of(way_in + seen.arrow).first_within(0.5, way_out + seen.star) is none
-}
-
-// The corner of the arrow that's nearest to the door is its tip, which is in line with the door.
-fn expect_arrow_points_in(seen: Drawing) {
-  door = seen.door_at(seen.arrow)
-  corners = seen.arrow.map(side => side.from - door.middle())
-  nearest = corners.min_by(corner => corner.length()) else panic("an arrow has corners")
-  expect nearest.normalize_or_zero().dot(door.outward()) > 0.999
-}
-
-// From each door to its sign, the silhouette is cut away.
-fn expect_doors_open(seen: Drawing) {
-  for sign in [seen.arrow, seen.star] {
-    for step in 1..=20 {
-      at = seen.door_at(sign).middle().mix(ruler.centroid(sign), F64(step) / 20.0)
-      expect not ruler.is_inside(seen.outline, at)
-        or seen.holes.any(hole => ruler.is_inside(hole, at))
-        or seen.strips.any(strip => ruler.is_inside(strip, at))
-    }
-  }
-}
-
-// The key's line is one stroke from the arrow to the star. It goes through just the rooms of the
-// route, and none of its width is on a wall.
-fn expect_key_marks_route(key: KeyLine, seen: Drawing) {
-  expect seen.rooms_along(key.lines) == seen.solve()
-  expect Obstacles.of(seen.walls).first_within((key.width + seen.wall_width) / 2.0, key.lines)
-    is none
-  expect seen.arrow.any(side => side.distance_to(key.lines[0].from) < 2.0)
-  expect seen.star.any(side => side.distance_to(key.lines[key.lines.size - 1].to) < 3.5)
-}
-
-fn expect_sound_pages(made: Puzzle, wanted: Grade, paper: Paper = :a4) {
-  page = puzzle_page(made, Layout { ..layout, paper })
-  key = key_page(made, Layout { ..layout, paper })
-  seen = Drawing.read(page)
-  expect Drawing.read(key) == seen
-  expect_maze_inside(made.outline, seen)
-  expect_holes_empty(made.outline, seen, made.board.cell_size)
-  expect_walls_off_edges(seen)
-  expect_doors_avoid_holes(seen)
-  expect_signs_at_marks(made.outline, seen)
-  expect_marked_doors_spare_picture(made.outline, seen)
-  expect_pencil_fits(seen)
-  expect_gaps_wide(seen)
-  expect_signs_clear(seen, paper)
-  expect_no_shortcut(seen)
-  expect_arrow_points_in(seen)
-  expect_doors_open(seen)
-  expect_key_marks_route(KeyLine.read(key), seen)
-
-  found = walk(seen, distances_to_star(made, seen))
-  expect found == made.measures() and found.suits(wanted)
-  expect page.contains(">Ages {wanted.ages} ·") and key.contains(">Ages {wanted.ages} ·")
-}
-
-test "a house's pages are sound, for every age and shape of cell" {
-  wanted = each(Grade.all)
-  expect_sound_pages(house_puzzle(each(Shape.all), wanted), wanted)
-}
-
-test "the fish's rings run on past the star, and only what a child meets before it is graded" {
-  made = puzzle.make(on_a4(fish.utf8_lossy()), Request { shape: :ring, grade: :first, seed: 1 })
-  expect made.measures().past_exit > 0
-  expect_sound_pages(made, :first)
-}
-
-// Checks a sample's pages at every age and in every shape of cell, and returns what they show.
-fn sound_sample(file: [u8]) -> Drawing {
-  wanted = each(Grade.all)
-  made = puzzle_in(file.utf8_lossy(), each(Shape.all), wanted)
-  expect_sound_pages(made, wanted)
-  Drawing.read(puzzle_page(made, layout))
-}
-
-test "the fish with an eye is solved from its mouth to its tail" {
-  set_time_limit(120s)
-  seen = sound_sample(fish_with_eye)
-  expect seen.holes.size == 1
-  expect ruler.centroid(seen.arrow).x < 30.0 and ruler.centroid(seen.star).x > 180.0
-}
-
-test "the doughnut has its star in its hole" {
-  set_time_limit(120s)
-  seen = sound_sample(doughnut)
-  expect seen.star.all(side => ruler.is_inside(seen.holes[0], side.from))
-}
-
-test "the star isn't squeezed into a narrow bay, where it would cover a wall" {
-  curl = "0 0; 65 0; 65 35; 35 35; 35 135; 135 135; 135 36; 134 36; 134 134; 36 134; 36 36; 90 36;"
-    + "90 110; 91 110; 91 35; 73 35; 73 0; 170 0; 170 170; 0 170"
-  expect_sound_pages(puzzle_in(curl, :ring, :expert), :expert)
-}
-
-test "a start beside the bay of a letter U has its arrow in the bay" {
-  letter = "0 0; 50 0; 50 150; 120 150; 120 0; 170 0; 170 200; 0 200"
-  made = puzzle_in("{letter}; start 50 {each(60, 20)}", :square, :medium)
-  expect_sound_pages(made, :medium)
-  start = made.outline.start else panic("it's marked")
-  aside = made.doors.entrance.sign() - start.at
-  expect (aside.x - 6.5).abs() < 1e-9 and aside.y.abs() <= 4.0
-}
-
-test "a start on the cat's tail has its arrow before the tail, which stays whole" {
-  made = puzzle_in("{cat.utf8_lossy()}; start 114 98", :ring, :medium)
-  expect_sound_pages(made, :medium)
-
-  // The tail is drawn by lines 15 to 27 of the file.
-  seen = Drawing.read(puzzle_page(made, layout))
-  expect not covers(seen.strips[0], seen.outline[14..25])
-}
-
-test "marks that are close together on the cat each have their own sign" {
-  (one, other) = ("112 149", "101 154")
-  marks = each("start {one}; finish {other}", "start {other}; finish {one}")
-  made = puzzle_in("{cat.utf8_lossy()}; {marks}", :ring, :expert)
-  expect_sound_pages(made, :expert)
-
-  seen = Drawing.read(puzzle_page(made, layout))
-  start = made.outline.start else panic("it's marked")
-  expect (ruler.centroid(seen.arrow) - start.at).length()
-    < (ruler.centroid(seen.star) - start.at).length()
-}
-
-test "the star of a wide, slanting door isn't pushed to the edge of the paper" {
-  made = puzzle_in("5 0; 170 7; 163 196; 0 196", :ring, :first, 25)
-  expect_sound_pages(made, :first)
-}
-
-test "any outline's pages are sound" (
-  sketch: Sketch,
-  shape: Shape,
-  wanted: Grade,
-  paper: Paper,
-  seed: Int,
-) {
-  set_time_limit(120s)
-  expect_sound_if_made(sketch.outline(paper.frame()), shape, wanted, seed, paper)
-}
-
-test "a house with a window and a keyhole has sound pages" {
-  holes = "hole; 35 70; 70 70; 70 100; 35 100; hole; 100 120; 101 121; 100 122"
-  made = puzzle_in("{house}; {holes}", each(Shape.all), :medium)
-  expect made.outline.holes.size == 2
-  expect_sound_pages(made, :medium)
-}
-
-test "a house's pages are sound, wherever its start and finish are" {
-  (one, other) = each(("70 0", "50 85"), ("50 85", "95 120"), ("125 150", "0 60"))
-  marks = each("start {one}; finish {other}", "start {other}; finish {one}", "finish {other}")
-  made = puzzle_in("{house}; {windows}; {marks}", each(Shape.all), :medium)
-  expect_sound_pages(made, :medium)
-}
-
-test "any outline with holes and marks has sound pages" (
-  sketch: Sketch,
-  shape: Shape,
-  wanted: Grade,
-  seed: Int,
-) {
-  set_time_limit(120s)
-  expect_sound_if_made(on_a4(sketch.with_marks()), shape, wanted, seed)
-}
-
-test "any outline with a mark on its edge has sound pages" (
-  sketch: Sketch,
-  end: End,
-  shape: Shape,
-  wanted: Grade,
-) {
-  set_time_limit(120s)
-  expect_sound_if_made(on_a4(sketch.with_mark_on_edge(end)), shape, wanted, 1)
-}
-
-test "a path into a hole cuts no part of the picture that reaches into that hole" {
-  // The hole is a thin arm, a tongue of the picture, and then a room. The cells are all on the
-  // left.
-  hook = "hole; 100 4; 103 4; 103 164; 107 164; 107 4; 166 4; 166 166; 100 166"
-  file = "0 0; 170 0; 170 170; 0 170; {hook}; finish 130 60"
-  expect puzzle_in(file, :square, :medium) fails :no_door(:finish, _)
-}
 
 fn expect_sound_if_made(
   placed: Outline,
@@ -434,42 +37,12 @@ fn expect_sound_if_made(
   expect_sound_pages(made, wanted, paper)
 }
 
-test "two doors may face each other in a line, each with its sign in its own hole" {
-  file = Sketch { kind: :blob, seed: 279829131 }.with_marks()
-  made = puzzle.make(on_a4(file), Request { shape: :hex, grade: :medium, seed: 0, cell_size: 6 })
-  expect made.doors.entrance.outward.dot(made.doors.exit.outward) == -1.0
-  expect_sound_pages(made, :medium)
-}
-
-test "the arrow's tip may come close to the edge of its own hole" {
-  // The way into the hole is along a crack, whose mouth is just beside the tip.
-  hole = "hole; 63 63; 107 63; 107 107; 63 107; 63 87.4; 60 87.4; 60 87; 63 87"
-  made = puzzle_in("0 0; 170 0; 170 170; 0 170; {hole}; start 60 87.2", :square, :easy, 10)
-  seen = Drawing.read(puzzle_page(made, layout))
-  expect covers(seen.arrow, seen.holes[0])
-  expect_sound_pages(made, :easy)
-}
-
-test "a start in a twisted hole gets no door across the tint between its loops" {
-  file = Sketch { kind: :blob, seed: 5352 }.with_marks()
-  expect puzzle_in(file, :hex, :easy, 9) fails :no_door(:start, _)
-}
-
-test "any outline with holes has sound pages" (
-  sketch: Sketch,
-  shape: Shape,
-  wanted: Grade,
-  seed: Int,
-) {
-  set_time_limit(120s)
-  expect_sound_if_made(on_a4(sketch.with_holes()), shape, wanted, seed)
-}
-
-test "bold walls stay inside the outline, out of its holes and clear of the signs" {
-  marks = each("", "start 70 0; finish 50 85")
-  made = puzzle_in("{house}; {windows}; {marks}", each(Shape.all), :easy, 10, 1.9)
-  expect Drawing.read(puzzle_page(made, layout)).wall_width == 1.9
-  expect_sound_pages(made, :easy)
+// Checks a sample's pages at every age and in every shape of cell, and returns what they show.
+fn sound_sample(file: [u8]) -> Drawing {
+  wanted = each(Grade.all)
+  made = puzzle_in(file.utf8_lossy(), each(Shape.all), wanted)
+  expect_sound_pages(made, wanted)
+  Drawing.read(puzzle_page(made, layout))
 }
 
 // The house with the boldest wall that's allowed, in cells from 6 to 9 mm and of every shape.
@@ -492,68 +65,9 @@ fn boldest_house() -> Puzzle {
   panic("the thinnest wall is allowed")
 }
 
-test "the boldest walls leave room for a pencil, and for the key's line" {
-  set_time_limit(120s)
-  made = boldest_house()
-  seen = Drawing.read(puzzle_page(made, layout))
-  expect_gaps_wide(seen)
-
-  key = KeyLine.read(key_page(made, layout))
-  expect_key_marks_route(key, seen)
-  expect key.width >= 1.0
-}
-
-test "the key's line keeps its usual width between bold walls, if it fits" {
-  made = puzzle_in(house, each(Shape.square, Shape.hex), :medium, 9, 3.0)
-  expect KeyLine.read(key_page(made, layout)).width == 2.7
-}
-
 type Hundredths = Int where 20 <= it <= 300
 
-test "any outline has sound pages with any wall" (
-  sketch: Sketch,
-  shape: Shape,
-  wanted: Grade,
-  seed: Int,
-  hundredths: Hundredths,
-) {
-  set_time_limit(120s)
-  wall = Wall(F64(hundredths) / 100.0)
-
-  // The cells are small for the age, or just large enough for the wall. The test's pencil moves in
-  // straight strokes, so it needs a little to spare in a ring. The boldest houses have none.
-  (share, spare) = match shape {
-    :square => (1.0, rounding)
-    :hex => (2.0 / 3.0, rounding)
-    :ring => (0.677, 0.1)
-  }
-
-  needed = ((pencil + wall + spare) / share).ceil().to_int() else panic("it's under 10")
-  cell_size = CellSize(max(needed, [14, 9, 6, 5, 5][Int(wanted)]))
-  placed = on_a4(sketch.with_marks())
-  made = puzzle.make(placed, Request { shape, grade: wanted, seed, cell_size, wall }) catch reason {
-    expect reason is not :thick_walls(_)
-    return
-  }
-
-  expect Drawing.read(puzzle_page(made, layout)).wall_width == wall
-  expect_sound_pages(made, wanted)
-}
-
-test "a thin wall changes nothing on either page but the walls' width and the small print" {
-  (file, shape) = ("{house}; {windows}", each(Shape.all))
-  (asked, drawn) = each((0.2, "0.2"), (0.754, "0.75"), (0.756, "0.76"), (0.996, "1"), (1.0, "1"))
-  usual = puzzle_in(file, shape, :easy, 10)
-  thin = puzzle_in(file, shape, :easy, 10, Wall(asked))
-  (before, after) = (`"#16303a" stroke-width="1"`, "\"#16303a\" stroke-width=\"{drawn}\"")
-  named = Layout {
-    ..layout,
-    label: if drawn == "1" { "a label" } else { "a label, walls {drawn} mm" },
-  }
-
-  expect puzzle_page(thin, layout) == puzzle_page(usual, named).replace(before, after)
-  expect key_page(thin, layout) == key_page(usual, named).replace(before, after)
-}
+// What a page holds
 
 // The tests above read only the paths' points and widths. This one sees a transform, a change of
 // color or order, or anything new that could move the maze or cover it.
@@ -610,4 +124,231 @@ test "a title in wide characters shrinks to fit the page" {
   svg = caption(:a4, title, 20.0, 10.0).xml()
   size = svg.cut_text(`font-size="`).1 else panic("a caption has a size")
   expect size.cut('"').0.to_float() is some(height) and 24.0 * height <= 170.0
+}
+
+// Plain outlines
+
+test "a house's pages are sound, for every age and shape of cell" {
+  wanted = each(Grade.all)
+  expect_sound_pages(house_puzzle(each(Shape.all), wanted), wanted)
+}
+
+test "the fish's rings run on past the star, and only what a child meets before it is graded" {
+  made = puzzle.make(on_a4(fish.utf8_lossy()), Request { shape: :ring, grade: :first, seed: 1 })
+  expect made.measures().past_exit > 0
+  expect_sound_pages(made, :first)
+}
+
+test "the star isn't squeezed into a narrow bay, where it would cover a wall" {
+  curl = "0 0; 65 0; 65 35; 35 35; 35 135; 135 135; 135 36; 134 36; 134 134; 36 134; 36 36; 90 36;"
+    + "90 110; 91 110; 91 35; 73 35; 73 0; 170 0; 170 170; 0 170"
+  expect_sound_pages(puzzle_in(curl, :ring, :expert), :expert)
+}
+
+test "the star of a wide, slanting door isn't pushed to the edge of the paper" {
+  made = puzzle_in("5 0; 170 7; 163 196; 0 196", :ring, :first, 25)
+  expect_sound_pages(made, :first)
+}
+
+test "any outline's pages are sound" (
+  sketch: Sketch,
+  shape: Shape,
+  wanted: Grade,
+  paper: Paper,
+  seed: Int,
+) {
+  set_time_limit(120s)
+  expect_sound_if_made(sketch.outline(paper.frame()), shape, wanted, seed, paper)
+}
+
+// Holes
+
+test "a house with a window and a keyhole has sound pages" {
+  holes = "hole; 35 70; 70 70; 70 100; 35 100; hole; 100 120; 101 121; 100 122"
+  made = puzzle_in("{house}; {holes}", each(Shape.all), :medium)
+  expect made.outline.holes.size == 2
+  expect_sound_pages(made, :medium)
+}
+
+test "any outline with holes has sound pages" (
+  sketch: Sketch,
+  shape: Shape,
+  wanted: Grade,
+  seed: Int,
+) {
+  set_time_limit(120s)
+  expect_sound_if_made(on_a4(sketch.with_holes()), shape, wanted, seed)
+}
+
+// Marks
+
+test "the fish with an eye is solved from its mouth to its tail" {
+  set_time_limit(120s)
+  seen = sound_sample(fish_with_eye)
+  expect seen.holes.size == 1
+  expect ruler.centroid(seen.arrow).x < 30.0 and ruler.centroid(seen.star).x > 180.0
+}
+
+test "a house's pages are sound, wherever its start and finish are" {
+  (one, other) = each(("70 0", "50 85"), ("50 85", "95 120"), ("125 150", "0 60"))
+  marks = each("start {one}; finish {other}", "start {other}; finish {one}", "finish {other}")
+  made = puzzle_in("{house}; {windows}; {marks}", each(Shape.all), :medium)
+  expect_sound_pages(made, :medium)
+}
+
+test "a start beside the bay of a letter U has its arrow in the bay" {
+  letter = "0 0; 50 0; 50 150; 120 150; 120 0; 170 0; 170 200; 0 200"
+  made = puzzle_in("{letter}; start 50 {each(60, 20)}", :square, :medium)
+  expect_sound_pages(made, :medium)
+  start = made.outline.start else panic("it's marked")
+  aside = made.doors.entrance.sign() - start.at
+  expect (aside.x - 6.5).abs() < 1e-9 and aside.y.abs() <= 4.0
+}
+
+test "a start on the cat's tail has its arrow before the tail, which stays whole" {
+  made = puzzle_in("{cat.utf8_lossy()}; start 114 98", :ring, :medium)
+  expect_sound_pages(made, :medium)
+
+  // The tail is drawn by lines 15 to 27 of the file.
+  seen = Drawing.read(puzzle_page(made, layout))
+  expect not covers(seen.strips[0], seen.outline[14..25])
+}
+
+test "marks that are close together on the cat each have their own sign" {
+  (one, other) = ("112 149", "101 154")
+  marks = each("start {one}; finish {other}", "start {other}; finish {one}")
+  made = puzzle_in("{cat.utf8_lossy()}; {marks}", :ring, :expert)
+  expect_sound_pages(made, :expert)
+
+  seen = Drawing.read(puzzle_page(made, layout))
+  start = made.outline.start else panic("it's marked")
+  expect (ruler.centroid(seen.arrow) - start.at).length()
+    < (ruler.centroid(seen.star) - start.at).length()
+}
+
+test "any outline with a mark on its edge has sound pages" (
+  sketch: Sketch,
+  end: End,
+  shape: Shape,
+  wanted: Grade,
+) {
+  set_time_limit(120s)
+  expect_sound_if_made(on_a4(sketch.with_mark_on_edge(end)), shape, wanted, 1)
+}
+
+// Marks in holes
+
+test "the doughnut has its star in its hole" {
+  set_time_limit(120s)
+  seen = sound_sample(doughnut)
+  expect seen.star.all(side => ruler.is_inside(seen.holes[0], side.from))
+}
+
+test "two doors may face each other in a line, each with its sign in its own hole" {
+  file = Sketch { kind: :blob, seed: 279829131 }.with_marks()
+  made = puzzle.make(on_a4(file), Request { shape: :hex, grade: :medium, seed: 0, cell_size: 6 })
+  expect made.doors.entrance.outward.dot(made.doors.exit.outward) == -1.0
+  expect_sound_pages(made, :medium)
+}
+
+test "the arrow's tip may come close to the edge of its own hole" {
+  // The way into the hole is along a crack, whose mouth is just beside the tip.
+  hole = "hole; 63 63; 107 63; 107 107; 63 107; 63 87.4; 60 87.4; 60 87; 63 87"
+  made = puzzle_in("0 0; 170 0; 170 170; 0 170; {hole}; start 60 87.2", :square, :easy, 10)
+  seen = Drawing.read(puzzle_page(made, layout))
+  expect covers(seen.arrow, seen.holes[0])
+  expect_sound_pages(made, :easy)
+}
+
+test "a path into a hole cuts no part of the picture that reaches into that hole" {
+  // The hole is a thin arm, a tongue of the picture, and then a room. The cells are all on the
+  // left.
+  hook = "hole; 100 4; 103 4; 103 164; 107 164; 107 4; 166 4; 166 166; 100 166"
+  file = "0 0; 170 0; 170 170; 0 170; {hook}; finish 130 60"
+  expect puzzle_in(file, :square, :medium) fails :no_door(:finish, _)
+}
+
+test "a start in a twisted hole gets no door across the tint between its loops" {
+  file = Sketch { kind: :blob, seed: 5352 }.with_marks()
+  expect puzzle_in(file, :hex, :easy, 9) fails :no_door(:start, _)
+}
+
+test "any outline with holes and marks has sound pages" (
+  sketch: Sketch,
+  shape: Shape,
+  wanted: Grade,
+  seed: Int,
+) {
+  set_time_limit(120s)
+  expect_sound_if_made(on_a4(sketch.with_marks()), shape, wanted, seed)
+}
+
+// Walls
+
+test "bold walls stay inside the outline, out of its holes and clear of the signs" {
+  marks = each("", "start 70 0; finish 50 85")
+  made = puzzle_in("{house}; {windows}; {marks}", each(Shape.all), :easy, 10, 1.9)
+  expect Drawing.read(puzzle_page(made, layout)).wall_width == 1.9
+  expect_sound_pages(made, :easy)
+}
+
+test "the boldest walls leave room for a pencil, and for the key's line" {
+  set_time_limit(120s)
+  made = boldest_house()
+  seen = Drawing.read(puzzle_page(made, layout))
+  expect_gaps_wide(seen)
+
+  key = KeyLine.read(key_page(made, layout))
+  expect_key_marks_route(key, seen)
+  expect key.width >= 1.0
+}
+
+test "the key's line keeps its usual width between bold walls, if it fits" {
+  made = puzzle_in(house, each(Shape.square, Shape.hex), :medium, 9, 3.0)
+  expect KeyLine.read(key_page(made, layout)).width == 2.7
+}
+
+test "a thin wall changes nothing on either page but the walls' width and the small print" {
+  (file, shape) = ("{house}; {windows}", each(Shape.all))
+  (asked, drawn) = each((0.2, "0.2"), (0.754, "0.75"), (0.756, "0.76"), (0.996, "1"), (1.0, "1"))
+  usual = puzzle_in(file, shape, :easy, 10)
+  thin = puzzle_in(file, shape, :easy, 10, Wall(asked))
+  (before, after) = (`"#16303a" stroke-width="1"`, "\"#16303a\" stroke-width=\"{drawn}\"")
+  named = Layout {
+    ..layout,
+    label: if drawn == "1" { "a label" } else { "a label, walls {drawn} mm" },
+  }
+
+  expect puzzle_page(thin, layout) == puzzle_page(usual, named).replace(before, after)
+  expect key_page(thin, layout) == key_page(usual, named).replace(before, after)
+}
+
+test "any outline has sound pages with any wall" (
+  sketch: Sketch,
+  shape: Shape,
+  wanted: Grade,
+  seed: Int,
+  hundredths: Hundredths,
+) {
+  set_time_limit(120s)
+  wall = Wall(F64(hundredths) / 100.0)
+
+  // The cells are small for the age, or just large enough for the wall. The test's pencil moves in
+  // straight strokes, so it needs a little to spare in a ring. The boldest houses have none.
+  (share, spare) = match shape {
+    :square => (1.0, rounding)
+    :hex => (2.0 / 3.0, rounding)
+    :ring => (0.677, 0.1)
+  }
+
+  needed = ((pencil + wall + spare) / share).ceil().to_int() else panic("it's under 10")
+  cell_size = CellSize(max(needed, [14, 9, 6, 5, 5][Int(wanted)]))
+  placed = on_a4(sketch.with_marks())
+  made = puzzle.make(placed, Request { shape, grade: wanted, seed, cell_size, wall }) catch reason {
+    expect reason is not :thick_walls(_)
+    return
+  }
+
+  expect Drawing.read(puzzle_page(made, layout)).wall_width == wall
+  expect_sound_pages(made, wanted)
 }
