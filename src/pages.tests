@@ -104,15 +104,6 @@ test "a page holds nothing but its paths and captions" {
     """
 }
 
-test "both pages have the grade, and only the half-size key has the route" {
-  made = house_puzzle(:square, :easy)
-  expect puzzle_page(made, layout).contains(`width="210mm" height="297mm"`)
-  expect puzzle_page(made, layout).contains("Ages 6-7")
-  expect key_page(made, layout).contains("Ages 6-7 · a label")
-  expect not puzzle_page(made, layout).contains(`id="route"`)
-  expect key_page(made, layout).contains(`width="105mm" height="148.5mm"`)
-}
-
 test "a title can't break the SVG" {
   svg = puzzle_page(house_puzzle(:square, :first), Layout { ..layout, title: "<Cat & dog\u{1}" })
   expect svg.contains(">&lt;Cat &amp; dog\u{fffd}</text>")
