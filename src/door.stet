@@ -50,7 +50,7 @@ pub const edge_clearance = (edge_width + seam_width) / 2.0
 // Whether the strip or the sign would cover any edge that `counts` passes, as it's drawn.
 pub fn Door.covers(self, outline: Outline, counts: fn(Edge) -> Bool) -> Bool {
   corners = @strip()
-  sides = geometry.segments(corners + [corners[0]])
+  sides = geometry.sides_of(corners)
   sign = @sign()
   area = Bounds.of(corners + [sign]).grown(sign_radius)
   outline.tree.within(area).any(edge => {

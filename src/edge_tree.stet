@@ -87,7 +87,7 @@ pub fn EdgeTree.surrounds(self, at: Point, counts: fn(Edge) -> Bool) -> Bool {
 }
 
 // Whether any edge is closer to a point than `gap`.
-pub fn EdgeTree.any_within(self, gap: F64, at: Point) -> Bool {
+pub fn EdgeTree.any_near(self, gap: F64, at: Point) -> Bool {
   @any(box => box.distance_to(at) < gap + slack, edge => edge.distance_to(at) < gap)
 }
 

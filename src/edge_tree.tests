@@ -20,13 +20,13 @@ test "the tree agrees with a look at every edge" (seed: u32) {
     at = line.from
     least = edges.map(edge => edge.line.distance_to(at)).min() else panic("there's an edge")
     expect tree.nearest(at).line.distance_to(at) == least
-    expect tree.any_within(gap, at) == (least < gap)
+    expect tree.any_near(gap, at) == (least < gap)
     expect tree.surrounds(at, _ => true) == geometry.is_inside(edges.map(edge => edge.line), at)
     expect tree.within(line.bounds()).sorted_by(edge => edge.hole else -1)
       == edges.filter(edge => edge.line.bounds().overlaps(line.bounds()))
 
     corners = List.filled_by(3, _ => at.mix(anywhere(edit rng), 0.25))
-    sides = geometry.segments(corners + [corners[0]])
+    sides = geometry.sides_of(corners)
     expect tree.any_reaches(sides, gap) == edges.any(edge => edge.line.reaches(sides, gap))
     expect tree.any_crosses(line) == edges.any(edge => line.crossing(edge.line) is not none)
 

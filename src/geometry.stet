@@ -50,6 +50,10 @@ pub fn segments(points: [Point]) -> List<Segment> {
   List.filled_by(max(points.size - 1, 0), i => Segment { from: points[i], to: points[i + 1] })
 }
 
+// The sides of a polygon. Side i leads from corner i to the next, and the last leads back to the
+// first.
+pub fn sides_of(corners: [Point]) -> List<Segment> { segments(corners + [corners[0]]) }
+
 pub fn Segment.length(self) -> F64 { distance(@from, @to) }
 
 // The point at this fraction of the way along.
@@ -112,11 +116,11 @@ pub fn Segment.reaches(self, sides: [Segment], gap: F64) -> Bool {
 
 // Whether any segment of `line` comes closer than `gap` to one of `others`. Each half of the line
 // is tried only against what's near it, since both may be tracings of many thousands of points.
-pub fn any_within(gap: F64, line: [Segment], others: [Segment]) -> Bool {
+pub fn comes_within(gap: F64, line: [Segment], others: [Segment]) -> Bool {
   if line.is_empty() or others.is_empty() { return false }
   if line.size == 1 { return others.any(other => line[0].is_within(gap, other)) }
 
   area = Bounds.of(line.flat_map(piece => [piece.from, piece.to])).grown(gap)
   near = others.filter(other => other.bounds().overlaps(area))
-  any_within(gap, line[..line.size / 2], near) or any_within(gap, line[line.size / 2..], near)
+  comes_within(gap, line[..line.size / 2], near) or comes_within(gap, line[line.size / 2..], near)
 }

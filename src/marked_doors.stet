@@ -44,7 +44,7 @@ fn room_for_sign(outline: Outline, from: Point, outward: Point, gap: Gap) -> F64
   var offset = gap.from
   while offset + sign_center < gap.to {
     center = from + outward.scale(offset + sign_center)
-    if not outline.tree.any_within(sign_radius, center) { return offset }
+    if not outline.tree.any_near(sign_radius, center) { return offset }
     offset += 0.5
   }
 

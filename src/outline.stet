@@ -120,7 +120,7 @@ pub fn Outline.place(design: Design, frame: Bounds) -> Outline {
 
   scaling = Scaling.of(design.corners, frame)
   points = design.corners.map(corner => scaling.apply(corner.at))
-  edges = geometry.segments(points + [points[0]])
+  edges = geometry.sides_of(points)
   bounds = Bounds.of(points)
 
   // The first bad hole is the one to name, so those after one that's too short aren't needed.
@@ -166,7 +166,7 @@ fn Scaling.apply(self, at: Point) -> Point {
 fn Hole.of(cutout: Cutout, scaling: Scaling) -> Hole {
   points = cutout.corners.map(corner => scaling.apply(corner.at))
   Hole {
-    edges: geometry.segments(points + [points[0]]),
+    edges: geometry.sides_of(points),
     lines: cutout.corners.map(corner => corner.line),
     bounds: Bounds.of(points),
   }
@@ -187,7 +187,7 @@ fn Outline.has_room_for(self, number: Size) -> Bool {
   if not (@bounds.has(hole.bounds.low) and @bounds.has(hole.bounds.high)) { return false }
 
   near = @tree.within(hole.bounds.grown(touching)).filter(edge => edge.is_before(number))
-  if geometry.any_within(touching, hole.edges, near.map(edge => edge.line)) { return false }
+  if geometry.comes_within(touching, hole.edges, near.map(edge => edge.line)) { return false }
 
   // No edges meet, so one corner tells where the whole of a hole is.
   others = Set.of(near.filter_map(edge => edge.hole))
@@ -214,6 +214,6 @@ pub fn Outline.encloses(self, polygon: [Point], margin: F64) -> Bool {
   if not @contains(polygon[0]) { return false }
 
   // A small hole can be in the polygon without coming near a side.
-  sides = geometry.segments(polygon + [polygon[0]])
+  sides = geometry.sides_of(polygon)
   not @tree.any_reaches(sides, margin)
 }

@@ -32,7 +32,7 @@ test "the tree agrees with a look at every edge" (drawn: Scribble, x: Coordinate
   placed = drawn.outline()
   at = point(F64(x), F64(y))
   expect placed.contains(at) == (placed.edges.count(edge => edge.is_right_of(at)) % 2 == 1)
-  expect placed.tree.any_within(4.0, at) == placed.edges.any(edge => edge.distance_to(at) < 4.0)
+  expect placed.tree.any_near(4.0, at) == placed.edges.any(edge => edge.distance_to(at) < 4.0)
 }
 
 test "a polygon isn't enclosed if it's outside, too near the edge, or split by a slit" {
