@@ -67,7 +67,7 @@ pub fn fit(outline: Outline, shape: Shape, cell_size: CellSize, wall: Wall? = no
 }
 
 fn Board.cells_inside(self, outline: Outline, shape: Shape, origin: Point) -> List<Cell> {
-  var cells = tiling.cells(shape, F64(@cell_size), origin, outline.bounds)
+  var cells = tiling.cells(shape, F64(@cell_size), origin, outline.bounds())
   cells.retain(cell => outline.encloses(cell.polygon(), @margin()))
   cells
 }
@@ -83,8 +83,8 @@ fn Board.margin(self) -> F64 {
 
 // About the point inside that's farthest from the edge and the holes. Rings look best around it.
 fn roomiest_point(outline: Outline) -> Point {
-  center = outline.bounds.center()
-  step = outline.bounds.size().scale(1.0 / 32.0)
+  center = outline.bounds().center()
+  step = outline.bounds().size().scale(1.0 / 32.0)
   var best = center, best_score = -F64.infinity()
   for row in -15..=15 {
     for column in -15..=15 {

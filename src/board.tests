@@ -61,7 +61,7 @@ test "cells stay inside any outline, and are connected" (drawn: Scribble, shape:
       for piece in geometry.segments(side.points) {
         for at in [piece.from, piece.at(0.3), piece.at(0.7)] {
           expect outline.contains(at)
-          expect outline.edges.all(edge => edge.distance_to(at) >= 1.199)
+          expect outline.border.edges.all(edge => edge.distance_to(at) >= 1.199)
         }
       }
     }

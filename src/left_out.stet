@@ -2,13 +2,11 @@
 // and those beyond a neck that is. Whole cells always leave a ragged fringe, which doesn't count.
 import ./board { Board }
 import ./geometry { Bounds, Point, Segment, point }
-import ./outline { Outline }
+import ./outline { Border, Outline }
 
-// Whether an edge is the outline's own or a hole's.
-pub type Border = outline | hole
-
-// A stretch of the outline or of a hole's edge, which lies between two lines of the file.
-pub data Part { border: Border, from_line: Int, to_line: Int, length: F64, middle: Point }
+// A stretch of the outline or of a hole's edge, which lies between two lines of the file. `hole`
+// is its border's.
+pub data Part { hole: Size?, from_line: Int, to_line: Int, length: F64, middle: Point }
 
 // The outline is examined at this many points for each cell size of its length.
 const samples_per_cell = 6
@@ -32,8 +30,8 @@ type Sample {
 
 // The outline's parts come first, and then each hole's.
 pub fn find(outline: Outline, board: Board) -> List<Part> {
-  parts_along(outline, board, :outline, outline.edges, outline.lines)
-    + outline.holes.flat_map(hole => parts_along(outline, board, :hole, hole.edges, hole.lines))
+  parts_along(outline, board, outline.border)
+    + outline.holes.flat_map(hole => parts_along(outline, board, hole))
 }
 
 // A spot is empty if it's over this many cell sizes from every cell's center.
@@ -49,9 +47,9 @@ pub fn has_space_among_holes(outline: Outline, board: Board, parts: [Part]) -> B
   size = F64(board.cell_size)
   (far, step) = (empty_beyond * size, size / F64(samples_per_cell))
   centers = board.cells.map(cell => cell.center)
-  for y in steps(outline.bounds.low.y, outline.bounds.high.y, step) {
+  for y in steps(outline.bounds().low.y, outline.bounds().high.y, step) {
     near_row = centers.filter(center => (center.y - y).abs() <= far)
-    for x in steps(outline.bounds.low.x, outline.bounds.high.x, step) {
+    for x in steps(outline.bounds().low.x, outline.bounds().high.x, step) {
       at = point(x, y)
       if not is_beyond(far, near_row, at) { continue }
       edge = outline.tree.nearest(at)
@@ -75,33 +73,27 @@ fn is_beyond(far: F64, centers: [Point], at: Point) -> Bool {
   centers.all(center => geometry.distance(center, at) > far)
 }
 
-fn parts_along(
-  outline: Outline,
-  board: Board,
-  border: Border,
-  edges: [Segment],
-  lines: [Int],
-) -> List<Part> {
+fn parts_along(outline: Outline, board: Board, border: Border) -> List<Part> {
   step = F64(board.cell_size) / F64(samples_per_cell)
-  samples = samples_of(outline, border, edges, step)
+  samples = samples_of(outline, border, step)
   is_left_out = samples.map(sample => not is_reached(outline, board, sample))
   runs(is_left_out).map(run => {
     last = samples[run[run.size - 1]]
     Part {
-      border,
-      from_line: lines[samples[run[0]].edge],
-      to_line: lines[(last.edge + 1) % lines.size],
+      hole: border.hole,
+      from_line: border.lines[samples[run[0]].edge],
+      to_line: border.lines[(last.edge + 1) % border.lines.size],
       length: F64(run.size) * step,
       middle: samples[run[run.size / 2]].at,
     }
   })
 }
 
-fn samples_of(outline: Outline, border: Border, edges: [Segment], step: F64) -> List<Sample> {
-  is_clockwise = edges.sum(edge => edge.from.cross(edge.to)) > 0.0
-  is_shape_on_right = is_clockwise == (border == :outline)
+fn samples_of(outline: Outline, border: Border, step: F64) -> List<Sample> {
+  is_clockwise = border.edges.sum(edge => edge.from.cross(edge.to)) > 0.0
+  is_shape_on_right = is_clockwise == (border.hole is none)
   var samples = List<Sample>(), along = step / 2.0
-  for index, edge in edges {
+  for index, edge in border.edges {
     inward = across(edge).scale(if is_shape_on_right { 1.0 } else { -1.0 })
     while along < edge.length() {
       at = edge.at(along / edge.length())

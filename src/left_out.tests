@@ -206,7 +206,7 @@ fn Survey.spot_near(self, at: Point) -> Spot {
 
 // The edges of the outline, and then those of each hole.
 fn borders(placed: Outline) -> List<List<Segment>> {
-  [placed.edges] + placed.holes.map(hole => hole.edges)
+  [placed.border.edges] + placed.holes.map(hole => hole.edges)
 }
 
 // The same outline with a point every 3 mm or less, so that a line number names a place closely.
@@ -228,7 +228,7 @@ fn named_edges(parts: [Part], placed: Outline) -> List<Line> {
   var named = List<Line>(), first_line = 1
   for edges in borders(placed) {
     for part in parts.filter(part => first_line <= part.from_line < first_line + edges.size) {
-      expect (part.border == :outline) == (first_line == 1)
+      expect (part.hole is none) == (first_line == 1)
       for i in 0..=(part.to_line - part.from_line - 1).floor_mod(edges.size) {
         edge = edges[(part.from_line - first_line + i) % edges.size]
         named.push(Line { from: edge.from, to: edge.to })
@@ -273,7 +273,7 @@ fn expect_unused_is_reported(
   // that's shorter than a cell isn't reported, and between two crossings that can be a whole side.
   crossings = borders(drawn).flat_map(crossings_of)
   survey = Survey { step: size / F64(spots_per_cell), edges, banks: Obstacles.of(edges) }
-  for area in survey.unused_areas(placed.bounds, fitted) {
+  for area in survey.unused_areas(placed.bounds(), fitted) {
     steps = area.flat_map(spot => beside(spot).map(next => survey.line(spot, next)))
     shore = steps.filter(step => survey.banks.first_within(1e-9, [step]) is not none)
     unnamed = shore.filter(step => named.first_within(size / 2.0, [step]) is none)
@@ -294,7 +294,7 @@ fn expect_unused_is_reported(
   // A part that goes all round a hole is named to the nearest sixth of a cell, where its ends meet.
   for index, edge in edges {
     if fitted.cells.all(cell => edge.distance_to(cell.center) > 3.0 * size) {
-      seam = if index < placed.edges.size { 1e-9 } else { size / 12.0 }
+      seam = if index < placed.border.edges.size { 1e-9 } else { size / 12.0 }
       expect named.first_within(seam, [edge]) is not none
     }
   }

@@ -23,7 +23,7 @@ fn choose_through(points: Str) -> Doors {
 fn plain_sign(outline: Outline, fitted: Board, side: Side) -> Point? {
   along = side.last() - side.first()
   ahead = geometry.point(along.y, -along.x).normalize_or_zero()
-  edges = ruler.around(outline.edges.map(edge => edge.from))
+  edges = ruler.around(outline.border.edges.map(edge => edge.from))
   way = Line { from: side.middle(), to: side.middle() + ahead.scale(60.0) }
   met = edges.filter(edge => edge.gap_to(way) == 0.0).map(edge => {
     (edge, (edge.from - way.from).cross(edge.to - edge.from) / ahead.cross(edge.to - edge.from))

@@ -78,10 +78,18 @@ fn parse_point(text: Str) -> Point? {
   if at.is_finite() { at } else { none }
 }
 
-// A polygon that's cut out of an outline. Its fields are like the outline's.
-pub data Hole { edges: List<Segment>, lines: List<Int>, bounds: Bounds }
+// A closed polygon on the page: the outline's own, or one that's cut out of it.
+pub data Border {
+  // The index of the hole that it goes round, or none for the outline's own.
+  hole: Size?,
+  // Edge i leads from corner i to the next, and the last one leads back to the first.
+  edges: List<Segment>,
+  // The line of the file that each corner came from.
+  lines: List<Int>,
+  bounds: Bounds,
+}
 
-pub fn Hole.contains(self, at: Point) -> Bool { @bounds.has(at) and geometry.is_inside(@edges, at) }
+fn Border.contains(self, at: Point) -> Bool { @bounds.has(at) and geometry.is_inside(@edges, at) }
 
 // Where on the page the editor wants an end of the maze.
 pub data Mark {
@@ -94,18 +102,16 @@ pub data Mark {
 // A closed polygon on the page, less its holes. If it crosses itself, a part that's enclosed twice
 // is outside.
 pub type Outline {
-  // Edge i leads from corner i to the next, and the last one leads back to the first.
-  pub readonly edges: List<Segment>,
-  // The line of the file that each corner came from.
-  pub readonly lines: List<Int>,
-  pub readonly bounds: Bounds,
+  pub readonly border: Border,
   // In the file's order. Each is inside the polygon, and clear of the others.
-  pub readonly holes: List<Hole>,
+  pub readonly holes: List<Border>,
   pub readonly start: Mark? = none,
   pub readonly finish: Mark? = none,
   // The polygon's edges and the holes'.
   pub readonly tree: EdgeTree,
 }
+
+pub fn Outline.bounds(self) -> Bounds { @border.bounds }
 
 // The edges of the outline and its holes are drawn this many millimeters wide.
 pub const edge_width = 0.6
@@ -119,20 +125,15 @@ pub fn Outline.place(design: Design, frame: Bounds) -> Outline {
   if design.corners.size < 3 { fail OutlineError.too_few_points }
 
   scaling = Scaling.of(design.corners, frame)
-  points = design.corners.map(corner => scaling.apply(corner.at))
-  edges = geometry.sides_of(points)
-  bounds = Bounds.of(points)
+  border = Border.of(none, design.corners, scaling)
 
   // The first bad hole is the one to name, so those after one that's too short aren't needed.
   short = design.holes.find_where(cutout => cutout.corners.size < 3)
-  holes = design.holes[..short else design.holes.size].map(cutout => Hole.of(cutout, scaling))
-  var placed = Outline {
-    tree: tree_of(edges, holes, bounds),
-    edges,
-    lines: design.corners.map(corner => corner.line),
-    bounds,
-    holes,
-  }
+  holes = List.filled_by(short else design.holes.size, number => {
+    Border.of(number, design.holes[number].corners, scaling)
+  })
+
+  var placed = Outline { tree: tree_of(border, holes), border, holes }
 
   for number, cutout in design.holes {
     if number == short { fail OutlineError.too_few_hole_points(cutout.line) }
@@ -163,28 +164,29 @@ fn Scaling.apply(self, at: Point) -> Point {
   @origin + (at.scale(0.5) - @low).map(offset => offset / @longest * @scale)
 }
 
-fn Hole.of(cutout: Cutout, scaling: Scaling) -> Hole {
-  points = cutout.corners.map(corner => scaling.apply(corner.at))
-  Hole {
+fn Border.of(hole: Size?, corners: [Corner], scaling: Scaling) -> Border {
+  points = corners.map(corner => scaling.apply(corner.at))
+  Border {
+    hole,
     edges: geometry.sides_of(points),
-    lines: cutout.corners.map(corner => corner.line),
+    lines: corners.map(corner => corner.line),
     bounds: Bounds.of(points),
   }
 }
 
-fn tree_of(edges: [Segment], holes: [Hole], bounds: Bounds) -> EdgeTree {
-  var tagged = edges.map(line => Edge { line, hole: none })
-  for number, hole in holes {
-    for line in hole.edges { tagged.push(Edge { line, hole: number }) }
+fn tree_of(border: Border, holes: [Border]) -> EdgeTree {
+  var tagged = border.edges.map(line => Edge { line, hole: border.hole })
+  for cut in holes {
+    for line in cut.edges { tagged.push(Edge { line, hole: cut.hole }) }
   }
 
-  EdgeTree.of(tagged, bounds)
+  EdgeTree.of(tagged, border.bounds)
 }
 
 // Whether a hole is inside the outline, and clear of the holes before it.
 fn Outline.has_room_for(self, number: Size) -> Bool {
   hole = @holes[number]
-  if not (@bounds.has(hole.bounds.low) and @bounds.has(hole.bounds.high)) { return false }
+  if not (@bounds().has(hole.bounds.low) and @bounds().has(hole.bounds.high)) { return false }
 
   near = @tree.within(hole.bounds.grown(touching)).filter(edge => edge.is_before(number))
   if geometry.comes_within(touching, hole.edges, near.map(edge => edge.line)) { return false }

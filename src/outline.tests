@@ -25,14 +25,15 @@ test "an outline needs three points, a width and a height" {
 test "a drawing in any units fills the frame, and keeps its proportions" {
   n = each("1", "1e-300", "1.7e308")
   placed = Outline.place(parse("-{n} -{n}\n{n} -{n}\n{n} {n}"), frame)
-  expect placed.bounds == Bounds { low: point(10.0, 70.0), high: point(110.0, 170.0) }
+  expect placed.bounds() == Bounds { low: point(10.0, 70.0), high: point(110.0, 170.0) }
 }
 
 test "the tree agrees with a look at every edge" (drawn: Scribble, x: Coordinate, y: Coordinate) {
   placed = drawn.outline()
   at = point(F64(x), F64(y))
-  expect placed.contains(at) == (placed.edges.count(edge => edge.is_right_of(at)) % 2 == 1)
-  expect placed.tree.any_near(4.0, at) == placed.edges.any(edge => edge.distance_to(at) < 4.0)
+  expect placed.contains(at) == (placed.border.edges.count(edge => edge.is_right_of(at)) % 2 == 1)
+  expect placed.tree.any_near(4.0, at)
+    == placed.border.edges.any(edge => edge.distance_to(at) < 4.0)
 }
 
 test "a polygon isn't enclosed if it's outside, too near the edge, or split by a slit" {
@@ -61,7 +62,7 @@ fn with_holes(holes: Str) -> Outline { in_frame("0 0; 90 0; 90 90; 30 90; {holes
 
 test "a hole is scaled with the outline, and isn't part of the shape" {
   placed = with_holes(each("hole; 45 18; 72 18; 72 45", "hole; 72 45; 72 18; 45 18"))
-  expect placed.bounds == with_holes("").bounds
+  expect placed.bounds() == with_holes("").bounds()
   expect (placed.holes[0].bounds.low - point(60.0, 90.0)).length() < 1e-9
   expect not placed.contains(point(85.0, 95.0)) and placed.contains(point(65.0, 115.0))
 }
@@ -145,7 +146,7 @@ test "a second mark is refused, and so is one that isn't two finite numbers" {
 
 test "a mark is scaled with the outline, and doesn't change its scale" {
   placed = with_holes("start -90 9; finish 1.7e308 -1.7e308")
-  expect placed.edges == with_holes("").edges
+  expect placed.border.edges == with_holes("").border.edges
   expect placed.start is some(mark) and (mark.at - point(-90.0, 80.0)).length() < 1e-9
   expect placed.finish is some(far) and far.hole is none
 }

@@ -4,8 +4,8 @@ import math { tau }
 import unicode
 import ./board { usual_wall }
 import ./door { Door, seam_width }
-import ./geometry { Bounds, Point, Segment, point }
-import ./outline { edge_width }
+import ./geometry { Bounds, Point, point }
+import ./outline { Border, edge_width }
 import ./puzzle { Puzzle }
 import ./tiling { Side }
 
@@ -85,8 +85,8 @@ fn caption(paper: Paper, text: Str, y: F64, height: F64) -> Html {
 
 // The outline is a tinted silhouette, and the holes and the cells are cut out of it in white.
 fn picture(puzzle: Puzzle) -> Html {
-  holes = puzzle.outline.holes.map(hole => edge_path(hole.edges)).join("")
-  silhouette = edge_path(puzzle.outline.edges) + holes
+  holes = puzzle.outline.holes.map(hole => border_path(hole)).join("")
+  silhouette = border_path(puzzle.outline.border) + holes
   floor = puzzle.board.cells.map(cell => closed_path(cell.polygon())).join("")
   paths = closed_path(puzzle.doors.entrance.strip()) + closed_path(puzzle.doors.exit.strip())
   walls = standing_walls(puzzle).map(side => open_path(side.points)).join("")
@@ -180,7 +180,7 @@ fn route_width(puzzle: Puzzle, bends: [Bend]) -> F64 {
   min(F64(puzzle.board.cell_size) * 0.3, room)
 }
 
-fn edge_path(edges: [Segment]) -> Text { closed_path(edges.map(edge => edge.from)) }
+fn border_path(border: Border) -> Text { closed_path(border.edges.map(edge => edge.from)) }
 
 fn open_path(points: [Point]) -> Text { "M" + points.map(pair).join(" ") }
 

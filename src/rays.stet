@@ -41,7 +41,7 @@ const least_gap = 1.0
 
 // Where a line first leaves the picture for a hole, or with no hole, for the outside.
 pub fn first_gap(outline: Outline, hole: Size?, from: Point, outward: Point) -> Gap? {
-  ray = Segment { from, to: from + outward.scale(outline.bounds.size().length()) }
+  ray = Segment { from, to: from + outward.scale(outline.bounds().size().length()) }
   edges = outline.tree.along(ray, 0.0).filter(edge => edge.hole == hole)
   distances = edges.filter_map(edge => edge.line.distance_along(from, outward)).sorted_by(it => it)
   distances.chunks(2)

@@ -19,9 +19,10 @@ pub fn lines(puzzle: Puzzle, request: Request) -> List<Text> {
   ]
   parts = left_out.find(puzzle.outline, puzzle.board)
   for part in parts {
+    border = if part.hole is none { "outline" } else { "hole" }
     printed.push(
-      "Left out as too narrow: {part.length.to_fixed(0)} mm of the {part.border.name} "
-        + "at the {region(part.middle, puzzle.outline.bounds)}, "
+      "Left out as too narrow: {part.length.to_fixed(0)} mm of the {border} "
+        + "at the {region(part.middle, puzzle.outline.bounds())}, "
         + "from line {part.from_line} to line {part.to_line}"
     )
   }

@@ -62,7 +62,7 @@ fn distance_to(edges: [Line], at: Point) -> F64 {
 // from every center, and nearest to a hole that no line names. So are all the spots that close to
 // it.
 fn clearest_empty_spot(made: Puzzle, printed: [Text]) -> F64 {
-  var named = ruler.around(made.outline.edges.map(edge => edge.from)), unnamed = List<Line>()
+  var named = ruler.around(made.outline.border.edges.map(edge => edge.from)), unnamed = List<Line>()
   for hole in made.outline.holes {
     is_named = hole.lines.any(line => printed.any(text => text.contains("from line {line} ")))
     edit edges = if is_named { named } else { unnamed }

@@ -74,9 +74,9 @@ fn lines_of(points: [Point]) -> Text { points.map(at => "{at.x} {at.y}\n").join(
 // windows, and some cross themselves.
 pub fn Sketch.with_holes(self) -> Text {
   plain = on_a4(@text())
-  var rng = random.new(Int(@seed) + 1), text = lines_of(plain.edges.map(edge => edge.from))
+  var rng = random.new(Int(@seed) + 1), text = lines_of(plain.border.edges.map(edge => edge.from))
   for _ in 0..60 {
-    center = somewhere_in(plain.bounds, edit rng)
+    center = somewhere_in(plain.bounds(), edit rng)
     radius = 0.3 + 30.0 * rng.float()
     points = if rng.chance(0.7) {
       count = rng.between(3, 12)
@@ -105,7 +105,7 @@ pub fn Sketch.with_marks(self) -> Text {
     at = if rng.chance(0.5) and rng.choice(placed.holes) is some(hole) {
       hole.edges[0].from.mix(hole.bounds.center(), rng.float())
     } else {
-      corner = placed.edges[rng.below(placed.edges.size)].from
+      corner = placed.border.edges[rng.below(placed.border.edges.size)].from
       somewhere_in(Bounds.of([corner]).grown(10.0), edit rng)
     }
 
@@ -119,7 +119,7 @@ pub fn Sketch.with_marks(self) -> Text {
 // are beside a bay or a slit.
 pub fn Sketch.with_mark_on_edge(self, end: End) -> Text {
   var rng = random.new(Int(@seed) + 3)
-  edges = on_a4(@text()).edges
+  edges = on_a4(@text()).border.edges
   at = edges[rng.below(edges.size)].at(rng.float())
   lines_of(edges.map(edge => edge.from)) + "{end.name} {at.x} {at.y}\n"
 }

@@ -45,8 +45,8 @@ pub fn expect_sound_pages(made: Puzzle, wanted: Grade, paper: Paper = :a4) {
 
 // The outline is the editor's own, and the whole thickness of every wall is inside it.
 fn expect_maze_inside(placed: Outline, seen: Drawing) {
-  expect seen.outline.size == placed.edges.size
-  for index, edge in placed.edges {
+  expect seen.outline.size == placed.border.edges.size
+  for index, edge in placed.border.edges {
     expect (seen.outline[index].from - edge.from).length() < rounding
   }
 

@@ -20,7 +20,7 @@ pub fn find(board: Board, outline: Outline) -> List<Door> {
   var found = List<Door>()
   for (cell, side) in rim {
     outward = outward_from(side)
-    rays = rays_from(side, outline.bounds.size().length())
+    rays = rays_from(side, outline.bounds().size().length())
     if is_blocked(rim, side, rays) { continue }
 
     var path_length = 0.0
@@ -28,7 +28,7 @@ pub fn find(board: Board, outline: Outline) -> List<Door> {
       path_length = max(path_length, last_crossing(outline, none, ray))
     }
 
-    to_margin = distance_out_of(outline.bounds.grown(overhang), side.middle(), outward)
+    to_margin = distance_out_of(outline.bounds().grown(overhang), side.middle(), outward)
     door = Door { cell, side, outward, path_length, sign_offset: min(path_length, to_margin) }
     if not has_wall_near(rim, side, door.sign(), room) { found.push(door) }
   }
