@@ -2,7 +2,7 @@
 import random
 import ./board { Board, CellSize, Wall }
 import ./carve { Site }
-import ./doors { Doors, NoDoors }
+import ./doors { Doors }
 import ./geometry
 import ./grade { Grade, Measures }
 import ./maze { Maze }
@@ -43,10 +43,19 @@ pub fn Puzzle.measures(self) -> Measures {
   @site.measure(@maze)
 }
 
-// The best maze that was found with the first cell size that left room for one.
+// The best maze that was found with one cell size, though it doesn't suit the age.
 pub data Miss { cell_size: CellSize, cell_count: Size, measures: Measures }
 
 pub type NoPuzzle = no_room | no_door(End, Mark) | thick_walls(F64) | unsuitable(Miss)
+
+// How far a cell size got before it failed. If they all fail, the editor hears of the first that
+// got the furthest.
+table progress(problem: NoPuzzle) -> Int {
+  :no_room        => 0
+  :no_door(_, _)  => 1
+  :thick_walls(_) => 2
+  :unsuitable(_)  => 3
+}
 
 // The cell sizes to try, in order. Younger hands get wider passages. If the first size doesn't
 // work, a roomy outline needs larger cells to keep its dead ends short, and a slim one needs
@@ -90,22 +99,12 @@ pub fn make(outline: Outline, request: Request) -> Puzzle {
   var problem = NoPuzzle.no_room, last_resort: Puzzle? = none
   for cell_size in sizes {
     puzzle = attempt(outline, request, cell_size) catch reason {
-      if problem is :no_room and reason is :none_at(end, mark) { problem = :no_door(end, mark) }
+      if progress(reason) > progress(problem) { problem = reason }
       continue
     }
 
-    if not puzzle.board.has_room_for_pencil() {
-      if problem is not :unsuitable(_) { problem = :thick_walls(puzzle.board.wall_width) }
-      continue
-    }
-
-    measures = puzzle.measures()
-    if measures.suits(request.grade) {
-      if puzzle.fills_outline(request, smallest) { return puzzle }
-      if last_resort is none { last_resort = puzzle }
-    } else if problem is not :unsuitable(_) {
-      problem = :unsuitable(Miss { cell_size, cell_count: puzzle.maze.size(), measures })
-    }
+    if puzzle.fills_outline(request, smallest) { return puzzle }
+    if last_resort is none { last_resort = puzzle }
   }
 
   last_resort else fail problem
@@ -118,14 +117,28 @@ fn Puzzle.fills_outline(self, request: Request, smallest: CellSize) -> Bool {
     or 2.0 * @board.area() >= board.fit(@outline, request.shape, smallest, request.wall).area()
 }
 
-// The best maze that's found with cells of one size. It fails if they have no room for the doors.
+// Makes a puzzle with cells of one size, or fails with the first thing that it lacks.
 fn attempt(outline: Outline, request: Request, cell_size: CellSize) -> Puzzle {
   fitted = board.fit(outline, request.shape, cell_size, request.wall)
-  ends = doors.choose(fitted, outline)
+  ends = doors.choose(fitted, outline) catch reason {
+    fail match reason {
+      :no_room => NoPuzzle.no_room
+      :none_at(end, mark) => NoPuzzle.no_door(end, mark)
+    }
+  }
+
+  if not fitted.has_room_for_pencil() { fail NoPuzzle.thick_walls(fitted.wall_width) }
+
   site = site_of(fitted, ends)
   var rng = random.new(request.seed)
   maze = carve.adjust(site, carve.carve(site, edit rng), request.grade, moves, edit rng)
-  Puzzle { outline, board: fitted, doors: ends, maze, site }
+  puzzle = Puzzle { outline, board: fitted, doors: ends, maze, site }
+  measures = puzzle.measures()
+  if not measures.suits(request.grade) {
+    fail NoPuzzle.unsuitable(Miss { cell_size, cell_count: puzzle.maze.size(), measures })
+  }
+
+  puzzle
 }
 
 fn site_of(fitted: Board, ends: Doors) -> Site {
