@@ -121,7 +121,7 @@ fn run(options: Options) {
 
   made = puzzle.make(placed, request) catch e { fail Failure.no_maze(report.refusal(e, request)) }
 
-  layout = Layout { paper: options.paper, title: options.title, label: report.label(made, request) }
+  layout = Layout { paper: options.paper, title: options.title }
   save_pages(
     options.out.path(),
     pages.puzzle_page(made, layout),
@@ -130,7 +130,7 @@ fn run(options: Options) {
     fail Failure.not_saved(e.unquoted())
   }
 
-  for line in report.lines(made, request) { Console.print(line) }
+  for line in report.lines(made) { Console.print(line) }
 }
 
 fn main() -> u8 {

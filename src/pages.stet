@@ -20,8 +20,7 @@ pub fn Paper.frame(self) -> Bounds {
   Bounds { low: point(20.0, 45.0), high: point(@width - 20.0, @height - 30.0) }
 }
 
-// `label` is small print that tells which key belongs to which puzzle.
-pub data Layout { paper: Paper, title: Text, label: Text }
+pub data Layout { paper: Paper, title: Text }
 
 pub fn puzzle_page(puzzle: Puzzle, layout: Layout) -> Text {
   hint = "Go in at the arrow, and find your way to the star."
@@ -29,7 +28,7 @@ pub fn puzzle_page(puzzle: Puzzle, layout: Layout) -> Text {
     picture(puzzle),
     caption(layout.paper, layout.title, 20.0, 10.0),
     caption(layout.paper, hint, 28.0, 4.5),
-    caption(layout.paper, footer(puzzle, layout), layout.paper.height - 10.0, 3.0),
+    caption(layout.paper, small_print(puzzle), layout.paper.height - 10.0, 3.0),
   ])
 }
 
@@ -45,12 +44,14 @@ pub fn key_page(puzzle: Puzzle, layout: Layout) -> Text {
     picture(puzzle),
     route,
     caption(layout.paper, "Key: {layout.title}", 24.0, 10.0),
-    caption(layout.paper, footer(puzzle, layout), layout.paper.height - 10.0, 5.0),
+    caption(layout.paper, small_print(puzzle), layout.paper.height - 10.0, 5.0),
   ])
 }
 
-// Other walls than the usual ones can give another maze, so the small print names them.
-fn footer(puzzle: Puzzle, layout: Layout) -> Text {
+// Tells which key belongs to which puzzle, by giving the options that make the maze again. Other
+// walls than the usual ones can give another maze, so it names those too.
+fn small_print(puzzle: Puzzle) -> Text {
+  cells = "{puzzle.shape.name} cells of {puzzle.board.cell_size} mm"
   drawn = number(puzzle.board.wall_width)
   walls = if drawn == number(usual_wall(puzzle.board.cell_size)) {
     ""
@@ -58,7 +59,7 @@ fn footer(puzzle: Puzzle, layout: Layout) -> Text {
     ", walls {drawn} mm"
   }
 
-  "Ages {puzzle.measures().grade().ages} · {layout.label}{walls}"
+  "Ages {puzzle.measures().grade().ages} · {cells}, seed {puzzle.seed}{walls}"
 }
 
 fn page(paper: Paper, scale: F64, parts: [Html]) -> Text {

@@ -89,7 +89,7 @@ test "a page holds nothing but its paths and captions" {
     {both}
     <text x="105" y="20" font-size="10">Home</text>
     <text x="105" y="28" font-size="4.5">Go in at the arrow, and find your way to the star.</text>
-    <text x="105" y="287" font-size="3">Ages 6-7 · a label</text>
+    <text x="105" y="287" font-size="3">Ages 6-7 · square cells of 10 mm, seed 3</text>
     </svg>
 
     """
@@ -98,7 +98,7 @@ test "a page holds nothing but its paths and captions" {
     {both}
     <path id="route" fill="none" stroke="#e03131" stroke-width="3"/>
     <text x="105" y="24" font-size="10">Key: Home</text>
-    <text x="105" y="287" font-size="5">Ages 6-7 · a label</text>
+    <text x="105" y="287" font-size="5">Ages 6-7 · square cells of 10 mm, seed 3</text>
     </svg>
 
     """
@@ -305,13 +305,16 @@ test "a thin wall changes nothing on either page but the walls' width and the sm
   usual = puzzle_in(file, shape, :easy, 10)
   thin = puzzle_in(file, shape, :easy, 10, Wall(asked))
   (before, after) = (`"#16303a" stroke-width="1"`, "\"#16303a\" stroke-width=\"{drawn}\"")
-  named = Layout {
-    ..layout,
-    label: if drawn == "1" { "a label" } else { "a label, walls {drawn} mm" },
+  plain = "Ages 6-7 · {shape.name} cells of 10 mm, seed 3"
+  named = if drawn == "1" { plain } else { "{plain}, walls {drawn} mm" }
+  for (page, usual_page, height) in [
+    (puzzle_page(thin, layout), puzzle_page(usual, layout), 3.0),
+    (key_page(thin, layout), key_page(usual, layout), 5.0),
+  ] {
+    // Longer small print may shrink, so the whole caption is replaced.
+    (was, now) = (caption(:a4, plain, 287.0, height), caption(:a4, named, 287.0, height))
+    expect page == usual_page.replace(before, after).replace(was.xml(), now.xml())
   }
-
-  expect puzzle_page(thin, layout) == puzzle_page(usual, named).replace(before, after)
-  expect key_page(thin, layout) == key_page(usual, named).replace(before, after)
 }
 
 test "any outline has sound pages with any wall" (

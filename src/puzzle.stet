@@ -19,6 +19,8 @@ pub data Request {
 
 pub type Puzzle {
   pub readonly outline: Outline,
+  pub readonly shape: Shape,
+  pub readonly seed: Int,
   pub readonly board: Board,
   pub readonly doors: Doors,
   pub readonly maze: Maze,
@@ -132,7 +134,16 @@ fn attempt(outline: Outline, request: Request, cell_size: CellSize) -> Puzzle {
   site = site_of(fitted, ends)
   var rng = random.new(request.seed)
   maze = carve.adjust(site, carve.carve(site, edit rng), request.grade, moves, edit rng)
-  puzzle = Puzzle { outline, board: fitted, doors: ends, maze, site }
+  puzzle = Puzzle {
+    outline,
+    shape: request.shape,
+    seed: request.seed,
+    board: fitted,
+    doors: ends,
+    maze,
+    site,
+  }
+
   measures = puzzle.measures()
   if not measures.suits(request.grade) {
     fail NoPuzzle.unsuitable(Miss { cell_size, cell_count: puzzle.maze.size(), measures })

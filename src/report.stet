@@ -5,16 +5,12 @@ import ./grade { Grade, Measures }
 import ./left_out
 import ./puzzle { Miss, NoPuzzle, Puzzle, Request }
 
-// Names a maze by the options that make it again.
-pub fn label(puzzle: Puzzle, request: Request) -> Text {
-  "{request.shape.name} cells of {puzzle.board.cell_size} mm, seed {request.seed}"
-}
-
-pub fn lines(puzzle: Puzzle, request: Request) -> List<Text> {
+pub fn lines(puzzle: Puzzle) -> List<Text> {
   measures = puzzle.measures()
   route = puzzle.maze.route_to(puzzle.maze.exit)
   var printed: List<Text> = [
-    "Maze: {puzzle.maze.size()} {label(puzzle, request)}, with {route.size} on the route",
+    "Maze: {puzzle.maze.size()} {puzzle.shape.name} cells of {puzzle.board.cell_size} mm, "
+      + "seed {puzzle.seed}, with {route.size} on the route",
     "Grade: ages {measures.grade().ages} ({describe(measures)})",
   ]
   parts = left_out.find(puzzle.outline, puzzle.board)

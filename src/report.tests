@@ -93,7 +93,7 @@ test "the report ends with the space among the holes just when there is some" (
   set_time_limit(120s)
   request = Request { shape, grade: :easy, seed: 1, cell_size: 10 }
   made = puzzle.make(shapes.at_full_size(shapes.seeded(seed)), request) catch _ { return }
-  printed = lines(made, request)
+  printed = lines(made)
   expect not printed[..printed.size - 1].has(among_holes)
 
   // A patch that's half a cell across may not be missed. Every spot is within 0.15 cells of the

@@ -8,7 +8,7 @@ import ./pages { Layout, Paper, key_page, puzzle_page }
 import ./puzzle { Puzzle }
 import ./ruler { Line, Obstacles }
 
-pub const layout = Layout { paper: :a4, title: "Home", label: "a label" }
+pub const layout = Layout { paper: :a4, title: "Home" }
 
 // The page rounds to a hundredth of a millimeter, so a distance that's read from it can be this far
 // out.
