@@ -33,52 +33,79 @@ pub spec fn Board.has_walls(self, wanted: Wall?) -> Bool {
 }
 
 // Tries several positions of the tiling, and keeps the one that connects the most cells. The board
-// is empty if no cell fits. If the finish is in a hole, rings have just one position: around it.
+// is empty if no cell fits.
 pub fn fit(outline: Outline, shape: Shape, cell_size: CellSize, wall: Wall? = none) -> Board {
   claim result.cell_size == cell_size
   claim result.has_walls(wall)
 
   wall_width = wall.map(asked => asked.round_to(2)) else usual_wall(cell_size)
-  empty = Board { cell_size, wall_width, cells: [], numbers: Map() }
-  if shape == :ring and outline.finish?.hole is some(hole) {
-    hub = outline.holes[hole].bounds.center()
-    return empty.holding(empty.cells_inside(outline, shape, hub)).largest_piece()
+  stencil = Stencil { shape, size: F64(cell_size), margin: margin_for(cell_size, wall_width) }
+  cells = if shape == :ring { stencil.lay_rings(outline) } else { stencil.lay_rows(outline) }
+  Board { cell_size, wall_width, numbers: numbers_of(cells), cells }
+}
+
+pub fn usual_wall(cell_size: CellSize) -> F64 { F64(cell_size) / 10.0 }
+
+// A bold wall moves the cells only as far as keeps it off the edge's line, so that the maze is the
+// usual one wherever it can be.
+fn margin_for(cell_size: CellSize, wall_width: F64) -> F64 {
+  usual = usual_wall(cell_size)
+  if wall_width <= usual { usual } else { max(usual, (wall_width + edge_width) / 2.0) }
+}
+
+// A tiling that has no position yet. Its cells keep `margin` from every edge.
+type Stencil { shape: Shape, size: F64, margin: F64 }
+
+fn Stencil.cells_inside(self, outline: Outline, origin: Point) -> List<Cell> {
+  var cells = tiling.cells(@shape, @size, origin, outline.bounds())
+  cells.retain(cell => outline.encloses(cell.polygon(), @margin))
+  cells
+}
+
+fn Stencil.lay_rows(self, outline: Outline) -> List<Cell> {
+  middle = roomiest_point(outline)
+  @best_shift(outline, middle, largest_piece(@cells_inside(outline, middle)))
+}
+
+// If the finish is in a hole, rings go around it. Otherwise they look lopsided off center, so they
+// only move if none fits, or a neck cuts something off.
+fn Stencil.lay_rings(self, outline: Outline) -> List<Cell> {
+  if outline.finish?.hole is some(hole) {
+    return largest_piece(@cells_inside(outline, outline.holes[hole].bounds.center()))
   }
 
-  size = F64(cell_size)
   middle = roomiest_point(outline)
-  var best = empty
+  cells = @cells_inside(outline, middle)
+  count = cells.size
+  centered = largest_piece(cells)
+  if count > 0 and centered.size == count {
+    centered
+  } else {
+    @best_shift(outline, middle, centered)
+  }
+}
+
+// Tries to connect more cells than those that are `centered` on `middle`, by moving the tiling less
+// than a cell.
+fn Stencil.best_shift(
+  self,
+  outline: Outline,
+  middle: Point,
+  take centered: List<Cell>,
+) -> List<Cell> {
+  var best = centered
 
   // The symmetrical positions come first, so that they win a tie.
   shifts = [0.0, 0.5, 0.25, -0.25]
   for y in shifts {
     for x in shifts {
-      cells = empty.cells_inside(outline, shape, middle + point(x, y).scale(size))
-      board = empty.holding(cells).largest_piece()
-
-      // Rings look lopsided off center, so they only move if a neck cuts something off.
-      is_whole = not cells.is_empty() and board.cells.size == cells.size
-      if shape == :ring and x == 0.0 and y == 0.0 and is_whole { return board }
-      if board.cells.size > best.cells.size { best = board }
+      if x == 0.0 and y == 0.0 { continue }
+      cells = largest_piece(@cells_inside(outline, middle + point(x, y).scale(@size)))
+      if cells.size > best.size { best = cells }
     }
   }
 
   best
-}
-
-fn Board.cells_inside(self, outline: Outline, shape: Shape, origin: Point) -> List<Cell> {
-  var cells = tiling.cells(shape, F64(@cell_size), origin, outline.bounds())
-  cells.retain(cell => outline.encloses(cell.polygon(), @margin()))
-  cells
-}
-
-pub fn usual_wall(cell_size: CellSize) -> F64 { F64(cell_size) / 10.0 }
-
-// How far the cells keep from every edge. A bold wall moves them only as far as keeps it off the
-// edge's line, so that the maze is the usual one wherever it can be.
-fn Board.margin(self) -> F64 {
-  usual = usual_wall(@cell_size)
-  if @wall_width <= usual { usual } else { max(usual, (@wall_width + edge_width) / 2.0) }
 }
 
 // About the point inside that's farthest from the edge and the holes. Rings look best around it.
@@ -104,18 +131,29 @@ fn roomiest_point(outline: Outline) -> Point {
   best
 }
 
-// A board with the same cell size and walls, and these cells.
-fn Board.holding(self, take cells: List<Cell>) -> Board {
-  var numbers = Map<Place, Size>()
-  for number, cell in cells { numbers[cell.place] = number }
-  Board { cell_size: @cell_size, wall_width: @wall_width, cells, numbers }
+// Drops the cells that narrow necks cut off from the largest group.
+fn largest_piece(take cells: List<Cell>) -> List<Cell> {
+  numbers = numbers_of(cells)
+  joined = graph.Graph.of(cells, (edges, cell) => {
+    for side in cell.sides {
+      if numbers.get(side.beyond) is some(next) { edges.add(next) }
+    }
+  })
+
+  pieces = joined.connected_components()
+  largest = pieces.to_lists().find_max_by(piece => piece.size) else return cells
+  var kept = List<Cell>()
+  for number, cell in take cells {
+    if Int(pieces.labels[number]) == largest { kept.push(cell) }
+  }
+
+  kept
 }
 
-// Drops the cells that narrow necks cut off from the largest group.
-fn Board.largest_piece(self) -> Board {
-  pieces = @graph().connected_components().to_lists()
-  largest = pieces.max_by(piece => piece.size) else return self
-  @holding(largest.map(number => @cells[number]))
+fn numbers_of(cells: [Cell]) -> Map<Place, Size> {
+  var numbers = Map<Place, Size>()
+  for number, cell in cells { numbers[cell.place] = number }
+  numbers
 }
 
 // Whether a pencil could pass through every cell, whichever of its sides were walls.
@@ -145,8 +183,4 @@ pub fn Board.neighbors(self) -> Neighbors {
   }
 
   @cells.map(cell => cell.sides.filter_map(side => @beyond(side)))
-}
-
-pub fn Board.graph(self) -> graph.Graph {
-  graph.Graph.of(@neighbors(), (edges, neighbors) => for next in neighbors { edges.add(next) })
 }

@@ -67,5 +67,7 @@ test "cells stay inside any outline, and are connected" (drawn: Scribble, shape:
     }
   }
 
-  expect board.graph().connected_components().count <= 1
+  joined =
+    graph.Graph.of(board.neighbors(), (edges, nexts) => for next in nexts { edges.add(next) })
+  expect joined.connected_components().count <= 1
 }
