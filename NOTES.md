@@ -47,4 +47,4 @@
 
 ### Refusals
 - A line that can't be read is refused first, then a bad outline, then a bad hole, and then an outline whose file is one of the two pages, so that it isn't saved over.
-- If no cell size gives a maze, the refusal is that of the earliest size that got the furthest. A size needs room for two doors, then doors for the marks, then room for a pencil, and last a maze that suits the age. The start is tried before the finish, so a refusal may name one mark though only the other fails at every size. One about the age says what the best try measured.
+- If no cell size gives a maze, the refusal is that of the earliest size that got the furthest. A size needs room for two doors, then doors for the marks, then room for a pencil, and last a maze that suits the age. The start is tried before the finish, so a refusal may name one mark though only the other fails at every size.
